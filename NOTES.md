@@ -1,0 +1,17 @@
+# Notes
+
+## Open questions
+The spec leaves these open. Each says what the library does for now.
+
+- **What makes a raw parameter invalid?** Having no sample yet, or a latest sample that the ground software marked as not valid. Age alone only makes it stale, however long the silence.
+- **Is a sample's age counted from when it was measured, or from when it arrived?** From when it was measured, so that played-back data can't look live. The caller says how old each sample is as it feeds it in, and passes 0 to count from arrival. So a new sample that's already past its maximum age leaves its parameter stale.
+- **Is a formula with no inputs a constant or a mistake?** It's rejected, since it would look fresh forever.
+- **Should the library work out the formulas' values?** It doesn't. The spec's formulas only name their inputs, so samples carry no values.
+
+## Rules that must always hold
+1. A figure never looks better than the worst of its inputs, however far upstream that is.
+2. A sensor that stops reporting stops looking fresh once its sample is past its maximum age.
+3. A sample freshens only its own parameter. A figure downstream is fresh when all of its inputs are, and no sooner.
+4. A sample never gets younger, and an older sample never replaces a newer one.
+5. Operators are told of every change of status, once, and of none that didn't happen.
+6. Formulas that contain a cycle, or name an unknown input, are never loaded.
