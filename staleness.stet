@@ -1,0 +1,1 @@
+// Tells ground software which telemetry parameters are fresh, stale or invalid.
