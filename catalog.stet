@@ -43,7 +43,7 @@ type Links = ManyToMany<Parameter, Parameter, ()>
 
 // The parameters and how they depend on each other. It never changes once it's loaded.
 pub type Catalog {
-  pub readonly parameters: Parameters,
+  parameters: Parameters,
   pub readonly links: Links,
   // Every parameter, each after all of its inputs.
   pub readonly order: List<ParameterId>,
@@ -55,6 +55,31 @@ pub fn Catalog.load(raw_parameters: [RawParameter], formulas: [Formula]) -> Cata
   links = link(parameters, formulas)
   order = inputs_first(parameters, links)
   Catalog { parameters, links, order }
+}
+
+pub fn Catalog.size(self) -> Size { @parameters.by_id.size() }
+
+pub fn Catalog.find(self, name: Str) -> ParameterId? { @parameters.find(name) }
+
+pub fn Catalog.has(self, id: ParameterId) -> Bool { @parameters.has(id) }
+
+pub fn Catalog.parameter(self, id: ParameterId) -> read Parameter {
+  require @has(id)
+
+  @parameters.at(id)
+}
+
+pub fn Catalog.is_raw(self, id: ParameterId) -> Bool {
+  require @has(id)
+
+  @parameter(id).source is :sensor(_)
+}
+
+// Returns a number below `size()` that no other parameter has.
+pub fn Catalog.position_of(self, id: ParameterId) -> Size {
+  require @has(id)
+
+  @parameters.by_id.position_of(id)
 }
 
 fn declare(raw_parameters: [RawParameter], formulas: [Formula]) -> Parameters fails LoadError {

@@ -1,0 +1,93 @@
+// Works out each parameter's status from the latest samples. It never reads a clock, and is told
+// how much time has passed.
+
+import ./catalog { Age, Catalog, ParameterId }
+
+// How far a parameter can be trusted, from best to worst.
+pub type Status =
+  // Its sample is within its maximum age, or all of its inputs are fresh.
+  | fresh
+  // Its sample is past its maximum age, or an input is stale and none is invalid.
+  | stale
+  // It has no sample yet, or its sample isn't valid, or an input is invalid.
+  | invalid
+
+// What matters about a measurement, apart from its value.
+pub data Sample {
+  // How long ago it was measured.
+  age: Age,
+  // False if it can't be used, as when it failed a range or quality check.
+  is_valid: Bool,
+}
+
+// A parameter's status went from `previous` to `current`.
+pub data Change { parameter: Text, previous: Status, current: Status }
+
+// Both lists are indexed by a parameter's position in the catalog.
+pub type Tracker { pub readonly catalog: Catalog, samples: List<Sample?>, statuses: List<Status> }
+
+// Every parameter starts out invalid, since no sensor has reported yet.
+pub fn Tracker.new(take catalog: Catalog) -> Tracker {
+  size = catalog.size()
+  Tracker { catalog, samples: List.filled(size, none), statuses: List.filled(size, :invalid) }
+}
+
+pub fn Tracker.status(self, id: ParameterId) -> Status {
+  require @catalog.has(id)
+
+  @statuses[@catalog.position_of(id)]
+}
+
+// Returns a raw parameter's latest sample, with the age that it has now.
+pub fn Tracker.sample(self, id: ParameterId) -> Sample? {
+  require @catalog.has(id)
+
+  @samples[@catalog.position_of(id)]
+}
+
+// Makes this a raw parameter's latest sample, unless it already has a newer one.
+pub fn Tracker.record(edit self, id: ParameterId, sample: Sample) -> List<Change> {
+  require @catalog.has(id) and @catalog.is_raw(id)
+
+  if @sample(id) is some(latest) and latest.age < sample.age { return [] }
+  @samples[@catalog.position_of(id)] = sample
+  settle(@catalog, @samples, edit @statuses)
+}
+
+// Brings the statuses into line with the samples, and returns what changed. A formula comes after
+// its inputs, so one pass is enough, and no status passes through a wrong value on the way.
+fn settle(catalog: Catalog, samples: [Sample?], edit statuses: [Status]) -> List<Change> {
+  var changes = List<Change>()
+  for id in catalog.order {
+    position = catalog.position_of(id)
+    parameter = catalog.parameter(id)
+    previous = statuses[position]
+    current = match parameter.source {
+      :sensor(max_age) => status_of_sample(samples[position], max_age)
+      // A formula can only change if something before it has, which most calls never see.
+      :formula => if changes.is_empty() { previous } else { worst_input(catalog, statuses, id) }
+    }
+
+    if current != previous {
+      statuses[position] = current
+      changes.push(Change { parameter: parameter.name, previous, current })
+    }
+  }
+
+  changes
+}
+
+fn status_of_sample(latest: Sample?, max_age: Age) -> Status {
+  sample = latest else return :invalid
+  if not sample.is_valid { :invalid } else if sample.age > max_age { :stale } else { :fresh }
+}
+
+fn worst_input(catalog: Catalog, statuses: [Status], formula: ParameterId) -> Status {
+  var worst = Status.fresh
+  for input in catalog.links.rights_of(formula) {
+    status = statuses[catalog.position_of(input)]
+    if Int(status) > Int(worst) { worst = status }
+  }
+
+  worst
+}
