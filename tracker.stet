@@ -54,6 +54,15 @@ pub fn Tracker.record(edit self, id: ParameterId, sample: Sample) -> List<Change
   settle(@catalog, @samples, edit @statuses)
 }
 
+// Makes every sample older by `elapsed`.
+pub fn Tracker.advance(edit self, elapsed: Age) -> List<Change> {
+  for edit latest in @samples {
+    if edit latest is some(sample) { sample.age += elapsed }
+  }
+
+  settle(@catalog, @samples, edit @statuses)
+}
+
 // Brings the statuses into line with the samples, and returns what changed. A formula comes after
 // its inputs, so one pass is enough, and no status passes through a wrong value on the way.
 fn settle(catalog: Catalog, samples: [Sample?], edit statuses: [Status]) -> List<Change> {

@@ -64,3 +64,134 @@ test "a sample that's out of order is ignored, and of two with the same age the 
   expect tracker.sample(tracker.id("volts")) == Sample { age: 1s, is_valid: false }
   expect tracker.feed("volts", age: 1s) == "volts invalid>fresh"
 }
+
+fn Tracker.wait(edit self, time: Age) -> Text { describe(@advance(time)) }
+
+test "a sample is fresh at its maximum age, and just after that all downstream is stale" {
+  var tracker = fresh_power_system()
+  expect tracker.wait(2s) == ""
+  expect tracker.wait(1us) == "volts fresh>stale, power fresh>stale, margin fresh>stale"
+  expect tracker.wait(3s) == "amps fresh>stale"
+}
+
+test "a formula stays stale until its last stale input has a new sample" {
+  var tracker = fresh_power_system()
+  _ = tracker.wait(10s)
+  expect tracker.feed("volts") == "volts stale>fresh"
+  expect tracker.feed("amps") == "amps stale>fresh, power stale>fresh"
+  expect tracker.feed("load") == "load stale>fresh, margin stale>fresh"
+}
+
+test "the age that a sample arrived with counts toward its maximum" {
+  var tracker = power_system()
+  _ = tracker.feed("load", age: 8s)
+  expect tracker.wait(2s) == "load fresh>stale"
+}
+
+test "an age doesn't wrap around, however long the silence" {
+  longest = 1us * (1 << 60)
+  var tracker = power_system()
+  _ = tracker.feed("load", age: longest)
+  expect tracker.wait(longest) == ""
+  expect tracker.sample(tracker.id("load"))?.age == longest
+}
+
+// ## A model, written from the spec
+// It keeps every sample with the second when it was measured, and works each status out from
+// nothing.
+
+type Seconds = Int where 0 <= it <= 3
+type Pick = Int where 0 <= it <= 11
+
+type Step = wait(Seconds) | feed(sensor: Pick, age: Seconds, is_valid: Bool)
+data Measurement { name: Text, second: Int, is_valid: Bool }
+
+type Model {
+  raw_parameters: List<RawParameter>,
+  formulas: List<Formula>,
+  now: Int = 0,
+  history: List<Measurement> = [],
+}
+
+// Each formula picks its inputs from the parameters that were made before it, so there's no cycle.
+// It's then listed ahead of them.
+fn Model.new(max_ages: [Seconds; 3], wiring: [(Pick, List<Pick>)]) -> Model {
+  raw_parameters = List.filled_by(3, i => RawParameter { name: "p{i}", max_age: max_ages[i] * 1s })
+  var formulas = List<Formula>()
+  for at, (first, others) in wiring {
+    inputs = ([first] + others).map(pick => "p{pick % (3 + at)}")
+    formulas.insert(0, Formula { name: "p{3 + at}", inputs })
+  }
+
+  Model { raw_parameters, formulas }
+}
+
+fn Model.names(self) -> List<Text> {
+  @raw_parameters.map(raw => raw.name) + @formulas.map(formula => formula.name)
+}
+
+fn Model.newest(self, name: Str) -> Measurement? {
+  @history.filter(sample => sample.name == name).sorted_by(sample => sample.second).last()
+}
+
+fn Model.statuses(self) -> Map<Text, Status> {
+  var statuses = Map<Text, Status>()
+  for raw in @raw_parameters {
+    statuses[raw.name] = match @newest(raw.name) {
+      some(sample) if sample.is_valid and (@now - sample.second) * 1s <= raw.max_age => :fresh
+      some(sample) if sample.is_valid => :stale
+      else => :invalid
+    }
+  }
+
+  for formula in @formulas.reversed() {
+    inputs = formula.inputs.map(input => statuses[input])
+    statuses[formula.name] = if inputs.has(:invalid) {
+      :invalid
+    } else if inputs.has(:stale) {
+      :stale
+    } else {
+      :fresh
+    }
+  }
+
+  statuses
+}
+
+test "the statuses, the ages and the reported changes all agree with a model" (
+  max_ages: [Seconds; 3],
+  wiring: List<(Pick, List<Pick>)>,
+  steps: List<Step>,
+) {
+  var model = Model(max_ages, wiring)
+  var tracker = Tracker(Catalog.load(model.raw_parameters, model.formulas))
+
+  // What an operator sees, who only follows the changes.
+  var display = Map.of(model.names(), name => (name, Status.invalid))
+  for step in steps {
+    changes = match step {
+      :wait(seconds) => {
+        model.now += seconds
+        tracker.advance(seconds * 1s)
+      }
+      :feed(sensor, age, is_valid) => {
+        name = "p{sensor % 3}"
+        model.history.push(Measurement { name, second: model.now - age, is_valid })
+        tracker.record(tracker.id(name), Sample { age: age * 1s, is_valid })
+      }
+    }
+
+    expect Set.of(changes.map(change => change.parameter)).size == changes.size
+    for change in changes {
+      expect display[change.parameter] == change.previous and change.previous != change.current
+      display[change.parameter] = change.current
+    }
+
+    expect display == model.statuses()
+    for name, status in display {
+      id = tracker.id(name)
+      expect tracker.status(id) == status
+      expect tracker.sample(id)?.age == model.newest(name).map(it => (model.now - it.second) * 1s)
+    }
+  }
+}
