@@ -1,1 +1,75 @@
 // Tells ground software which telemetry parameters are fresh, stale or invalid.
+
+import ./catalog { Age, Catalog, Formula, LoadError, ParameterId, RawParameter }
+import ./tracker { Change, Sample, Status, Tracker }
+
+// Why a name can't be used. The call that fails changes nothing.
+pub type NameError =
+  // No parameter has this name.
+  | unknown(Text)
+  // This is a formula, and only a raw parameter has samples.
+  | not_raw(Text)
+
+NameError is Shown {
+  fn text(self) -> Text {
+    match self {
+      :unknown(name) => "no parameter is named {name}"
+      :not_raw(name) => "{name} is a formula, so it has no samples"
+    }
+  }
+}
+
+// Keeps the status of every parameter. A status only changes in a call that returns the change.
+pub type Monitor {
+  tracker: Tracker,
+  // The samples' ages are as of this time. Setting the wall clock doesn't affect them.
+  aged_at: MonotonicTime,
+}
+
+// Checks and loads the parameters, which all start out invalid. Formulas may be in any order.
+export fn Monitor.load(raw_parameters: [RawParameter], formulas: [Formula]) -> Monitor
+    fails LoadError {
+  Monitor { tracker: Tracker(Catalog.load(raw_parameters, formulas)), aged_at: Clock.monotonic() }
+}
+
+// Feeds in a raw parameter's sample, which is ignored if a newer one has arrived already.
+//
+// It first ages all the samples, so that a formula can't turn fresh on an input that has expired
+// unnoticed. It returns the changes that this makes, and then those that the new sample makes.
+export fn Monitor.feed(edit self, name: Str, sample: Sample) -> List<Change> fails NameError {
+  id = @find_raw(name)
+  expired = @catch_up()
+  expired + @tracker.record(id, sample)
+}
+
+// Returns a parameter's status, as it was last reported.
+export fn Monitor.status(self, name: Str) -> Status fails NameError { @tracker.status(@find(name)) }
+
+// Returns how old a raw parameter's latest sample was when the samples were last aged, or none if
+// it has had none.
+export fn Monitor.age(self, name: Str) -> Age? fails NameError {
+  @tracker.sample(@find_raw(name))?.age
+}
+
+// Returns every parameter's name and status, with each formula after its inputs.
+export fn Monitor.statuses(self) -> List<(Text, Status)> {
+  @tracker.catalog.order.map(id => (@tracker.catalog.parameter(id).name, @tracker.status(id)))
+}
+
+fn Monitor.find(self, name: Str) -> ParameterId fails NameError {
+  @tracker.catalog.find(name) else fail :unknown(name)
+}
+
+fn Monitor.find_raw(self, name: Str) -> ParameterId fails NameError {
+  id = @find(name)
+  if not @tracker.catalog.is_raw(id) { fail :not_raw(name) }
+  id
+}
+
+// Ages the samples by the time that has passed since they were last aged.
+fn Monitor.catch_up(edit self) -> List<Change> {
+  now = Clock.monotonic()
+  elapsed = Age.of(now - @aged_at) else panic("the monotonic clock never goes back")
+  @aged_at = now
+  @tracker.advance(elapsed)
+}

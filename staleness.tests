@@ -1,0 +1,77 @@
+import clock { FakeClock }
+import tasks
+
+const live = Sample { age: 0s, is_valid: true }
+
+fn power_monitor() -> Monitor {
+  raw_parameters = [
+    RawParameter { name: "volts", max_age: 2s },
+    RawParameter { name: "amps", max_age: 5s },
+  ]
+  Monitor.load(raw_parameters, [Formula { name: "power", inputs: ["volts", "amps"] }])
+}
+
+fn fresh_power_monitor() -> Monitor {
+  var monitor = power_monitor()
+  for name in ["volts", "amps"] { _ = monitor.feed(name, live) }
+  monitor
+}
+
+fn describe(changes: [Change]) -> Text {
+  changes.map(change => "{change.parameter} {change.current.name}").join(", ")
+}
+
+fn pass(time: Duration) { expect tasks.sleep(time) is :woke }
+
+test "statuses and ages are read by name" {
+  var monitor = power_monitor()
+  expect describe(monitor.feed("volts", Sample { age: 1s, is_valid: true })) == "volts fresh"
+  expect monitor.status("volts") == :fresh and monitor.status("power") == :invalid
+  expect monitor.age("volts") == 1s and monitor.age("amps") is none
+  expect monitor.statuses() == [("volts", :fresh), ("amps", :invalid), ("power", :invalid)]
+}
+
+test "a formula doesn't turn fresh on an input that expired unnoticed" {
+  var monitor = power_monitor()
+  _ = monitor.feed("volts", live)
+  pass(3s)
+  expect describe(monitor.feed("amps", live)) == "volts stale, amps fresh, power stale"
+}
+
+test "a gap is reported even if the sample that ends it is the first to notice" {
+  var monitor = fresh_power_monitor()
+  pass(3s)
+  expect describe(monitor.feed("volts", live))
+    == "volts stale, power stale, volts fresh, power fresh"
+}
+
+test "a delayed sample is compared with the age that the latest has now" {
+  var monitor = fresh_power_monitor()
+  pass(4s)
+  _ = monitor.feed("amps", Sample { age: 5s, is_valid: false })
+  expect monitor.status("amps") == :fresh
+  _ = monitor.feed("amps", Sample { age: 3s, is_valid: false })
+  expect monitor.status("amps") == :invalid and monitor.age("amps") == 3s
+}
+
+test "a bad name is refused, and no change is lost with it" {
+  var monitor = fresh_power_monitor()
+  pass(3s)
+  expect monitor.feed("watts", live) fails :unknown("watts")
+  expect monitor.feed("power", live) fails :not_raw("power")
+  expect monitor.status("watts") fails :unknown("watts")
+  expect monitor.age("power") fails :not_raw("power")
+  expect describe(monitor.feed("amps", live)) == "volts stale, power stale"
+}
+
+test "each error names the parameter" {
+  expect "{NameError.unknown("watts")}" == "no parameter is named watts"
+  expect "{NameError.not_raw("power")}" == "power is a formula, so it has no samples"
+}
+
+test "setting the wall clock doesn't affect an age" with Clock = FakeClock.new() {
+  var monitor = fresh_power_monitor()
+  Clock.jump_after(1s, each(-1h, 1h))
+  pass(3s)
+  expect describe(monitor.feed("amps", live)) == "volts stale, power stale"
+}
