@@ -1,0 +1,110 @@
+//! Calls the built library, on the real clock. No test needs the machine to be quick.
+use std::{sync::Mutex, thread, time::Duration};
+use stet_staleness::stet::{Error, Micros};
+use stet_staleness::Status::{Fresh, Invalid, Stale};
+use stet_staleness::{
+    Change, Formula, LoadError, Monitor, NameError, RawParameter, Sample, Status,
+};
+
+const HOUR: Micros = Micros::from_secs(3600);
+const LIVE: Sample = Sample { age: Micros(0), is_valid: true };
+const BAD: Sample = Sample { age: Micros(0), is_valid: false };
+
+fn raw(name: &str, max_age: Micros) -> RawParameter {
+    RawParameter { name: name.into(), max_age }
+}
+
+fn formula(name: &str, inputs: &[&str]) -> Formula {
+    Formula { name: name.into(), inputs: inputs.iter().map(|&input| input.into()).collect() }
+}
+
+fn change(parameter: &str, previous: Status, current: Status) -> Change {
+    Change { parameter: parameter.into(), previous, current }
+}
+
+fn load(raw_parameters: &[RawParameter], formulas: &[Formula]) -> Monitor {
+    Monitor::load(raw_parameters, formulas).unwrap()
+}
+
+#[test]
+fn samples_and_changes_cross_over() {
+    let raw_parameters = [raw("volts", HOUR), raw("amps", HOUR)];
+    let mut monitor = load(&raw_parameters, &[formula("power", &["volts", "amps"])]);
+    assert_eq!(monitor.feed("volts", &LIVE).unwrap(), [change("volts", Invalid, Fresh)]);
+
+    let played_back = Sample { age: Micros::from_secs(7200), is_valid: true };
+    assert_eq!(
+        monitor.feed("amps", &played_back).unwrap(),
+        [change("amps", Invalid, Stale), change("power", Invalid, Stale)]
+    );
+    assert_eq!(monitor.age("amps").unwrap(), Some(played_back.age));
+    assert_eq!(monitor.status("power").unwrap(), Stale);
+}
+
+#[test]
+fn a_cycle_is_rejected_with_its_names() {
+    let error = Monitor::load(&[], &[formula("a", &["b"]), formula("b", &["a"])]).unwrap_err();
+    assert!(matches!(&error, Error::Failed(LoadError::Cycle(names)) if names == &["a", "b"]));
+    assert_eq!(error.to_string(), "these formulas form a cycle: a -> b -> a");
+}
+
+#[test]
+fn a_bad_argument_is_refused_and_the_monitor_carries_on() {
+    assert!(matches!(Monitor::load(&[raw("volts", Micros(-1))], &[]), Err(Error::Call(_))));
+
+    let mut monitor = load(&[raw("volts", HOUR)], &[]);
+    let from_the_future = Sample { age: Micros(-1), is_valid: true };
+    assert!(matches!(monitor.feed("volts", &from_the_future), Err(Error::Call(_))));
+    assert!(matches!(monitor.feed("watts", &LIVE), Err(Error::Failed(NameError::Unknown(_)))));
+    assert_eq!(monitor.feed("volts", &LIVE).unwrap(), [change("volts", Invalid, Fresh)]);
+}
+
+#[test]
+fn an_age_keeps_growing_when_the_monitor_moves_between_threads() {
+    let mut monitor = load(&[raw("volts", HOUR), raw("amps", HOUR)], &[]);
+    monitor.feed("volts", &LIVE).unwrap();
+    thread::sleep(Duration::from_millis(50));
+    let age = thread::spawn(move || {
+        monitor.feed("amps", &LIVE).unwrap();
+        monitor.age("volts").unwrap().unwrap()
+    });
+    assert!(age.join().unwrap() >= Micros::from_millis(50));
+}
+
+#[test]
+fn threads_that_feed_at_once_are_told_one_unbroken_history() {
+    let names = ["a", "b", "c", "d"];
+    let monitor = load(&names.map(|name| raw(name, HOUR)), &[formula("sum", &names)]);
+    let shared = Mutex::new((monitor, Vec::new()));
+    thread::scope(|scope| {
+        for name in names {
+            let shared = &shared;
+            scope.spawn(move || {
+                for round in 0..1000 {
+                    let (monitor, history) = &mut *shared.lock().unwrap();
+                    let sample = if round % 2 == 0 { BAD } else { LIVE };
+                    history.extend(monitor.feed(name, &sample).unwrap());
+                }
+            });
+        }
+    });
+
+    let (_, history) = shared.into_inner().unwrap();
+    for name in ["a", "b", "c", "d", "sum"] {
+        let mut shown = Invalid;
+        for change in history.iter().filter(|change| change.parameter == name) {
+            assert_eq!(change.previous, shown);
+            shown = change.current;
+        }
+        assert_eq!(shown, Fresh);
+    }
+}
+
+#[test]
+fn one_sensor_taints_a_chain_of_100_000_formulas() {
+    let link = |n: usize| formula(&format!("p{n}"), &[&format!("p{}", n - 1)]);
+    let chain: Vec<_> = (1..=100_000).rev().map(link).collect();
+    let mut monitor = load(&[raw("p0", HOUR)], &chain);
+    assert_eq!(monitor.feed("p0", &LIVE).unwrap().len(), 100_001);
+    assert_eq!(monitor.feed("p0", &BAD).unwrap().last(), Some(&change("p100000", Fresh, Invalid)));
+}
