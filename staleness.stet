@@ -1,7 +1,10 @@
 // Tells ground software which telemetry parameters are fresh, stale or invalid.
 
+import tasks
 import ./catalog { Age, Catalog, Formula, LoadError, ParameterId, RawParameter }
 import ./tracker { Change, Sample, Status, Tracker }
+
+pub type Period = Duration where it > 0s, "the timer's period has to be positive"
 
 // Why a name can't be used. The call that fails changes nothing.
 pub type NameError =
@@ -24,12 +27,34 @@ pub type Monitor {
   tracker: Tracker,
   // The samples' ages are as of this time. Setting the wall clock doesn't affect them.
   aged_at: MonotonicTime,
+  period: Period,
+  // It's kept here so that a tick that's canceled and begun again is due at the same time.
+  next_tick: MonotonicTime,
 }
 
 // Checks and loads the parameters, which all start out invalid. Formulas may be in any order.
-export fn Monitor.load(raw_parameters: [RawParameter], formulas: [Formula]) -> Monitor
-    fails LoadError {
-  Monitor { tracker: Tracker(Catalog.load(raw_parameters, formulas)), aged_at: Clock.monotonic() }
+// `period` is the time between the timer's ticks.
+export fn Monitor.load(
+  raw_parameters: [RawParameter],
+  formulas: [Formula],
+  period: Period,
+) -> Monitor fails LoadError {
+  tracker = Tracker(Catalog.load(raw_parameters, formulas))
+  now = Clock.monotonic()
+  Monitor { tracker, aged_at: now, period, next_tick: now + period }
+}
+
+// Sleeps until the timer's next tick, ages the samples, and returns the changes. Call it in a loop.
+//
+// To feed in a sample while it's asleep, drop its future, as `select!` does. That changes nothing,
+// and doesn't put the tick off.
+export fn Monitor.tick(edit self) waits -> List<Change> {
+  remaining = @next_tick - Clock.monotonic()
+  if remaining > 0s and tasks.sleep(remaining) is not :woke { return [] }
+
+  changes = @catch_up()
+  @next_tick = @aged_at + @period
+  changes
 }
 
 // Feeds in a raw parameter's sample, which is ignored if a newer one has arrived already.

@@ -1,4 +1,5 @@
 import clock { FakeClock }
+import sim
 import tasks
 
 const live = Sample { age: 0s, is_valid: true }
@@ -8,7 +9,7 @@ fn power_monitor() -> Monitor {
     RawParameter { name: "volts", max_age: 2s },
     RawParameter { name: "amps", max_age: 5s },
   ]
-  Monitor.load(raw_parameters, [Formula { name: "power", inputs: ["volts", "amps"] }])
+  Monitor.load(raw_parameters, [Formula { name: "power", inputs: ["volts", "amps"] }], 1s)
 }
 
 fn fresh_power_monitor() -> Monitor {
@@ -74,4 +75,49 @@ test "setting the wall clock doesn't affect an age" with Clock = FakeClock.new()
   Clock.jump_after(1s, each(-1h, 1h))
   pass(3s)
   expect describe(monitor.feed("amps", live)) == "volts stale, power stale"
+}
+
+test "the timer notices a silent sensor, at the first tick past its maximum age" {
+  var monitor = fresh_power_monitor()
+  start = Clock.monotonic()
+  reports = List.filled_by(6, _ => describe(monitor.tick()))
+  expect reports == ["", "", "volts stale, power stale", "", "", "amps stale"]
+  expect Clock.monotonic() - start == 6s and monitor.age("volts") == 6s
+}
+
+test "a tick that's overdue doesn't sleep, and the ticks that were missed aren't made up" {
+  var monitor = fresh_power_monitor()
+  pass(1m)
+  start = Clock.monotonic()
+  expect describe(monitor.tick()) == "volts stale, amps stale, power stale"
+  expect Clock.monotonic() == start
+  expect monitor.tick().is_empty() and Clock.monotonic() == start + 1s
+}
+
+test "a tick that's cut short changes nothing, and isn't put off" {
+  var monitor = fresh_power_monitor()
+  _ = [monitor.tick(), monitor.tick()]
+  start = Clock.monotonic()
+  for _ in 0..3 {
+    expect tasks.limit_waits(300ms, () => monitor.tick()).is_empty()
+  }
+
+  expect monitor.status("volts") == :fresh
+  expect describe(monitor.tick()) == "volts stale, power stale"
+  expect Clock.monotonic() == start + 1s
+}
+
+test "however late the timer wakes or is cut short, each change is reported once" {
+  var monitor = fresh_power_monitor()
+  var changes = List<Change>()
+  simulate(() => {
+    for _ in 0..4 {
+      changes += tasks.limit_waits(500ms * Sim.below(4), () => monitor.tick())
+    }
+  })
+
+  pass(6s)
+  changes += monitor.tick()
+  expect changes.map(change => change.parameter).sorted() == ["amps", "power", "volts"]
+  expect changes.all(change => change.previous == :fresh and change.current == :stale)
 }

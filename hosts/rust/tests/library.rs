@@ -1,12 +1,20 @@
 //! Calls the built library, on the real clock. No test needs the machine to be quick.
-use std::{sync::Mutex, thread, time::Duration};
-use stet_staleness::stet::{Error, Micros};
+use std::future::{poll_fn, Future};
+use std::{
+    pin::pin,
+    sync::Mutex,
+    task::Poll,
+    thread,
+    time::{Duration, Instant},
+};
+use stet_staleness::stet::{block_on, Error, Micros};
 use stet_staleness::Status::{Fresh, Invalid, Stale};
 use stet_staleness::{
     Change, Formula, LoadError, Monitor, NameError, RawParameter, Sample, Status,
 };
 
 const HOUR: Micros = Micros::from_secs(3600);
+const PERIOD: Micros = Micros::from_millis(20);
 const LIVE: Sample = Sample { age: Micros(0), is_valid: true };
 const BAD: Sample = Sample { age: Micros(0), is_valid: false };
 
@@ -23,7 +31,7 @@ fn change(parameter: &str, previous: Status, current: Status) -> Change {
 }
 
 fn load(raw_parameters: &[RawParameter], formulas: &[Formula]) -> Monitor {
-    Monitor::load(raw_parameters, formulas).unwrap()
+    Monitor::load(raw_parameters, formulas, PERIOD).unwrap()
 }
 
 #[test]
@@ -43,14 +51,16 @@ fn samples_and_changes_cross_over() {
 
 #[test]
 fn a_cycle_is_rejected_with_its_names() {
-    let error = Monitor::load(&[], &[formula("a", &["b"]), formula("b", &["a"])]).unwrap_err();
+    let error =
+        Monitor::load(&[], &[formula("a", &["b"]), formula("b", &["a"])], PERIOD).unwrap_err();
     assert!(matches!(&error, Error::Failed(LoadError::Cycle(names)) if names == &["a", "b"]));
     assert_eq!(error.to_string(), "these formulas form a cycle: a -> b -> a");
 }
 
 #[test]
 fn a_bad_argument_is_refused_and_the_monitor_carries_on() {
-    assert!(matches!(Monitor::load(&[raw("volts", Micros(-1))], &[]), Err(Error::Call(_))));
+    assert!(matches!(Monitor::load(&[raw("volts", Micros(-1))], &[], PERIOD), Err(Error::Call(_))));
+    assert!(matches!(Monitor::load(&[], &[], Micros(0)), Err(Error::Call(_))));
 
     let mut monitor = load(&[raw("volts", HOUR)], &[]);
     let from_the_future = Sample { age: Micros(-1), is_valid: true };
@@ -107,4 +117,40 @@ fn one_sensor_taints_a_chain_of_100_000_formulas() {
     let mut monitor = load(&[raw("p0", HOUR)], &chain);
     assert_eq!(monitor.feed("p0", &LIVE).unwrap().len(), 100_001);
     assert_eq!(monitor.feed("p0", &BAD).unwrap().last(), Some(&change("p100000", Fresh, Invalid)));
+}
+
+#[test]
+fn the_timer_sleeps_and_then_reports_a_silent_sensor() {
+    let start = Instant::now();
+    let mut monitor =
+        load(&[raw("volts", Micros::from_millis(1))], &[formula("power", &["volts"])]);
+    monitor.feed("volts", &LIVE).unwrap();
+    thread::sleep(Duration::from_millis(2));
+    assert_eq!(
+        block_on(monitor.tick()).unwrap(),
+        [change("volts", Fresh, Stale), change("power", Fresh, Stale)]
+    );
+    assert_eq!(block_on(monitor.tick()).unwrap(), []);
+    assert!(start.elapsed() >= Duration::from_millis(40));
+}
+
+#[test]
+fn a_tick_that_is_dropped_loses_no_change() {
+    // It's dropped while it's still asleep, and then just after its sleep has ended.
+    for pause in [2, 40] {
+        let mut monitor = load(&[raw("volts", Micros::from_millis(1))], &[]);
+        monitor.feed("volts", &LIVE).unwrap();
+        thread::sleep(Duration::from_millis(2));
+        let mut changes = Vec::new();
+        block_on(async {
+            let mut tick = pin!(monitor.tick());
+            // On a slow machine, the tick may be due already.
+            if let Poll::Ready(result) = poll_fn(|cx| Poll::Ready(tick.as_mut().poll(cx))).await {
+                changes = result.unwrap();
+            }
+            thread::sleep(Duration::from_millis(pause));
+        });
+        changes.extend(block_on(monitor.tick()).unwrap());
+        assert_eq!(changes, [change("volts", Fresh, Stale)], "after {pause} ms");
+    }
 }
