@@ -4,7 +4,8 @@
 The spec leaves these open. Each says what the library does for now.
 
 - **What makes a raw parameter invalid?** Having no sample yet, or a latest sample that the ground software marked as not valid. Age alone only makes it stale, however long the silence.
-- **Is a sample's age counted from when it was measured, or from when it arrived?** From when it was measured, so that played-back data can't look live. The caller says how old each sample is as it feeds it in, and passes 0 to count from arrival. So a new sample that's already past its maximum age leaves its parameter stale.
+- **Is a sample's age counted from when it was measured, or from when it arrived?** From when it was measured, so that played-back data can't look live. So a new sample that's already past its maximum age leaves its parameter stale. To count from arrival, the caller stamps each sample as it arrives.
+- **How far may a sample's clock be ahead of this machine's?** Not at all. A sample that's stamped in the future is refused, since it would shut out the real ones that follow it.
 - **Is a formula with no inputs a constant or a mistake?** It's rejected, since it would look fresh forever.
 - **Should the library work out the formulas' values?** It doesn't. The spec's formulas only name their inputs, so samples carry no values.
 

@@ -6,18 +6,22 @@ import ./tracker { Change, Sample, Status, Tracker }
 
 pub type Period = Duration where it > 0s, "the timer's period has to be positive"
 
-// Why a name can't be used. The call that fails changes nothing.
-pub type NameError =
+// Why a sample or a question was refused. The call that fails changes nothing.
+pub type Refusal =
   // No parameter has this name.
   | unknown(Text)
   // This is a formula, and only a raw parameter has samples.
   | not_raw(Text)
+  // This parameter's sample is stamped later than the wall clock's time. If it were kept, every
+  // real sample would be ignored as older until then.
+  | from_the_future(Text)
 
-NameError is Shown {
+Refusal is Shown {
   fn text(self) -> Text {
     match self {
       :unknown(name) => "no parameter is named {name}"
       :not_raw(name) => "{name} is a formula, so it has no samples"
+      :from_the_future(name) => "a sample of {name} is stamped with a time in the future"
     }
   }
 }
@@ -57,23 +61,25 @@ export fn Monitor.tick(edit self) waits -> List<Change> {
   changes
 }
 
-// Feeds in a raw parameter's sample, which is ignored if a newer one has arrived already.
+// Feeds in a raw parameter's sample, which replaces the one before it only if it was measured
+// later.
 //
 // It first ages all the samples, so that a formula can't turn fresh on an input that has expired
 // unnoticed. It returns the changes that this makes, and then those that the new sample makes.
-export fn Monitor.feed(edit self, name: Str, sample: Sample) -> List<Change> fails NameError {
+export fn Monitor.feed(edit self, name: Str, sample: Sample) -> List<Change> fails Refusal {
   id = @find_raw(name)
+  age = Age.of(Clock.now() - sample.measured_at) else fail :from_the_future(name)
   expired = @catch_up()
-  expired + @tracker.record(id, sample)
+  expired + @tracker.record(id, sample, age)
 }
 
 // Returns a parameter's status, as it was last reported.
-export fn Monitor.status(self, name: Str) -> Status fails NameError { @tracker.status(@find(name)) }
+export fn Monitor.status(self, name: Str) -> Status fails Refusal { @tracker.status(@find(name)) }
 
 // Returns how old a raw parameter's latest sample was when the samples were last aged, or none if
 // it has had none.
-export fn Monitor.age(self, name: Str) -> Age? fails NameError {
-  @tracker.sample(@find_raw(name))?.age
+export fn Monitor.age(self, name: Str) -> Age? fails Refusal {
+  @tracker.latest(@find_raw(name))?.age
 }
 
 // Returns every parameter's name and status, with each formula after its inputs.
@@ -81,11 +87,11 @@ export fn Monitor.statuses(self) -> List<(Text, Status)> {
   @tracker.catalog.order.map(id => (@tracker.catalog.parameter(id).name, @tracker.status(id)))
 }
 
-fn Monitor.find(self, name: Str) -> ParameterId fails NameError {
+fn Monitor.find(self, name: Str) -> ParameterId fails Refusal {
   @tracker.catalog.find(name) else fail :unknown(name)
 }
 
-fn Monitor.find_raw(self, name: Str) -> ParameterId fails NameError {
+fn Monitor.find_raw(self, name: Str) -> ParameterId fails Refusal {
   id = @find(name)
   if not @tracker.catalog.is_raw(id) { fail :not_raw(name) }
   id

@@ -2,7 +2,11 @@ import clock { FakeClock }
 import sim
 import tasks
 
-const live = Sample { age: 0s, is_valid: true }
+fn measured(ago: Duration, is_valid: Bool = true) -> Sample {
+  Sample { measured_at: Clock.now() - ago, is_valid }
+}
+
+fn live() -> Sample { measured(0s) }
 
 fn power_monitor() -> Monitor {
   raw_parameters = [
@@ -14,7 +18,7 @@ fn power_monitor() -> Monitor {
 
 fn fresh_power_monitor() -> Monitor {
   var monitor = power_monitor()
-  for name in ["volts", "amps"] { _ = monitor.feed(name, live) }
+  for name in ["volts", "amps"] { _ = monitor.feed(name, live()) }
   monitor
 }
 
@@ -26,7 +30,7 @@ fn pass(time: Duration) { expect tasks.sleep(time) is :woke }
 
 test "statuses and ages are read by name" {
   var monitor = power_monitor()
-  expect describe(monitor.feed("volts", Sample { age: 1s, is_valid: true })) == "volts fresh"
+  expect describe(monitor.feed("volts", measured(1s))) == "volts fresh"
   expect monitor.status("volts") == :fresh and monitor.status("power") == :invalid
   expect monitor.age("volts") == 1s and monitor.age("amps") is none
   expect monitor.statuses() == [("volts", :fresh), ("amps", :invalid), ("power", :invalid)]
@@ -34,47 +38,58 @@ test "statuses and ages are read by name" {
 
 test "a formula doesn't turn fresh on an input that expired unnoticed" {
   var monitor = power_monitor()
-  _ = monitor.feed("volts", live)
+  _ = monitor.feed("volts", live())
   pass(3s)
-  expect describe(monitor.feed("amps", live)) == "volts stale, amps fresh, power stale"
+  expect describe(monitor.feed("amps", live())) == "volts stale, amps fresh, power stale"
 }
 
 test "a gap is reported even if the sample that ends it is the first to notice" {
   var monitor = fresh_power_monitor()
   pass(3s)
-  expect describe(monitor.feed("volts", live))
+  expect describe(monitor.feed("volts", live()))
     == "volts stale, power stale, volts fresh, power fresh"
 }
 
-test "a delayed sample is compared with the age that the latest has now" {
+test "a delayed sample counts only if it was measured after the latest" {
   var monitor = fresh_power_monitor()
   pass(4s)
-  _ = monitor.feed("amps", Sample { age: 5s, is_valid: false })
+  _ = monitor.feed("amps", measured(5s, is_valid: false))
   expect monitor.status("amps") == :fresh
-  _ = monitor.feed("amps", Sample { age: 3s, is_valid: false })
+  _ = monitor.feed("amps", measured(3s, is_valid: false))
   expect monitor.status("amps") == :invalid and monitor.age("amps") == 3s
 }
 
-test "a bad name is refused, and no change is lost with it" {
+test "a bad name or time is refused, and no change is lost with it" {
   var monitor = fresh_power_monitor()
   pass(3s)
-  expect monitor.feed("watts", live) fails :unknown("watts")
-  expect monitor.feed("power", live) fails :not_raw("power")
+  expect monitor.feed("watts", live()) fails :unknown("watts")
+  expect monitor.feed("power", live()) fails :not_raw("power")
+  expect monitor.feed("volts", measured(each(-1us, -24h * 365))) fails :from_the_future("volts")
   expect monitor.status("watts") fails :unknown("watts")
   expect monitor.age("power") fails :not_raw("power")
-  expect describe(monitor.feed("amps", live)) == "volts stale, power stale"
+  expect describe(monitor.feed("amps", live())) == "volts stale, power stale"
 }
 
 test "each error names the parameter" {
-  expect "{NameError.unknown("watts")}" == "no parameter is named watts"
-  expect "{NameError.not_raw("power")}" == "power is a formula, so it has no samples"
+  expect "{Refusal.unknown("watts")}" == "no parameter is named watts"
+  expect "{Refusal.not_raw("power")}" == "power is a formula, so it has no samples"
+  expect "{Refusal.from_the_future("x")}" == "a sample of x is stamped with a time in the future"
 }
 
 test "setting the wall clock doesn't affect an age" with Clock = FakeClock.new() {
   var monitor = fresh_power_monitor()
   Clock.jump_after(1s, each(-1h, 1h))
   pass(3s)
-  expect describe(monitor.feed("amps", live)) == "volts stale, power stale"
+  expect describe(monitor.feed("amps", live())) == "volts stale, power stale"
+}
+
+test "a sensor that repeats one sample goes stale" {
+  var monitor = fresh_power_monitor()
+  stuck = live()
+  pass(2s)
+  expect monitor.feed("volts", stuck).is_empty()
+  pass(1s)
+  expect describe(monitor.feed("volts", stuck)) == "volts stale, power stale"
 }
 
 test "the timer notices a silent sensor, at the first tick past its maximum age" {

@@ -14,17 +14,20 @@ pub type Status =
 
 // What matters about a measurement, apart from its value.
 pub data Sample {
-  // How long ago it was measured.
-  age: Age,
+  // When it was measured, which may be well before it arrives.
+  measured_at: Moment,
   // False if it can't be used, as when it failed a range or quality check.
   is_valid: Bool,
 }
+
+// A raw parameter's latest sample, and how old it is by now.
+pub data Latest { sample: Sample, age: Age }
 
 // A parameter's status went from `previous` to `current`.
 pub data Change { parameter: Text, previous: Status, current: Status }
 
 // Both lists are indexed by a parameter's position in the catalog.
-pub type Tracker { pub readonly catalog: Catalog, samples: List<Sample?>, statuses: List<Status> }
+pub type Tracker { pub readonly catalog: Catalog, samples: List<Latest?>, statuses: List<Status> }
 
 // Every parameter starts out invalid, since no sensor has reported yet.
 pub fn Tracker.new(take catalog: Catalog) -> Tracker {
@@ -38,34 +41,45 @@ pub fn Tracker.status(self, id: ParameterId) -> Status {
   @statuses[@catalog.position_of(id)]
 }
 
-// Returns a raw parameter's latest sample, with the age that it has now.
-pub fn Tracker.sample(self, id: ParameterId) -> Sample? {
+pub fn Tracker.latest(self, id: ParameterId) -> Latest? {
   require @catalog.has(id)
 
   @samples[@catalog.position_of(id)]
 }
 
-// Makes this a raw parameter's latest sample, unless it already has a newer one.
-pub fn Tracker.record(edit self, id: ParameterId, sample: Sample) -> List<Change> {
+// Makes this a raw parameter's latest sample, if it's newer than the one that it has. `age` is how
+// old the sample is already.
+pub fn Tracker.record(edit self, id: ParameterId, sample: Sample, age: Age) -> List<Change> {
   require @catalog.has(id) and @catalog.is_raw(id)
 
-  if @sample(id) is some(latest) and latest.age < sample.age { return [] }
-  @samples[@catalog.position_of(id)] = sample
+  @samples[@catalog.position_of(id)] = newer_of(@latest(id), Latest { sample, age })
   settle(@catalog, @samples, edit @statuses)
 }
 
 // Makes every sample older by `elapsed`.
 pub fn Tracker.advance(edit self, elapsed: Age) -> List<Change> {
-  for edit latest in @samples {
-    if edit latest is some(sample) { sample.age += elapsed }
+  for edit slot in @samples {
+    if edit slot is some(latest) { latest.age += elapsed }
   }
 
   settle(@catalog, @samples, edit @statuses)
 }
 
+fn newer_of(current: Latest?, arrived: Latest) -> Latest {
+  held = current else return arrived
+  if arrived.sample.measured_at > held.sample.measured_at { return arrived }
+
+  // A second copy of a sample doesn't renew it, but one that's marked as not valid is believed.
+  if arrived.sample.measured_at == held.sample.measured_at and not arrived.sample.is_valid {
+    return Latest { ..held, sample: arrived.sample }
+  }
+
+  held
+}
+
 // Brings the statuses into line with the samples, and returns what changed. A formula comes after
 // its inputs, so one pass is enough, and no status passes through a wrong value on the way.
-fn settle(catalog: Catalog, samples: [Sample?], edit statuses: [Status]) -> List<Change> {
+fn settle(catalog: Catalog, samples: [Latest?], edit statuses: [Status]) -> List<Change> {
   var changes = List<Change>()
   for id in catalog.order {
     position = catalog.position_of(id)
@@ -86,9 +100,9 @@ fn settle(catalog: Catalog, samples: [Sample?], edit statuses: [Status]) -> List
   changes
 }
 
-fn status_of_sample(latest: Sample?, max_age: Age) -> Status {
-  sample = latest else return :invalid
-  if not sample.is_valid { :invalid } else if sample.age > max_age { :stale } else { :fresh }
+fn status_of_sample(slot: Latest?, max_age: Age) -> Status {
+  latest = slot else return :invalid
+  if not latest.sample.is_valid { :invalid } else if latest.age > max_age { :stale } else { :fresh }
 }
 
 fn worst_input(catalog: Catalog, statuses: [Status], formula: ParameterId) -> Status {

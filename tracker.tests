@@ -28,8 +28,18 @@ fn describe(changes: [Change]) -> Text {
     .join(", ")
 }
 
-fn Tracker.feed(edit self, name: Str, age: Age = 0s, is_valid: Bool = true) -> Text {
-  describe(@record(@id(name), Sample { age, is_valid }))
+// Unless it's given a second, the sample is newer than the one before it.
+fn Tracker.feed(
+  edit self,
+  name: Str,
+  age: Age = 0s,
+  is_valid: Bool = true,
+  second: Int? = none,
+) -> Text {
+  id = @id(name)
+  next = (@latest(id)?.sample.measured_at else Moment.epoch()) + 1s
+  measured_at = second.map(n => Moment.epoch() + n * 1s) else next
+  describe(@record(id, Sample { measured_at, is_valid }, age))
 }
 
 test "everything is invalid before the first sample" {
@@ -57,12 +67,20 @@ test "a sample that arrives too late is stale at once, and invalid outranks stal
   expect tracker.feed("amps") == "amps invalid>fresh, power invalid>stale"
 }
 
-test "a sample that's out of order is ignored, and of two with the same age the later wins" {
+test "a sample that's out of order is ignored, whatever age it comes with" {
   var tracker = power_system()
-  _ = tracker.feed("volts", age: 1s, is_valid: false)
-  expect tracker.feed("volts", age: 1s + 1us) == ""
-  expect tracker.sample(tracker.id("volts")) == Sample { age: 1s, is_valid: false }
-  expect tracker.feed("volts", age: 1s) == "volts invalid>fresh"
+  _ = tracker.feed("volts", age: 3s, second: 7)
+  expect tracker.feed("volts", age: each(0s, 4s), is_valid: each(true, false), second: 6) == ""
+  expect tracker.latest(tracker.id("volts"))?.age == 3s
+}
+
+test "a second copy of a sample can make it invalid, but not valid or younger" {
+  var tracker = power_system()
+  _ = tracker.feed("volts", age: 3s, second: 7)
+  expect tracker.feed("volts", second: 7) == ""
+  expect tracker.feed("volts", is_valid: false, second: 7) == "volts stale>invalid"
+  expect tracker.feed("volts", second: 7) == ""
+  expect tracker.latest(tracker.id("volts"))?.age == 3s
 }
 
 fn Tracker.wait(edit self, time: Age) -> Text { describe(@advance(time)) }
@@ -93,7 +111,7 @@ test "an age doesn't wrap around, however long the silence" {
   var tracker = power_system()
   _ = tracker.feed("load", age: longest)
   expect tracker.wait(longest) == ""
-  expect tracker.sample(tracker.id("load"))?.age == longest
+  expect tracker.latest(tracker.id("load"))?.age == longest
 }
 
 // ## A model, written from the spec
@@ -130,8 +148,12 @@ fn Model.names(self) -> List<Text> {
   @raw_parameters.map(raw => raw.name) + @formulas.map(formula => formula.name)
 }
 
+// Of two copies of a sample, one that isn't valid counts.
 fn Model.newest(self, name: Str) -> Measurement? {
-  @history.filter(sample => sample.name == name).sorted_by(sample => sample.second).last()
+  @history
+    .filter(sample => sample.name == name)
+    .sorted_by(sample => (sample.second, not sample.is_valid))
+    .last()
 }
 
 fn Model.statuses(self) -> Map<Text, Status> {
@@ -176,8 +198,9 @@ test "the statuses, the ages and the reported changes all agree with a model" (
       }
       :feed(sensor, age, is_valid) => {
         name = "p{sensor % 3}"
+        measured_at = Moment.epoch() + (model.now - age) * 1s
         model.history.push(Measurement { name, second: model.now - age, is_valid })
-        tracker.record(tracker.id(name), Sample { age: age * 1s, is_valid })
+        tracker.record(tracker.id(name), Sample { measured_at, is_valid }, age * 1s)
       }
     }
 
@@ -191,7 +214,7 @@ test "the statuses, the ages and the reported changes all agree with a model" (
     for name, status in display {
       id = tracker.id(name)
       expect tracker.status(id) == status
-      expect tracker.sample(id)?.age == model.newest(name).map(it => (model.now - it.second) * 1s)
+      expect tracker.latest(id)?.age == model.newest(name).map(it => (model.now - it.second) * 1s)
     }
   }
 }

@@ -5,18 +5,22 @@ use std::{
     sync::Mutex,
     task::Poll,
     thread,
-    time::{Duration, Instant},
+    time::{Duration, Instant, SystemTime},
 };
 use stet_staleness::stet::{block_on, Error, Micros};
 use stet_staleness::Status::{Fresh, Invalid, Stale};
-use stet_staleness::{
-    Change, Formula, LoadError, Monitor, NameError, RawParameter, Sample, Status,
-};
+use stet_staleness::{Change, Formula, LoadError, Monitor, RawParameter, Refusal, Sample, Status};
 
 const HOUR: Micros = Micros::from_secs(3600);
 const PERIOD: Micros = Micros::from_millis(20);
-const LIVE: Sample = Sample { age: Micros(0), is_valid: true };
-const BAD: Sample = Sample { age: Micros(0), is_valid: false };
+
+fn live() -> Sample {
+    Sample { measured_at: SystemTime::now(), is_valid: true }
+}
+
+fn bad() -> Sample {
+    Sample { is_valid: false, ..live() }
+}
 
 fn raw(name: &str, max_age: Micros) -> RawParameter {
     RawParameter { name: name.into(), max_age }
@@ -38,14 +42,15 @@ fn load(raw_parameters: &[RawParameter], formulas: &[Formula]) -> Monitor {
 fn samples_and_changes_cross_over() {
     let raw_parameters = [raw("volts", HOUR), raw("amps", HOUR)];
     let mut monitor = load(&raw_parameters, &[formula("power", &["volts", "amps"])]);
-    assert_eq!(monitor.feed("volts", &LIVE).unwrap(), [change("volts", Invalid, Fresh)]);
+    assert_eq!(monitor.feed("volts", &live()).unwrap(), [change("volts", Invalid, Fresh)]);
 
-    let played_back = Sample { age: Micros::from_secs(7200), is_valid: true };
+    let played_back =
+        Sample { measured_at: SystemTime::now() - Duration::from_secs(7200), ..live() };
     assert_eq!(
         monitor.feed("amps", &played_back).unwrap(),
         [change("amps", Invalid, Stale), change("power", Invalid, Stale)]
     );
-    assert_eq!(monitor.age("amps").unwrap(), Some(played_back.age));
+    assert_eq!(monitor.age("amps").unwrap().map(|age| age.0 / HOUR.0), Some(2));
     assert_eq!(monitor.status("power").unwrap(), Stale);
 }
 
@@ -63,19 +68,19 @@ fn a_bad_argument_is_refused_and_the_monitor_carries_on() {
     assert!(matches!(Monitor::load(&[], &[], Micros(0)), Err(Error::Call(_))));
 
     let mut monitor = load(&[raw("volts", HOUR)], &[]);
-    let from_the_future = Sample { age: Micros(-1), is_valid: true };
-    assert!(matches!(monitor.feed("volts", &from_the_future), Err(Error::Call(_))));
-    assert!(matches!(monitor.feed("watts", &LIVE), Err(Error::Failed(NameError::Unknown(_)))));
-    assert_eq!(monitor.feed("volts", &LIVE).unwrap(), [change("volts", Invalid, Fresh)]);
+    let early = Sample { measured_at: SystemTime::now() + Duration::from_secs(3600), ..live() };
+    assert!(matches!(monitor.feed("volts", &early), Err(Error::Failed(Refusal::FromTheFuture(_)))));
+    assert!(matches!(monitor.feed("watts", &live()), Err(Error::Failed(Refusal::Unknown(_)))));
+    assert_eq!(monitor.feed("volts", &live()).unwrap(), [change("volts", Invalid, Fresh)]);
 }
 
 #[test]
 fn an_age_keeps_growing_when_the_monitor_moves_between_threads() {
     let mut monitor = load(&[raw("volts", HOUR), raw("amps", HOUR)], &[]);
-    monitor.feed("volts", &LIVE).unwrap();
+    monitor.feed("volts", &live()).unwrap();
     thread::sleep(Duration::from_millis(50));
     let age = thread::spawn(move || {
-        monitor.feed("amps", &LIVE).unwrap();
+        monitor.feed("amps", &live()).unwrap();
         monitor.age("volts").unwrap().unwrap()
     });
     assert!(age.join().unwrap() >= Micros::from_millis(50));
@@ -85,6 +90,7 @@ fn an_age_keeps_growing_when_the_monitor_moves_between_threads() {
 fn threads_that_feed_at_once_are_told_one_unbroken_history() {
     let names = ["a", "b", "c", "d"];
     let monitor = load(&names.map(|name| raw(name, HOUR)), &[formula("sum", &names)]);
+    let start = SystemTime::now() - Duration::from_secs(1);
     let shared = Mutex::new((monitor, Vec::new()));
     thread::scope(|scope| {
         for name in names {
@@ -92,7 +98,8 @@ fn threads_that_feed_at_once_are_told_one_unbroken_history() {
             scope.spawn(move || {
                 for round in 0..1000 {
                     let (monitor, history) = &mut *shared.lock().unwrap();
-                    let sample = if round % 2 == 0 { BAD } else { LIVE };
+                    let measured_at = start + Duration::from_micros(round);
+                    let sample = Sample { measured_at, is_valid: round % 2 == 1 };
                     history.extend(monitor.feed(name, &sample).unwrap());
                 }
             });
@@ -115,8 +122,11 @@ fn one_sensor_taints_a_chain_of_100_000_formulas() {
     let link = |n: usize| formula(&format!("p{n}"), &[&format!("p{}", n - 1)]);
     let chain: Vec<_> = (1..=100_000).rev().map(link).collect();
     let mut monitor = load(&[raw("p0", HOUR)], &chain);
-    assert_eq!(monitor.feed("p0", &LIVE).unwrap().len(), 100_001);
-    assert_eq!(monitor.feed("p0", &BAD).unwrap().last(), Some(&change("p100000", Fresh, Invalid)));
+    assert_eq!(monitor.feed("p0", &live()).unwrap().len(), 100_001);
+    assert_eq!(
+        monitor.feed("p0", &bad()).unwrap().last(),
+        Some(&change("p100000", Fresh, Invalid))
+    );
 }
 
 #[test]
@@ -124,7 +134,7 @@ fn the_timer_sleeps_and_then_reports_a_silent_sensor() {
     let start = Instant::now();
     let mut monitor =
         load(&[raw("volts", Micros::from_millis(1))], &[formula("power", &["volts"])]);
-    monitor.feed("volts", &LIVE).unwrap();
+    monitor.feed("volts", &live()).unwrap();
     thread::sleep(Duration::from_millis(2));
     assert_eq!(
         block_on(monitor.tick()).unwrap(),
@@ -139,7 +149,7 @@ fn a_tick_that_is_dropped_loses_no_change() {
     // It's dropped while it's still asleep, and then just after its sleep has ended.
     for pause in [2, 40] {
         let mut monitor = load(&[raw("volts", Micros::from_millis(1))], &[]);
-        monitor.feed("volts", &LIVE).unwrap();
+        monitor.feed("volts", &live()).unwrap();
         thread::sleep(Duration::from_millis(2));
         let mut changes = Vec::new();
         block_on(async {
@@ -152,5 +162,13 @@ fn a_tick_that_is_dropped_loses_no_change() {
         });
         changes.extend(block_on(monitor.tick()).unwrap());
         assert_eq!(changes, [change("volts", Fresh, Stale)], "after {pause} ms");
+    }
+}
+
+#[test]
+fn a_sample_stamped_by_this_machine_is_never_from_the_future() {
+    let mut monitor = load(&[raw("volts", HOUR)], &[]);
+    for _ in 0..100_000 {
+        monitor.feed("volts", &live()).unwrap();
     }
 }
