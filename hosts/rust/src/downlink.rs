@@ -1,0 +1,65 @@
+//! A channel from the threads that receive telemetry to the async loop. It stands in for an async
+//! runtime's own, such as tokio's mpsc, so that this caller needs no other crate.
+use std::future::poll_fn;
+use std::sync::mpsc::{self, TryRecvError};
+use std::sync::{Arc, Mutex};
+use std::task::{Poll, Waker};
+use stet_staleness::Sample;
+
+type Message = (String, Sample);
+
+pub struct Sender {
+    // The fields are dropped in this order, so the receiver wakes to find the channel closed.
+    messages: mpsc::Sender<Message>,
+    doorbell: Doorbell,
+}
+
+pub struct Receiver {
+    messages: mpsc::Receiver<Message>,
+    waker: Arc<Mutex<Option<Waker>>>,
+}
+
+struct Doorbell(Arc<Mutex<Option<Waker>>>);
+
+pub fn channel() -> (Sender, Receiver) {
+    let (sender, receiver) = mpsc::channel();
+    let waker = Arc::new(Mutex::new(None));
+    let doorbell = Doorbell(waker.clone());
+    (Sender { messages: sender, doorbell }, Receiver { messages: receiver, waker })
+}
+
+impl Sender {
+    pub fn send(&self, name: &str, sample: Sample) {
+        self.messages.send((name.into(), sample)).expect("the ground station has stopped");
+        self.doorbell.ring();
+    }
+}
+
+impl Receiver {
+    /// Waits for the next sample, or returns `None` once the sender has gone.
+    pub async fn receive(&mut self) -> Option<Message> {
+        poll_fn(|context| {
+            *self.waker.lock().unwrap() = Some(context.waker().clone());
+            match self.messages.try_recv() {
+                Ok(message) => Poll::Ready(Some(message)),
+                Err(TryRecvError::Disconnected) => Poll::Ready(None),
+                Err(TryRecvError::Empty) => Poll::Pending,
+            }
+        })
+        .await
+    }
+}
+
+impl Doorbell {
+    fn ring(&self) {
+        if let Some(waker) = self.0.lock().unwrap().take() {
+            waker.wake();
+        }
+    }
+}
+
+impl Drop for Doorbell {
+    fn drop(&mut self) {
+        self.ring();
+    }
+}

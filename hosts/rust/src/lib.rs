@@ -1,0 +1,47 @@
+//! A ground station's main loop, which feeds in samples as they arrive and runs the aging timer
+//! in between.
+pub mod downlink;
+
+use std::future::{poll_fn, Future};
+use std::{pin::pin, task::Poll};
+use stet_staleness::stet::{CallError, Error};
+use stet_staleness::{Change, Monitor};
+
+/// Passes every change of status to `report`, until the downlink closes.
+pub async fn watch(
+    monitor: &mut Monitor,
+    mut downlink: downlink::Receiver,
+    mut report: impl FnMut(Change),
+) -> Result<(), CallError> {
+    loop {
+        // The timer goes first, so that a flood of samples that are refused can't hold it off.
+        let changes = match select(monitor.tick(), downlink.receive()).await {
+            Either::First(changes) => changes?,
+            Either::Second(None) => return Ok(()),
+            Either::Second(Some((name, sample))) => match monitor.feed(&name, &sample) {
+                Ok(changes) => changes,
+                Err(Error::Failed(refusal)) => {
+                    eprintln!("dropped a sample: {refusal}");
+                    continue;
+                }
+                Err(Error::Call(error)) => return Err(error),
+            },
+        };
+        changes.into_iter().for_each(&mut report);
+    }
+}
+
+enum Either<A, B> {
+    First(A),
+    Second(B),
+}
+
+/// Waits for whichever future is ready first, and drops the other, as tokio's `select!` does.
+async fn select<A: Future, B: Future>(first: A, second: B) -> Either<A::Output, B::Output> {
+    let (mut first, mut second) = (pin!(first), pin!(second));
+    poll_fn(|context| match first.as_mut().poll(context) {
+        Poll::Ready(output) => Poll::Ready(Either::First(output)),
+        Poll::Pending => second.as_mut().poll(context).map(Either::Second),
+    })
+    .await
+}

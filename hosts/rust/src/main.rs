@@ -1,0 +1,51 @@
+//! Watches a simulated pass, in which the star tracker drops out, the current sensor glitches and
+//! the spacecraft finally sets below the horizon.
+use ground_station::{downlink, watch};
+use std::time::{Duration, Instant, SystemTime};
+use std::{error::Error, thread};
+use stet_staleness::stet::{block_on, Micros};
+use stet_staleness::{Change, Formula, Monitor, RawParameter, Sample};
+
+/// Each sensor's name, and its maximum age in milliseconds.
+const SENSORS: [(&str, i64); 4] =
+    [("bus_volts", 300), ("bus_amps", 300), ("gyro", 300), ("star_tracker", 500)];
+
+const FORMULAS: [(&str, &[&str]); 3] = [
+    ("power_margin", &["bus_volts", "bus_amps"]),
+    ("attitude_error", &["gyro", "star_tracker"]),
+    ("ready_to_image", &["power_margin", "attitude_error"]),
+];
+
+fn fly_pass(downlink: downlink::Sender) {
+    for frame in 0..25 {
+        let measured_at = SystemTime::now();
+        for (name, _) in SENSORS {
+            let is_silent = name == "star_tracker" && (5..15).contains(&frame);
+            let is_valid = !(name == "bus_amps" && frame == 20);
+            if !is_silent {
+                downlink.send(name, Sample { measured_at, is_valid });
+            }
+        }
+        thread::sleep(Duration::from_millis(100));
+    }
+    thread::sleep(Duration::from_millis(700));
+}
+
+fn main() -> Result<(), Box<dyn Error>> {
+    let sensors = SENSORS
+        .map(|(name, ms)| RawParameter { name: name.into(), max_age: Micros::from_millis(ms) });
+    let formulas = FORMULAS.map(|(name, inputs)| Formula {
+        name: name.into(),
+        inputs: inputs.iter().map(|&input| input.into()).collect(),
+    });
+    let mut monitor = Monitor::load(&sensors, &formulas, Micros::from_millis(20))?;
+
+    let (sender, receiver) = downlink::channel();
+    thread::spawn(|| fly_pass(sender));
+    let start = Instant::now();
+    block_on(watch(&mut monitor, receiver, |Change { parameter, previous, current }| {
+        let seconds = start.elapsed().as_secs_f64();
+        println!("{seconds:.1}s  {parameter:<15} {previous:?} -> {current:?}");
+    }))?;
+    Ok(())
+}

@@ -1,0 +1,66 @@
+//! Runs the ground station's loop, with samples arriving from other threads.
+use ground_station::{downlink, watch};
+use std::collections::BTreeMap;
+use std::time::{Duration, SystemTime};
+use std::{sync::mpsc, thread};
+use stet_staleness::stet::{block_on, Micros};
+use stet_staleness::Status::{Invalid, Stale};
+use stet_staleness::{Formula, Monitor, RawParameter, Sample};
+
+/// Returns a monitor with one formula, `total`, of all the sensors.
+fn monitor_of(sensors: &[&str], max_age: Micros) -> Monitor {
+    let inputs: Vec<String> = sensors.iter().map(|&name| name.into()).collect();
+    let raw: Vec<_> =
+        inputs.iter().map(|name| RawParameter { name: name.into(), max_age }).collect();
+    let total = Formula { name: "total".into(), inputs };
+    Monitor::load(&raw, &[total], Micros::from_millis(1)).unwrap()
+}
+
+fn live() -> Sample {
+    Sample { measured_at: SystemTime::now(), is_valid: true }
+}
+
+#[test]
+fn the_loop_survives_a_refused_sample_and_notices_a_silent_link() {
+    let mut monitor = monitor_of(&["volts"], Micros::from_millis(50));
+    let (sender, receiver) = downlink::channel();
+    let (report, reports) = mpsc::channel();
+    thread::spawn(move || {
+        block_on(watch(&mut monitor, receiver, |change| report.send(change).unwrap())).unwrap()
+    });
+    sender.send("watts", live());
+    sender.send("volts", live());
+    loop {
+        let change = reports.recv_timeout(Duration::from_secs(30)).unwrap();
+        if change.parameter == "total" && change.current == Stale {
+            break;
+        }
+    }
+}
+
+#[test]
+fn no_change_is_lost_while_samples_race_the_timer() {
+    let sensors = ["a", "b", "c"];
+    let mut monitor = monitor_of(&sensors, Micros(700));
+    let (sender, receiver) = downlink::channel();
+    let mut display = BTreeMap::from_iter(monitor.statuses().unwrap());
+    thread::spawn(move || {
+        thread::scope(|scope| {
+            for name in sensors {
+                let sender = &sender;
+                scope.spawn(move || {
+                    for round in 0..1000 {
+                        sender.send(name, live());
+                        thread::sleep(Duration::from_micros(round * 37 % 2000));
+                    }
+                });
+            }
+        })
+    });
+    block_on(watch(&mut monitor, receiver, |change| {
+        assert_eq!(display.insert(change.parameter, change.current), Some(change.previous));
+    }))
+    .unwrap();
+    assert_eq!(display, BTreeMap::from_iter(monitor.statuses().unwrap()));
+    assert_ne!(display["total"], Invalid);
+}
