@@ -4,7 +4,8 @@ import tasks
 import ./catalog { Age, Catalog, Formula, LoadError, ParameterId, RawParameter }
 import ./tracker { Change, Sample, Status, Tracker }
 
-pub type Period = Duration where it > 0s, "the timer's period has to be positive"
+// The time between the timer's ticks. A library can't sleep for less than a millisecond.
+pub type Period = Duration where it >= 1ms, "the timer's period has to be at least 1 ms"
 
 // Why a sample or a question was refused. The call that fails changes nothing.
 pub type Refusal =
@@ -37,7 +38,6 @@ pub type Monitor {
 }
 
 // Checks and loads the parameters, which all start out invalid. Formulas may be in any order.
-// `period` is the time between the timer's ticks.
 export fn Monitor.load(
   raw_parameters: [RawParameter],
   formulas: [Formula],
@@ -57,7 +57,10 @@ export fn Monitor.tick(edit self) waits -> List<Change> {
   if remaining > 0s and tasks.sleep(remaining) is not :woke { return [] }
 
   changes = @catch_up()
-  @next_tick = @aged_at + @period
+
+  // The period starts after the work, or slow ticks could follow each other with no sleep between
+  // them, and leave no room for a sample.
+  @next_tick = Clock.monotonic() + @period
   changes
 }
 

@@ -65,7 +65,7 @@ fn a_cycle_is_rejected_with_its_names() {
 #[test]
 fn a_bad_argument_is_refused_and_the_monitor_carries_on() {
     assert!(matches!(Monitor::load(&[raw("volts", Micros(-1))], &[], PERIOD), Err(Error::Call(_))));
-    assert!(matches!(Monitor::load(&[], &[], Micros(0)), Err(Error::Call(_))));
+    assert!(matches!(Monitor::load(&[], &[], Micros(999)), Err(Error::Call(_))));
 
     let mut monitor = load(&[raw("volts", HOUR)], &[]);
     let early = Sample { measured_at: SystemTime::now() + Duration::from_secs(3600), ..live() };

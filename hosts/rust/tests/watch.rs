@@ -64,3 +64,19 @@ fn no_change_is_lost_while_samples_race_the_timer() {
     assert_eq!(display, BTreeMap::from_iter(monitor.statuses().unwrap()));
     assert_ne!(display["total"], Invalid);
 }
+
+#[test]
+fn samples_get_in_even_if_a_tick_takes_longer_than_the_period() {
+    let names: Vec<_> = (0..1_000_000).map(|n| format!("p{n}")).collect();
+    let sensors: Vec<_> = names.iter().map(String::as_str).collect();
+    let mut monitor = monitor_of(&sensors, Micros::from_secs(3600));
+    let (sender, receiver) = downlink::channel();
+    let (report, reports) = mpsc::channel();
+    sender.send("p7", live());
+    drop(sender);
+    thread::spawn(move || {
+        thread::sleep(Duration::from_millis(2));
+        block_on(watch(&mut monitor, receiver, |change| report.send(change).unwrap())).unwrap()
+    });
+    assert_eq!(reports.recv_timeout(Duration::from_secs(30)).unwrap().parameter, "p7");
+}
