@@ -1,7 +1,9 @@
 // Checks a list of raw parameters and formulas, and links each formula to its inputs.
 
+must only panic explicitly
+
 import graph
-import idmap { Id, ManyToMany, NamedIdMap }
+import idmap { Id, ManyToMany, IdMap, NamedIdMap }
 
 pub type Age = Duration where it >= 0s, "an age can't be negative"
 
@@ -48,9 +50,100 @@ pub type Catalog {
   // Every parameter, each after all of its inputs.
   pub readonly order: List<ParameterId>,
 }
+  // Both ends of every link are real parameters, and each parameter is found by its own name.
+  claim @links.joins(@parameters.by_id, @parameters.by_id)
+  claim has_own_names(@parameters)
+  // A parameter has inputs exactly if it's a formula.
+  claim only_formulas_have_inputs(@parameters, @links)
+  // There's no cycle, since a formula that was on one couldn't come after all of its inputs.
+  claim is_inputs_first(@parameters, @links, @order)
+
+spec fn has_own_names(parameters: Parameters) -> Bool {
+  (every id: ParameterId {
+    if parameters.has(id) { parameters.find(parameters.at(id).name) == id }
+  })
+    and (every name: Text {
+      if parameters.find(name) is some(id) { parameters.at(id).name == name }
+    })
+}
+
+spec fn only_formulas_have_inputs(parameters: Parameters, links: Links) -> Bool {
+  every id: ParameterId {
+    if parameters.has(id) {
+      (parameters.at(id).source is :formula) == any input: ParameterId { links.has(id, input) }
+    }
+  }
+}
+
+spec fn is_inputs_first(parameters: Parameters, links: Links, order: [ParameterId]) -> Bool {
+  (every id: ParameterId { parameters.has(id) == order.has(id) }) and every at, id in order {
+    every input: ParameterId {
+      if links.has(id, input) { order[..at].has(input) }
+    }
+  }
+}
+
+// The parameters are these and no others, and each raw one has the maximum age that it was given.
+spec fn declares(
+  parameters: Parameters,
+  raw_parameters: [RawParameter],
+  formulas: [Formula],
+) -> Bool {
+  (every raw in raw_parameters {
+    parameters.find(raw.name) is some(id) and parameters.at(id).source == :sensor(raw.max_age)
+  })
+    and (every formula in formulas {
+      parameters.find(formula.name) is some(id) and parameters.at(id).source is :formula
+    })
+    and (every id: ParameterId {
+      if parameters.get(id) is some(parameter) {
+        match parameter.source {
+          :sensor(_) => any raw in raw_parameters { raw.name == parameter.name }
+          :formula => any formula in formulas { formula.name == parameter.name }
+        }
+      }
+    })
+}
+
+// Each of these names is a parameter's, and is linked as an input of `id`.
+spec fn has_inputs(parameters: Parameters, links: Links, id: ParameterId, names: [Text]) -> Bool {
+  every name in names {
+    parameters.find(name) is some(input) and links.has(id, input)
+  }
+}
+
+spec fn has_every_link(parameters: Parameters, links: Links, formulas: [Formula]) -> Bool {
+  every formula in formulas {
+    not formula.inputs.is_empty()
+      and parameters.find(formula.name) is some(id)
+      and has_inputs(parameters, links, id, formula.inputs)
+  }
+}
+
+spec fn has_no_other_link(parameters: Parameters, links: Links, formulas: [Formula]) -> Bool {
+  every id: ParameterId {
+    every input: ParameterId {
+      if links.has(id, input) {
+        any formula in formulas {
+          parameters.find(formula.name) == id
+            and any name in formula.inputs { parameters.find(name) == input }
+        }
+      }
+    }
+  }
+}
+
+// The catalog has just these parameters, and each formula has just the inputs that it names.
+pub spec fn Catalog.matches(self, raw_parameters: [RawParameter], formulas: [Formula]) -> Bool {
+  declares(@parameters, raw_parameters, formulas)
+    and has_every_link(@parameters, @links, formulas)
+    and has_no_other_link(@parameters, @links, formulas)
+}
 
 pub fn Catalog.load(raw_parameters: [RawParameter], formulas: [Formula]) -> Catalog
     fails LoadError {
+  claim if succeeds { result.matches(raw_parameters, formulas) }
+
   parameters = declare(raw_parameters, formulas)
   links = link(parameters, formulas)
   order = inputs_first(parameters, links)
@@ -83,13 +176,23 @@ pub fn Catalog.position_of(self, id: ParameterId) -> Size {
 }
 
 fn declare(raw_parameters: [RawParameter], formulas: [Formula]) -> Parameters fails LoadError {
+  claim if succeeds {
+    has_own_names(result) and declares(result, raw_parameters, formulas)
+  }
+
   var parameters = Parameters.new()
-  for raw in raw_parameters {
+  for at, raw in raw_parameters {
+    invariant has_own_names(parameters)
+    invariant declares(parameters, raw_parameters[..at], [])
+
     _ = parameters.add(raw.name, Parameter { name: raw.name, source: :sensor(raw.max_age) })
       else fail :duplicate_name(raw.name)
   }
 
-  for formula in formulas {
+  for at, formula in formulas {
+    invariant has_own_names(parameters)
+    invariant declares(parameters, raw_parameters, formulas[..at])
+
     _ = parameters.add(formula.name, Parameter { name: formula.name, source: :formula })
       else fail :duplicate_name(formula.name)
   }
@@ -98,11 +201,24 @@ fn declare(raw_parameters: [RawParameter], formulas: [Formula]) -> Parameters fa
 }
 
 fn link(parameters: Parameters, formulas: [Formula]) -> Links fails LoadError {
+  claim if succeeds { result.joins(parameters.by_id, parameters.by_id) }
+  claim if succeeds { has_every_link(parameters, result, formulas) }
+  claim if succeeds { has_no_other_link(parameters, result, formulas) }
+
   var links = Links.new()
-  for formula in formulas {
+  for at, formula in formulas {
+    invariant links.joins(parameters.by_id, parameters.by_id)
+    invariant has_every_link(parameters, links, formulas[..at])
+    invariant has_no_other_link(parameters, links, formulas)
+
     if formula.inputs.is_empty() { fail :no_inputs(formula.name) }
     id = parameters.find(formula.name) else panic("every formula was declared")
-    for name in formula.inputs {
+    for done, name in formula.inputs {
+      invariant links.joins(parameters.by_id, parameters.by_id)
+      invariant has_every_link(parameters, links, formulas[..at])
+      invariant has_no_other_link(parameters, links, formulas)
+      invariant has_inputs(parameters, links, id, formula.inputs[..done])
+
       input = parameters.find(name) else fail :unknown_input(formula.name, name)
       _ = links.add(id, input, ())  // An input that's named twice, as in x * x, has one link.
     }
@@ -112,19 +228,78 @@ fn link(parameters: Parameters, formulas: [Formula]) -> Links fails LoadError {
 }
 
 fn inputs_first(parameters: Parameters, links: Links) -> List<ParameterId> fails LoadError {
+  proved require links.joins(parameters.by_id, parameters.by_id)
+  claim if succeeds { is_inputs_first(parameters, links, result) }
+
   by_id = parameters.by_id
-  var edges = List<(Int, Int)>()
-  for position in 0..by_id.size() {
-    for input in links.rights_of(by_id.id_at(position)) {
-      edges.push((position, by_id.position_of(input)))
+  dependencies = graph.Graph.from_edges(by_id.size(), edges_of(by_id, links))
+    else panic("a catalog has at most 2^30 parameters and links")
+  positions = dependencies.reverse_toposort() catch cycle {
+    fail :cycle(
+      cycle.nodes.map(
+        node => by_id.values.get(node)?.name else panic("a cycle's nodes are in its graph")
+      )
+    )
+  }
+
+  order = positions.map(position => by_id.id_at(position))
+  prove every at, id in order { by_id.has(id) and by_id.position_of(id) == positions[at] }
+  prove every id: ParameterId {
+    if by_id.has(id) {
+      by_id.position_of(id) < by_id.size() and by_id.id_at(by_id.position_of(id)) == id
     }
   }
 
-  dependencies = graph.Graph.from_edges(by_id.size(), edges)
-    else panic("a catalog has at most 2^30 parameters and links")
-  positions = dependencies.reverse_toposort() catch cycle {
-    fail :cycle(cycle.nodes.map(position => by_id.values[position].name))
+  prove every n in 0..by_id.size() { positions.has(u32(n)) }
+  prove every id: ParameterId {
+    if by_id.has(id) { order.has(id) }
+  } by {
+    prove positions.has(u32(by_id.position_of(id)))
   }
 
-  positions.map(position => by_id.id_at(position))
+  prove every at, id in order {
+    every input: ParameterId {
+      if links.has(id, input) {
+        dependencies.has_edge(positions[at], u32(by_id.position_of(input)))
+      }
+    }
+  }
+
+  prove every at, id in order {
+    every input: ParameterId {
+      if links.has(id, input) {
+        any earlier in 0..at { positions[earlier] == by_id.position_of(input) }
+      }
+    }
+  }
+
+  order
+}
+
+// Returns each link as the positions of its formula and its input.
+fn edges_of(by_id: IdMap<Parameter>, links: Links) -> List<(Int, Int)> {
+  proved require links.joins(by_id, by_id)
+  claim every id: ParameterId {
+    every input: ParameterId {
+      if links.has(id, input) {
+        result.has((by_id.position_of(id), by_id.position_of(input)))
+      }
+    }
+  }
+
+  var edges = List<(Int, Int)>()
+  for position in 0..by_id.size() {
+    invariant every id: ParameterId {
+      every input: ParameterId {
+        if links.has(id, input) and by_id.position_of(id) < position {
+          edges.has((by_id.position_of(id), by_id.position_of(input)))
+        }
+      }
+    }
+
+    edges += links.rights_of(by_id.id_at(position))
+      .map(input => (position, by_id.position_of(input)))
+  }
+
+  edges
 }
