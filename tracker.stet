@@ -1,6 +1,8 @@
 // Works out each parameter's status from the latest samples. It never reads a clock, and is told
 // how much time has passed.
 
+must only panic explicitly
+
 import ./catalog { Age, Catalog, ParameterId }
 
 // How far a parameter can be trusted, from best to worst.
@@ -28,9 +30,83 @@ pub data Change { parameter: Text, previous: Status, current: Status }
 
 // Both lists are indexed by a parameter's position in the catalog.
 pub type Tracker { pub readonly catalog: Catalog, samples: List<Latest?>, statuses: List<Status> }
+  claim @samples.size == @catalog.size() and @statuses.size == @catalog.size()
+  // Every status follows from the samples, by the rules below.
+  claim every id in @catalog.order { is_settled(@catalog, @samples, @statuses, id) }
+
+spec fn is_settled(
+  catalog: Catalog,
+  samples: [Latest?],
+  statuses: [Status],
+  id: ParameterId,
+) -> Bool {
+  position = catalog.position_of(id)
+  match catalog.parameter(id).source {
+    :sensor(max_age) => follows_sample(statuses[position], samples[position], max_age)
+    :formula => follows_inputs(statuses[position], catalog, statuses, id)
+  }
+}
+
+spec fn follows_sample(status: Status, slot: Latest?, max_age: Age) -> Bool {
+  match status {
+    :fresh => slot is some(latest) and latest.sample.is_valid and latest.age <= max_age
+    :stale => slot is some(latest) and latest.sample.is_valid and latest.age > max_age
+    :invalid => not (slot is some(latest) and latest.sample.is_valid)
+  }
+}
+
+// The status is no better than any input's, and is only worse than fresh if an input is as bad.
+spec fn follows_inputs(
+  status: Status,
+  catalog: Catalog,
+  statuses: [Status],
+  id: ParameterId,
+) -> Bool {
+  (every input: ParameterId {
+    if catalog.links.has(id, input) { is_no_better(status, statuses[catalog.position_of(input)]) }
+  })
+    and (status is :fresh or any input: ParameterId {
+      catalog.links.has(id, input) and statuses[catalog.position_of(input)] == status
+    })
+}
+
+pub spec fn is_no_better(status: Status, other: Status) -> Bool {
+  status == other or status is :invalid or other is :fresh
+}
+
+// `changes` has each parameter whose status differs, once, with both statuses, and nothing else.
+spec fn are_the_changes(
+  changes: [Change],
+  catalog: Catalog,
+  before: [Status],
+  after: [Status],
+) -> Bool {
+  (every change in changes {
+    catalog.find(change.parameter) is some(id)
+      and change.previous == before[catalog.position_of(id)]
+      and change.current == after[catalog.position_of(id)]
+      and change.previous != change.current
+  })
+    and (every id: ParameterId {
+      if catalog.has(id) and before[catalog.position_of(id)] != after[catalog.position_of(id)] {
+        any change in changes { change.parameter == catalog.parameter(id).name }
+      }
+    })
+    and (every j in 0..changes.size {
+      every i in 0..j { changes[i].parameter != changes[j].parameter }
+    })
+}
+
+pub spec fn Tracker.has_reported(self, changes: [Change], before: Tracker) -> Bool {
+  identical(@catalog, before.catalog)
+    and are_the_changes(changes, @catalog, before.statuses, @statuses)
+}
 
 // Every parameter starts out invalid, since no sensor has reported yet.
 pub fn Tracker.new(take catalog: Catalog) -> Tracker {
+  claim identical(result.catalog, catalog)
+  claim every id in catalog.order { result.status(id) is :invalid and result.latest(id) is none }
+
   size = catalog.size()
   Tracker { catalog, samples: List.filled(size, none), statuses: List.filled(size, :invalid) }
 }
@@ -51,6 +127,26 @@ pub fn Tracker.latest(self, id: ParameterId) -> Latest? {
 // old the sample is already.
 pub fn Tracker.record(edit self, id: ParameterId, sample: Sample, age: Age) -> List<Change> {
   require @catalog.has(id) and @catalog.is_raw(id)
+  claim @has_reported(result, old self)
+
+  // A first or a newer sample is kept, and no other changes the age or makes the sample valid.
+  claim if (old self).latest(id) is some(held) and sample.measured_at <= held.sample.measured_at {
+    @latest(id) is some(latest)
+      and latest.age == held.age
+      and latest.sample.measured_at == held.sample.measured_at
+      and latest.sample.is_valid
+        == (held.sample.is_valid
+          and (sample.is_valid or sample.measured_at < held.sample.measured_at))
+  } else {
+    @latest(id) == Latest { sample, age }
+  }
+
+  // No other raw parameter is affected.
+  claim every other: ParameterId {
+    if other != id and @catalog.has(other) and @catalog.is_raw(other) {
+      @latest(other) == (old self).latest(other) and @status(other) == (old self).status(other)
+    }
+  }
 
   @samples[@catalog.position_of(id)] = newer_of(@latest(id), Latest { sample, age })
   settle(@catalog, @samples, edit @statuses)
@@ -58,6 +154,17 @@ pub fn Tracker.record(edit self, id: ParameterId, sample: Sample, age: Age) -> L
 
 // Makes every sample older by `elapsed`.
 pub fn Tracker.advance(edit self, elapsed: Age) -> List<Change> {
+  claim @has_reported(result, old self)
+  claim every id in @catalog.order {
+    match (old self).latest(id) {
+      some(held) => @latest(id) is some(latest)
+        and latest.sample == held.sample
+        and latest.age == held.age + elapsed
+        and latest.age >= held.age
+      none => @latest(id) is none
+    }
+  }
+
   for edit slot in @samples {
     if edit slot is some(latest) { latest.age += elapsed }
   }
@@ -80,8 +187,25 @@ fn newer_of(current: Latest?, arrived: Latest) -> Latest {
 // Brings the statuses into line with the samples, and returns what changed. A formula comes after
 // its inputs, so one pass is enough, and no status passes through a wrong value on the way.
 fn settle(catalog: Catalog, samples: [Latest?], edit statuses: [Status]) -> List<Change> {
+  proved require samples.size == catalog.size() and statuses.size == catalog.size()
+  proved require every id in catalog.order {
+    catalog.is_raw(id) or is_settled(catalog, samples, statuses, id)
+  }
+
+  claim every id in catalog.order { is_settled(catalog, samples, statuses, id) }
+  claim are_the_changes(result, catalog, old statuses, statuses)
+
   var changes = List<Change>()
-  for id in catalog.order {
+  for at, id in catalog.order {
+    invariant every done in 0..at { is_settled(catalog, samples, statuses, catalog.order[done]) }
+    invariant are_the_changes(changes, catalog, old statuses, statuses)
+    invariant if changes.is_empty() { statuses == old statuses }
+    invariant every change in changes {
+      any done in 0..at {
+        change.parameter == catalog.parameter(catalog.order[done]).name
+      }
+    }
+
     position = catalog.position_of(id)
     parameter = catalog.parameter(id)
     previous = statuses[position]
@@ -106,6 +230,9 @@ fn status_of_sample(slot: Latest?, max_age: Age) -> Status {
 }
 
 fn worst_input(catalog: Catalog, statuses: [Status], formula: ParameterId) -> Status {
+  proved require statuses.size == catalog.size()
+  claim follows_inputs(result, catalog, statuses, formula)
+
   var worst = Status.fresh
   for input in catalog.links.rights_of(formula) {
     status = statuses[catalog.position_of(input)]
