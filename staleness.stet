@@ -1,8 +1,11 @@
 // Tells ground software which telemetry parameters are fresh, stale or invalid.
 
+// A panic would cost the ground software its monitor, so every index has to be proved.
+must only panic explicitly
+
 import tasks
 import ./catalog { Age, Catalog, Formula, LoadError, ParameterId, RawParameter }
-import ./tracker { Change, Sample, Status, Tracker }
+import ./tracker { Change, Latest, Sample, Status, Tracker, is_no_better }
 
 // The time between the timer's ticks. A library can't sleep for less than a millisecond.
 pub type Period = Duration where it >= 1ms, "the timer's period has to be at least 1 ms"
@@ -37,12 +40,26 @@ pub type Monitor {
   next_tick: MonotonicTime,
 }
 
+// The parameter looks no better than it did, and any sample that it had is no younger.
+spec fn has_only_aged(before: Tracker, after: Tracker, id: ParameterId) -> Bool {
+  is_no_better(after.status(id), before.status(id))
+    and if before.latest(id) is some(held) {
+      after.latest(id) is some(latest) and latest.age >= held.age
+    }
+}
+
+spec fn is_as_new(latest: Latest?, sample: Sample) -> Bool {
+  latest is some(held) and held.sample.measured_at >= sample.measured_at
+}
+
 // Checks and loads the parameters, which all start out invalid. Formulas may be in any order.
 export fn Monitor.load(
   raw_parameters: [RawParameter],
   formulas: [Formula],
   period: Period,
 ) -> Monitor fails LoadError {
+  claim if succeeds { result.tracker.catalog.matches(raw_parameters, formulas) }
+
   tracker = Tracker(Catalog.load(raw_parameters, formulas))
   now = Clock.monotonic()
   Monitor { tracker, aged_at: now, period, next_tick: now + period }
@@ -53,6 +70,9 @@ export fn Monitor.load(
 // To feed in a sample while it's asleep, drop its future, as `select!` does. That changes nothing,
 // and doesn't put the tick off.
 export fn Monitor.tick(edit self) waits -> List<Change> {
+  claim @tracker.has_reported(result, old @tracker)
+  claim every id in @tracker.catalog.order { has_only_aged(old @tracker, @tracker, id) }
+
   remaining = @next_tick - Clock.monotonic()
   if remaining > 0s and tasks.sleep(remaining) is not :woke { return [] }
 
@@ -70,14 +90,57 @@ export fn Monitor.tick(edit self) waits -> List<Change> {
 // It first ages all the samples, so that a formula can't turn fresh on an input that has expired
 // unnoticed. It returns the changes that this makes, and then those that the new sample makes.
 export fn Monitor.feed(edit self, name: Str, sample: Sample) -> List<Change> fails Refusal {
+  claim if fails { identical(self, old self) }
+  claim identical(@tracker.catalog, old @tracker.catalog)
+
+  // The result has every change that aging made, and then every change that the sample made.
+  claim if succeeds {
+    any split in 0..=result.size {
+      any aged: Tracker {
+        aged.has_reported(result[..split], old @tracker)
+          and @tracker.has_reported(result[split..], aged)
+      }
+    }
+  }
+
+  // A first or a newer sample is kept.
+  claim if succeeds {
+    @tracker.catalog.find(name) is some(id)
+      and (is_as_new((old @tracker).latest(id), sample) or @tracker.latest(id)?.sample == sample)
+  }
+
+  // A sample renews no raw parameter but its own, and that one only if it's newer.
+  claim every id in @tracker.catalog.order {
+    if @tracker.catalog.is_raw(id)
+        and (@tracker.catalog.find(name) != id or is_as_new((old @tracker).latest(id), sample)) {
+      has_only_aged(old @tracker, @tracker, id)
+    }
+  }
+
   id = @find_raw(name)
   age = Age.of(Clock.now() - sample.measured_at) else fail :from_the_future(name)
   expired = @catch_up()
-  expired + @tracker.record(id, sample, age)
+  spec aged = @tracker
+  spec by_aging = expired
+  renewed = @tracker.record(id, sample, age)
+  spec by_sample = renewed
+  changes = expired + renewed
+  prove changes[..by_aging.size] == by_aging and changes[by_aging.size..] == by_sample
+  prove aged.has_reported(changes[..by_aging.size], old @tracker)
+    and @tracker.has_reported(changes[by_aging.size..], aged)
+  changes
 }
 
 // Returns a parameter's status, as it was last reported.
-export fn Monitor.status(self, name: Str) -> Status fails Refusal { @tracker.status(@find(name)) }
+export fn Monitor.status(self, name: Str) -> Status fails Refusal {
+  claim if @tracker.catalog.find(name) is some(id) {
+    succeeds and result == @tracker.status(id)
+  } else {
+    fails
+  }
+
+  @tracker.status(@find(name))
+}
 
 // Returns how old a raw parameter's latest sample was when the samples were last aged, or none if
 // it has had none.

@@ -165,11 +165,16 @@ pub fn Tracker.advance(edit self, elapsed: Age) -> List<Change> {
     }
   }
 
+  // Waiting never makes anything look better.
+  claim every id in @catalog.order { is_no_better(@status(id), (old self).status(id)) }
+
   for edit slot in @samples {
     if edit slot is some(latest) { latest.age += elapsed }
   }
 
-  settle(@catalog, @samples, edit @statuses)
+  changes = settle(@catalog, @samples, edit @statuses)
+  proof nothing_heals_alone(@catalog, @samples, @statuses, old self, @catalog.order.size)
+  changes
 }
 
 fn newer_of(current: Latest?, arrived: Latest) -> Latest {
@@ -240,4 +245,39 @@ fn worst_input(catalog: Catalog, statuses: [Status], formula: ParameterId) -> St
   }
 
   worst
+}
+
+// However long the chain of formulas, the first never looks better than the parameter at its end.
+pub proof fn taint_reaches_all_downstream(tracker: Tracker, chain: [ParameterId]) {
+  require chain.size > 0, every id in chain { tracker.catalog.has(id) }
+  require every i in 1..chain.size { tracker.catalog.links.has(chain[i - 1], chain[i]) }
+  claim is_no_better(tracker.status(chain[0]), tracker.status(chain[chain.size - 1]))
+
+  if chain.size > 1 { taint_reaches_all_downstream(tracker, chain[1..]) }
+}
+
+// If no raw parameter has got better, then none of the first `count` parameters has.
+proof fn nothing_heals_alone(
+  catalog: Catalog,
+  samples: [Latest?],
+  statuses: [Status],
+  before: Tracker,
+  count: Size,
+) {
+  require identical(catalog, before.catalog), count <= catalog.order.size
+  require samples.size == catalog.size(), statuses.size == catalog.size()
+  require every id in catalog.order { is_settled(catalog, samples, statuses, id) }
+  require every id in catalog.order {
+    if catalog.is_raw(id) {
+      is_no_better(statuses[catalog.position_of(id)], before.status(id))
+    }
+  }
+
+  claim every at in 0..count {
+    is_no_better(statuses[catalog.position_of(catalog.order[at])], before.status(catalog.order[at]))
+  }
+
+  if count > 0 {
+    nothing_heals_alone(catalog, samples, statuses, before, count - 1)
+  }
 }
