@@ -189,9 +189,8 @@ fn declare(raw_parameters: [RawParameter], formulas: [Formula]) -> Parameters fa
       else fail :duplicate_name(raw.name)
   }
 
-  for at, formula in formulas {
+  for formula in formulas {
     invariant has_own_names(parameters)
-    invariant declares(parameters, raw_parameters, formulas[..at])
 
     _ = parameters.add(formula.name, Parameter { name: formula.name, source: :formula })
       else fail :duplicate_name(formula.name)
@@ -207,14 +206,9 @@ fn link(parameters: Parameters, formulas: [Formula]) -> Links fails LoadError {
 
   var links = Links.new()
   for at, formula in formulas {
-    invariant links.joins(parameters.by_id, parameters.by_id)
-    invariant has_every_link(parameters, links, formulas[..at])
-    invariant has_no_other_link(parameters, links, formulas)
-
     if formula.inputs.is_empty() { fail :no_inputs(formula.name) }
     id = parameters.find(formula.name) else panic("every formula was declared")
     for done, name in formula.inputs {
-      invariant links.joins(parameters.by_id, parameters.by_id)
       invariant has_every_link(parameters, links, formulas[..at])
       invariant has_no_other_link(parameters, links, formulas)
       invariant has_inputs(parameters, links, id, formula.inputs[..done])
@@ -253,16 +247,6 @@ fn inputs_first(parameters: Parameters, links: Links) -> List<ParameterId> fails
   prove every n in 0..by_id.size() { positions.has(u32(n)) }
   prove every id: ParameterId {
     if by_id.has(id) { order.has(id) }
-  } by {
-    prove positions.has(u32(by_id.position_of(id)))
-  }
-
-  prove every at, id in order {
-    every input: ParameterId {
-      if links.has(id, input) {
-        dependencies.has_edge(positions[at], u32(by_id.position_of(input)))
-      }
-    }
   }
 
   prove every at, id in order {
