@@ -16,3 +16,14 @@ The spec leaves these open. Each says what the library does for now.
 4. A sample never gets younger, and an older sample never replaces a newer one.
 5. Operators are told of every change of status, once, and of none that didn't happen.
 6. Formulas that contain a cycle, or name an unknown input, are never loaded.
+
+## Other rules
+- Names are compared exactly, and raw parameters and formulas share them. A name that's used twice is rejected, but a formula may name an input twice.
+- Loading stops at the first fault. A cycle's error lists the formulas on it.
+- A maximum age may be 0, and can't be negative. The timer's period is at least 1 ms.
+- A sample for an unknown name, or for a formula, is refused.
+- A sample that's older than the latest is ignored, with no error. One with the same time, to the microsecond, is a second copy: it doesn't renew the sample, but if either copy isn't valid, the sample isn't.
+- Feeding in a sample ages all the others first. So one call can report a parameter going stale and then fresh again.
+- Changes are listed with each formula after its inputs. Everything starts out invalid, and that isn't reported as a change.
+- The next tick is due one period after the last one ended. Ticks that were missed aren't made up.
+- The wall clock gives a sample's age on arrival, and after that it ages by the monotonic clock, which may not count time that the machine spends suspended. If the wall clock is set back, samples are refused or ignored until it has caught up, so their parameters go stale.
