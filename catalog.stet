@@ -164,6 +164,7 @@ pub fn Catalog.parameter(self, id: ParameterId) -> read Parameter {
 
 pub fn Catalog.is_raw(self, id: ParameterId) -> Bool {
   require @has(id)
+  claim result == every input: ParameterId { not @links.has(id, input) }
 
   @parameter(id).source is :sensor(_)
 }

@@ -83,6 +83,18 @@ test "setting the wall clock doesn't affect an age" with Clock = FakeClock.new()
   expect describe(monitor.feed("amps", live())) == "volts stale, power stale"
 }
 
+test "after the wall clock is set back, no sample counts until it has caught up"
+    with Clock = FakeClock.new() {
+  var monitor = fresh_power_monitor()
+  Clock.jump_after(1s, -1h)
+  pass(3s)
+  expect monitor.feed("volts", measured(-1h)) fails :from_the_future("volts")
+  expect describe(monitor.feed("volts", live())) == "volts stale, power stale"
+  pass(1h)
+  _ = monitor.feed("volts", live())
+  expect monitor.status("volts") == :fresh
+}
+
 test "a sensor that repeats one sample goes stale" {
   var monitor = fresh_power_monitor()
   stuck = live()
