@@ -148,3 +148,35 @@ test "however late the timer wakes or is cut short, each change is reported once
   expect changes.map(change => change.parameter).sorted() == ["amps", "power", "volts"]
   expect changes.all(change => change.previous == :fresh and change.current == :stale)
 }
+
+// ## Times that are finer than a millisecond
+// A test's sleeps are rounded up to whole milliseconds, so this adds to the simulated clocks.
+shared type PreciseClock {
+  // Time that has passed on both clocks, besides what was slept.
+  skipped: Duration = 0s,
+}
+
+PreciseClock is Clock {
+  fn now(edit self) -> Moment { Clock.now() + @skipped }
+  fn monotonic(edit self) -> MonotonicTime { Clock.monotonic() + @skipped }
+  fn monotonic_micros(edit self) -> Int { Clock.monotonic_micros() + @skipped.micros() }
+}
+
+fn PreciseClock.skip(edit self, time: Duration) { @skipped += time }
+
+test "a silent sensor goes stale on time, however busy the downlink" with Clock = PreciseClock {} {
+  gap = each(1us, 7us, 999us, 1001us)
+  raw_parameters = [
+    RawParameter { name: "silent", max_age: 3ms },
+    RawParameter { name: "busy", max_age: 3ms },
+  ]
+  var monitor = Monitor.load(raw_parameters, [Formula { name: "figure", inputs: ["silent"] }], 1s)
+  for name in ["silent", "busy"] { _ = monitor.feed(name, live()) }
+  for count in 1..=3ms / gap {
+    Clock.skip(gap)
+    expect monitor.feed("busy", live()).is_empty() and monitor.age("silent") == gap * count
+  }
+
+  Clock.skip(gap)
+  expect describe(monitor.feed("busy", live())) == "silent stale, figure stale"
+}

@@ -87,6 +87,22 @@ fn an_age_keeps_growing_when_the_monitor_moves_between_threads() {
 }
 
 #[test]
+fn a_silent_sensor_ages_by_the_clock_on_a_busy_downlink() {
+    let max_age = Micros::from_millis(20);
+    let mut monitor = load(&[raw("silent", max_age), raw("busy", HOUR)], &[]);
+    monitor.feed("silent", &live()).unwrap();
+
+    // The feeds are microseconds apart, and the timer never runs.
+    let start = Instant::now();
+    while start.elapsed() < Duration::from_millis(21) {
+        monitor.feed("busy", &live()).unwrap();
+    }
+    monitor.feed("busy", &live()).unwrap();
+    assert!(monitor.age("silent").unwrap().unwrap() > max_age);
+    assert_eq!(monitor.status("silent").unwrap(), Stale);
+}
+
+#[test]
 fn threads_that_feed_at_once_are_told_one_unbroken_history() {
     let names = ["a", "b", "c", "d"];
     let monitor = load(&names.map(|name| raw(name, HOUR)), &[formula("sum", &names)]);
