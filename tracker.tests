@@ -1,4 +1,5 @@
 import ./catalog { Formula, RawParameter }
+import ./model { Model, Pick, Wiring }
 
 // Power is computed from volts and amps, and margin from power and load.
 fn power_system() -> Tracker {
@@ -114,107 +115,37 @@ test "an age doesn't wrap around, however long the silence" {
   expect tracker.latest(tracker.id("load"))?.age == longest
 }
 
-// ## A model, written from the spec
-// It keeps every sample with the second when it was measured, and works each status out from
-// nothing.
-
 type Seconds = Int where 0 <= it <= 3
-type Pick = Int where 0 <= it <= 11
-
 type Step = wait(Seconds) | feed(sensor: Pick, age: Seconds, is_valid: Bool)
-data Measurement { name: Text, second: Int, is_valid: Bool }
-
-type Model {
-  raw_parameters: List<RawParameter>,
-  formulas: List<Formula>,
-  now: Int = 0,
-  history: List<Measurement> = [],
-}
-
-// Each formula picks its inputs from the parameters that were made before it, so there's no cycle.
-// It's then listed ahead of them.
-fn Model.new(max_ages: [Seconds; 3], wiring: [(Pick, List<Pick>)]) -> Model {
-  raw_parameters = List.filled_by(3, i => RawParameter { name: "p{i}", max_age: max_ages[i] * 1s })
-  var formulas = List<Formula>()
-  for at, (first, others) in wiring {
-    inputs = ([first] + others).map(pick => "p{pick % (3 + at)}")
-    formulas.insert(0, Formula { name: "p{3 + at}", inputs })
-  }
-
-  Model { raw_parameters, formulas }
-}
-
-fn Model.names(self) -> List<Text> {
-  @raw_parameters.map(raw => raw.name) + @formulas.map(formula => formula.name)
-}
-
-// Of two copies of a sample, one that isn't valid counts.
-fn Model.newest(self, name: Str) -> Measurement? {
-  @history
-    .filter(sample => sample.name == name)
-    .sorted_by(sample => (sample.second, not sample.is_valid))
-    .last()
-}
-
-fn Model.statuses(self) -> Map<Text, Status> {
-  var statuses = Map<Text, Status>()
-  for raw in @raw_parameters {
-    statuses[raw.name] = match @newest(raw.name) {
-      some(sample) if sample.is_valid and (@now - sample.second) * 1s <= raw.max_age => :fresh
-      some(sample) if sample.is_valid => :stale
-      else => :invalid
-    }
-  }
-
-  for formula in @formulas.reversed() {
-    inputs = formula.inputs.map(input => statuses[input])
-    statuses[formula.name] = if inputs.has(:invalid) {
-      :invalid
-    } else if inputs.has(:stale) {
-      :stale
-    } else {
-      :fresh
-    }
-  }
-
-  statuses
-}
 
 test "the statuses, the ages and the reported changes all agree with a model" (
   max_ages: [Seconds; 3],
-  wiring: List<(Pick, List<Pick>)>,
+  wiring: Wiring,
   steps: List<Step>,
 ) {
-  var model = Model(max_ages, wiring)
+  var model = Model(max_ages.map(seconds => seconds * 1s), wiring)
   var tracker = Tracker(Catalog.load(model.raw_parameters, model.formulas))
-
-  // What an operator sees, who only follows the changes.
-  var display = Map.of(model.names(), name => (name, Status.invalid))
+  var now = Moment.epoch()
   for step in steps {
+    before = model.statuses()
     changes = match step {
       :wait(seconds) => {
-        model.now += seconds
+        now += seconds * 1s
+        model.wait(seconds * 1s)
         tracker.advance(seconds * 1s)
       }
       :feed(sensor, age, is_valid) => {
         name = "p{sensor % 3}"
-        measured_at = Moment.epoch() + (model.now - age) * 1s
-        model.history.push(Measurement { name, second: model.now - age, is_valid })
-        tracker.record(tracker.id(name), Sample { measured_at, is_valid }, age * 1s)
+        sample = Sample { measured_at: now - age * 1s, is_valid }
+        model.record(name, sample, age * 1s)
+        tracker.record(tracker.id(name), sample, age * 1s)
       }
     }
 
-    expect Set.of(changes.map(change => change.parameter)).size == changes.size
-    for change in changes {
-      expect display[change.parameter] == change.previous and change.previous != change.current
-      display[change.parameter] = change.current
-    }
-
-    expect display == model.statuses()
-    for name, status in display {
+    model.expect_changes(changes, model.changes_since(before))
+    for name, status in model.statuses() {
       id = tracker.id(name)
-      expect tracker.status(id) == status
-      expect tracker.latest(id)?.age == model.newest(name).map(it => (model.now - it.second) * 1s)
+      expect tracker.status(id) == status and tracker.latest(id)?.age == model.age(name)
     }
   }
 }

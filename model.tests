@@ -1,0 +1,94 @@
+// A slow, plain model of the library, written from the spec. It keeps every sample, works each
+// status out from nothing, and calls none of the library's code.
+
+import ./catalog { Formula, RawParameter }
+import ./tracker { Change, Sample, Status }
+
+pub type Pick = Int where 0 <= it <= 11
+
+// Each formula's first input, and its others.
+pub type Wiring = List<(Pick, List<Pick>)>
+
+data Measurement { name: Text, sample: Sample, age: Duration }
+
+pub type Model {
+  pub readonly raw_parameters: List<RawParameter>,
+  pub readonly formulas: List<Formula>,
+  history: List<Measurement> = [],
+}
+
+// The raw parameters are p0 to p2. Each formula picks its inputs from the parameters that were made
+// before it, so there's no cycle. It's then listed ahead of them.
+pub fn Model.new(max_ages: [Duration], wiring: Wiring) -> Model {
+  raw_parameters = List.filled_by(3, i => RawParameter { name: "p{i}", max_age: max_ages[i] })
+  var formulas = List<Formula>()
+  for at, (first, others) in wiring {
+    inputs = ([first] + others).map(pick => "p{pick % (3 + at)}")
+    formulas.insert(0, Formula { name: "p{3 + at}", inputs })
+  }
+
+  Model { raw_parameters, formulas }
+}
+
+pub fn Model.wait(edit self, time: Duration) {
+  for edit measurement in @history { measurement.age += time }
+}
+
+pub fn Model.record(edit self, name: Str, sample: Sample, age: Duration) {
+  @history.push(Measurement { name, sample, age })
+}
+
+// Returns every copy of the sample that was measured last, in the order that they arrived.
+fn Model.newest(self, name: Str) -> List<Measurement> {
+  own = @history.filter(it => it.name == name)
+  own.filter(it => own.all(other => other.sample.measured_at <= it.sample.measured_at))
+}
+
+pub fn Model.age(self, name: Str) -> Duration? { @newest(name).first()?.age }
+
+pub fn Model.statuses(self) -> Map<Text, Status> {
+  var statuses = Map<Text, Status>()
+  for raw in @raw_parameters {
+    is_valid = @newest(raw.name).all(it => it.sample.is_valid)
+    statuses[raw.name] = match @age(raw.name) {
+      some(age) if is_valid and age <= raw.max_age => :fresh
+      some(_) if is_valid => :stale
+      else => :invalid
+    }
+  }
+
+  for formula in @formulas.reversed() {
+    inputs = formula.inputs.map(input => statuses[input])
+    statuses[formula.name] = if inputs.has(:invalid) {
+      :invalid
+    } else if inputs.has(:stale) {
+      :stale
+    } else {
+      :fresh
+    }
+  }
+
+  statuses
+}
+
+// Returns the changes since the statuses were `before`, sorted by name.
+pub fn Model.changes_since(self, before: Map<Text, Status>) -> List<Change> {
+  @statuses()
+    .map((parameter, current) => Change { parameter, previous: before[parameter], current })
+    .filter(change => change.previous != change.current)
+    .sorted_by(change => change.parameter)
+}
+
+// Whether no formula is named ahead of one of its inputs.
+pub fn Model.is_in_order(self, names: [Text]) -> Bool {
+  @formulas.all(formula => {
+    at = names.find(formula.name) else return true
+    not formula.inputs.any(input => names[at..].has(input))
+  })
+}
+
+// Expects just these changes, in any order that has each formula after its inputs.
+pub fn Model.expect_changes(self, reported: [Change], expected: [Change]) {
+  expect reported.sorted_by(change => change.parameter) == expected
+  expect @is_in_order(reported.map(change => change.parameter))
+}
