@@ -1,6 +1,7 @@
 import clock { FakeClock }
 import sim
 import tasks
+import ./model { Model, Pick, Wiring }
 
 fn measured(ago: Duration, is_valid: Bool = true) -> Sample {
   Sample { measured_at: Clock.now() - ago, is_valid }
@@ -154,15 +155,19 @@ test "however late the timer wakes or is cut short, each change is reported once
 shared type PreciseClock {
   // Time that has passed on both clocks, besides what was slept.
   skipped: Duration = 0s,
+  // How far the wall clock has been set, forward or back.
+  offset: Duration = 0s,
 }
 
 PreciseClock is Clock {
-  fn now(edit self) -> Moment { Clock.now() + @skipped }
+  fn now(edit self) -> Moment { Clock.now() + @skipped + @offset }
   fn monotonic(edit self) -> MonotonicTime { Clock.monotonic() + @skipped }
   fn monotonic_micros(edit self) -> Int { Clock.monotonic_micros() + @skipped.micros() }
 }
 
 fn PreciseClock.skip(edit self, time: Duration) { @skipped += time }
+
+fn PreciseClock.set_by(edit self, time: Duration) { @offset += time }
 
 test "a silent sensor goes stale on time, however busy the downlink" with Clock = PreciseClock {} {
   gap = each(1us, 7us, 999us, 1001us)
@@ -179,4 +184,124 @@ test "a silent sensor goes stale on time, however busy the downlink" with Clock 
 
   Clock.skip(gap)
   expect describe(monitor.feed("busy", live())) == "silent stale, figure stale"
+}
+
+// ## The exported calls against the model
+// There are few lengths of time, so that ages often land on a maximum, or a microsecond from it.
+table Span  | time: Duration {
+  zero      | 0s
+  micro     | 1us
+  nearly    | 999us
+  milli     | 1ms
+  just_over | 1001us
+  second    | 1s
+  year      | 8760h
+}
+
+type Step =
+  | wait(Span)
+  | set_clock(Span, is_back: Bool)
+  | tick
+  | canceled_tick
+  | feed(sensor: Pick, ago: Span, is_valid: Bool)
+  // The name may be a formula's or nobody's, and the stamp may be in the future.
+  | feed_carelessly(name: Pick, ahead: Span)
+
+// A monitor and its model, which take each step together.
+type Pair {
+  monitor: Monitor,
+  model: Model,
+  period: Period,
+  // The time that the model has aged to, and when the next tick should come.
+  aged_at: MonotonicTime,
+  due: MonotonicTime,
+}
+
+fn Pair.new(take model: Model, period: Period) -> Pair {
+  monitor = Monitor.load(model.raw_parameters, model.formulas, period)
+  Pair { monitor, model, period, aged_at: Clock.monotonic(), due: Clock.monotonic() + period }
+}
+
+// Ages the model up to now, and returns the changes.
+fn Pair.age_model(edit self) -> List<Change> {
+  before = @model.statuses()
+  @model.wait(Clock.monotonic() - @aged_at)
+  @aged_at = Clock.monotonic()
+  @model.changes_since(before)
+}
+
+fn Pair.tick(edit self, is_canceled: Bool) {
+  start = Clock.monotonic()
+  changes = if is_canceled { tasks.limit_waits(0s, () => @monitor.tick()) } else { @monitor.tick() }
+  if is_canceled and start < @due {
+    expect changes.is_empty() and Clock.monotonic() == start
+    return
+  }
+
+  sleep = 1ms * max(@due - start, 0s).micros().ceil_div(1000)
+  expect Clock.monotonic() == start + sleep
+  expected = @age_model()
+  @model.expect_changes(changes, expected)
+  @due = Clock.monotonic() + @period
+}
+
+fn Pair.feed(edit self, name: Str, ago: Duration, is_valid: Bool) {
+  sample = measured(ago, is_valid)
+  if @model.formulas.any(formula => formula.name == name) {
+    expect @monitor.feed(name, sample) fails :not_raw(name)
+  } else if not @model.raw_parameters.any(raw => raw.name == name) {
+    expect @monitor.feed(name, sample) fails :unknown(name)
+  } else if ago < 0s {
+    expect @monitor.feed(name, sample) fails :from_the_future(name)
+  } else {
+    changes = @monitor.feed(name, sample)
+    by_aging = @age_model()
+    aged = @model.statuses()
+    @model.record(name, sample, ago)
+    expect changes.size >= by_aging.size
+    @model.expect_changes(changes[..by_aging.size], by_aging)
+    @model.expect_changes(changes[by_aging.size..], @model.changes_since(aged))
+  }
+}
+
+fn Pair.expect_to_agree(self) {
+  statuses = @model.statuses()
+  listed = @monitor.statuses()
+  expect listed.size == statuses.size and Map.of_pairs(listed) == statuses
+  expect @model.is_in_order(listed.map(((name, _)) => name))
+  for name, status in statuses { expect @monitor.status(name) == status }
+  for raw in @model.raw_parameters { expect @monitor.age(raw.name) == @model.age(raw.name) }
+}
+
+test "the exported calls agree with the model, to the microsecond, on both clocks" (
+  max_ages: [Span; 3],
+  wiring: Wiring,
+  period: Span,
+  is_warm: Bool,
+  steps: List<Step>,
+) with Clock = PreciseClock {} {
+  var pair = Pair(Model(max_ages.map(span => span.time), wiring), max(period.time, 1ms))
+  pair.expect_to_agree()
+
+  // From a cold start, a short run seldom has a formula that's fresh.
+  if is_warm {
+    for name in ["p0", "p1", "p2"] { pair.feed(name, 0s, true) }
+  }
+
+  for step in steps {
+    match step {
+      :wait(span) => Clock.skip(span.time)
+      :set_clock(span, is_back) => Clock.set_by(if is_back { -span.time } else { span.time })
+      :tick => {
+        // A test can only sleep for 126 years in all, so most of a very long wait is skipped.
+        Clock.skip(max(pair.due - Clock.monotonic() - 1h, 0s))
+        pair.tick(is_canceled: false)
+      }
+      :canceled_tick => pair.tick(is_canceled: true)
+      :feed(sensor, ago, is_valid) => pair.feed("p{sensor % 3}", ago.time, is_valid)
+      :feed_carelessly(name, ahead) => pair.feed("p{name}", -ahead.time, true)
+    }
+
+    pair.expect_to_agree()
+  }
 }
