@@ -76,7 +76,7 @@ export fn Monitor.tick(edit self) waits -> List<Change> {
   remaining = @next_tick - Clock.monotonic()
   if remaining > 0s and tasks.sleep(remaining) is not :woke { return [] }
 
-  changes = @catch_up()
+  changes = @catch_up(Clock.monotonic())
 
   // The period starts after the work, or slow ticks could follow each other with no sleep between
   // them, and leave no room for a sample.
@@ -118,8 +118,12 @@ export fn Monitor.feed(edit self, name: Str, sample: Sample) -> List<Change> fai
   }
 
   id = @find_raw(name)
+
+  // The monotonic clock is read first. In the other order, a stall between the two readings would
+  // never be counted in the sample's age.
+  now = Clock.monotonic()
   age = Age.of(Clock.now() - sample.measured_at) else fail :from_the_future(name)
-  expired = @catch_up()
+  expired = @catch_up(now)
   spec aged = @tracker
   spec by_aging = expired
   renewed = @tracker.record(id, sample, age)
@@ -164,8 +168,7 @@ fn Monitor.find_raw(self, name: Str) -> ParameterId fails Refusal {
 }
 
 // Ages the samples by the time that has passed since they were last aged.
-fn Monitor.catch_up(edit self) -> List<Change> {
-  now = Clock.monotonic()
+fn Monitor.catch_up(edit self, now: MonotonicTime) -> List<Change> {
   elapsed = Age.of(now - @aged_at) else panic("the monotonic clock never goes back")
   @aged_at = now
   @tracker.advance(elapsed)

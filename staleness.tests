@@ -157,13 +157,23 @@ shared type PreciseClock {
   skipped: Duration = 0s,
   // How far the wall clock has been set, forward or back.
   offset: Duration = 0s,
+  // How long the thread is held up after it next reads either clock.
+  stall: Duration = 0s,
 }
 
 PreciseClock is Clock {
-  fn now(edit self) -> Moment { Clock.now() + @skipped + @offset }
-  fn monotonic(edit self) -> MonotonicTime { Clock.monotonic() + @skipped }
-  fn monotonic_micros(edit self) -> Int { Clock.monotonic_micros() + @skipped.micros() }
+  fn now(edit self) -> Moment { Clock.now() + @read_skipped() + @offset }
+  fn monotonic(edit self) -> MonotonicTime { Clock.monotonic() + @read_skipped() }
+  fn monotonic_micros(edit self) -> Int { Clock.monotonic_micros() + @read_skipped().micros() }
 }
+
+fn PreciseClock.read_skipped(edit self) -> Duration {
+  reading = @skipped
+  @skipped += replace(edit @stall, 0s)
+  reading
+}
+
+fn PreciseClock.stall_once(edit self, time: Duration) { @stall = time }
 
 fn PreciseClock.skip(edit self, time: Duration) { @skipped += time }
 
@@ -184,6 +194,17 @@ test "a silent sensor goes stale on time, however busy the downlink" with Clock 
 
   Clock.skip(gap)
   expect describe(monitor.feed("busy", live())) == "silent stale, figure stale"
+}
+
+test "a sample isn't younger for a stall between the two clock readings"
+    with Clock = PreciseClock {} {
+  var monitor = power_monitor()
+  sample = live()
+  Clock.stall_once(3s)
+  _ = monitor.feed("volts", sample)
+  _ = monitor.tick()
+  expect monitor.status("volts") == :stale
+  expect monitor.age("volts") is some(age) and age >= 3s
 }
 
 // ## The exported calls against the model
