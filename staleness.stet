@@ -5,7 +5,7 @@ must only panic explicitly
 
 import tasks
 import ./catalog { Age, Catalog, Formula, LoadError, ParameterId, RawParameter }
-import ./tracker { Change, Latest, Sample, Status, Tracker, is_no_better }
+import ./tracker { Change, Latest, Sample, Status, Tracker, is_aged, is_no_better }
 
 // The time between the timer's ticks. A library can't sleep for less than a millisecond.
 pub type Period = Duration where it >= 1ms, "the timer's period has to be at least 1 ms"
@@ -40,17 +40,23 @@ pub type Monitor {
   next_tick: MonotonicTime,
 }
 
-// The parameter looks no better than it did, and any sample that it had is no younger.
-spec fn has_only_aged(before: Tracker, after: Tracker, id: ParameterId) -> Bool {
-  is_no_better(after.status(id), before.status(id))
-    and if before.latest(id) is some(held) {
-      after.latest(id) is some(latest) and latest.age >= held.age
-    }
+// The parameter looks no better than it did. It has the same sample, if any, and that's older by
+// just the time that has passed.
+spec fn has_only_aged(before: Monitor, after: Monitor, id: ParameterId) -> Bool {
+  is_no_better(after.tracker.status(id), before.tracker.status(id))
+    and is_aged(after.tracker.latest(id), before.tracker.latest(id), after.aged_at - before.aged_at)
 }
 
 spec fn is_as_new(latest: Latest?, sample: Sample) -> Bool {
   latest is some(held) and held.sample.measured_at >= sample.measured_at
 }
+
+// The monotonic clock gave this time during the call.
+spec fn has_read_clock(time: MonotonicTime) -> Bool {
+  any Clock.monotonic returned now { now == time }
+}
+
+spec fn was_cut_short() -> Bool { sleep_through returned false }
 
 // Checks and loads the parameters, which all start out invalid. Formulas may be in any order.
 export fn Monitor.load(
@@ -59,6 +65,18 @@ export fn Monitor.load(
   period: Period,
 ) -> Monitor fails LoadError {
   claim if succeeds { result.tracker.catalog.matches(raw_parameters, formulas) }
+  claim if succeeds {
+    every id in result.tracker.catalog.order {
+      result.tracker.status(id) is :invalid and result.tracker.latest(id) is none
+    }
+  }
+
+  claim if succeeds {
+    last Clock.monotonic returned now
+      and result.aged_at == now
+      and result.period == period
+      and result.next_tick == now + period
+  }
 
   tracker = Tracker(Catalog.load(raw_parameters, formulas))
   now = Clock.monotonic()
@@ -71,10 +89,28 @@ export fn Monitor.load(
 // and doesn't put the tick off.
 export fn Monitor.tick(edit self) waits -> List<Change> {
   claim @tracker.has_reported(result, old @tracker)
-  claim every id in @tracker.catalog.order { has_only_aged(old @tracker, @tracker, id) }
+  claim every id in @tracker.catalog.order { has_only_aged(old self, self, id) }
+
+  // Unless its sleep is cut short, it ages the samples up to a time that it read after any sleep.
+  claim if was_cut_short() {
+    identical(self, old self) and result.is_empty()
+  } else {
+    has_read_clock(@aged_at)
+  }
+
+  claim after sleep_through returned true { has_read_clock(@aged_at) }
+
+  // It sleeps for just the time that's left, and the next tick is due a period after this one.
+  claim sleep_through.calls.size <= 1
+  claim before sleep_through(time) {
+    last Clock.monotonic returned now and time == old @next_tick - now
+  }
+
+  claim sleep_through called or any Clock.monotonic returned now { now >= old @next_tick }
+  claim was_cut_short() or last Clock.monotonic returned now and @next_tick == now + @period
 
   remaining = @next_tick - Clock.monotonic()
-  if remaining > 0s and tasks.sleep(remaining) is not :woke { return [] }
+  if remaining > 0s and not sleep_through(remaining) { return [] }
 
   changes = @catch_up(Clock.monotonic())
 
@@ -109,12 +145,23 @@ export fn Monitor.feed(edit self, name: Str, sample: Sample) -> List<Change> fai
       and (is_as_new((old @tracker).latest(id), sample) or @tracker.latest(id)?.sample == sample)
   }
 
-  // A sample renews no raw parameter but its own, and that one only if it's newer.
+  // It ages the samples up to the clock's time, and touches no other raw parameter but for that.
+  claim if succeeds { has_read_clock(@aged_at) }
   claim every id in @tracker.catalog.order {
-    if @tracker.catalog.is_raw(id)
-        and (@tracker.catalog.find(name) != id or is_as_new((old @tracker).latest(id), sample)) {
-      has_only_aged(old @tracker, @tracker, id)
+    if @tracker.catalog.is_raw(id) and @tracker.catalog.find(name) != id {
+      has_only_aged(old self, self, id)
     }
+  }
+
+  // A sample that isn't newer doesn't renew its own parameter either.
+  claim if @tracker.catalog.find(name) is some(id)
+      and is_as_new((old @tracker).latest(id), sample) {
+    is_no_better(@tracker.status(id), (old @tracker).status(id))
+      and (old @tracker).latest(id) is some(held)
+      and @tracker.latest(id) is some(latest)
+      and latest.sample.measured_at == held.sample.measured_at
+      and latest.age == held.age + (@aged_at - old @aged_at)
+      and latest.age >= held.age
   }
 
   id = @find_raw(name)
@@ -173,3 +220,6 @@ fn Monitor.catch_up(edit self, now: MonotonicTime) -> List<Change> {
   @aged_at = now
   @tracker.advance(elapsed)
 }
+
+// Returns false if the sleep was cut short. Claims can ask about this, but not about `tasks.sleep`.
+fn sleep_through(time: Duration) -> Bool { tasks.sleep(time) is :woke }

@@ -102,6 +102,47 @@ pub spec fn Tracker.has_reported(self, changes: [Change], before: Tracker) -> Bo
     and are_the_changes(changes, @catalog, before.statuses, @statuses)
 }
 
+// It has just the samples that `before` had, and each is older by exactly `elapsed`.
+pub spec fn Tracker.has_aged(self, before: Tracker, elapsed: Duration) -> Bool {
+  identical(@catalog, before.catalog)
+    and elapsed >= 0s
+    and every id in @catalog.order { is_aged(@latest(id), before.latest(id), elapsed) }
+}
+
+pub spec fn is_aged(slot: Latest?, before: Latest?, elapsed: Duration) -> Bool {
+  match before {
+    some(held) => slot is some(latest)
+      and latest.sample == held.sample
+      and latest.age == held.age + elapsed
+      and latest.age >= held.age
+    none => slot is none
+  }
+}
+
+// A first or a newer sample is kept, and no other changes the age or makes the sample valid. No
+// other parameter's sample is affected.
+pub spec fn Tracker.has_recorded(
+  self,
+  before: Tracker,
+  id: ParameterId,
+  sample: Sample,
+  age: Duration,
+) -> Bool {
+  identical(@catalog, before.catalog)
+    and @catalog.has(id)
+    and @latest(id) is some(latest)
+    and (if before.latest(id) is some(held) and sample.measured_at <= held.sample.measured_at {
+      latest.age == held.age
+        and latest.sample.measured_at == held.sample.measured_at
+        and latest.sample.is_valid
+          == (held.sample.is_valid
+            and (sample.is_valid or sample.measured_at < held.sample.measured_at))
+    } else {
+      latest.sample == sample and latest.age == age
+    })
+    and every other in @catalog.order { other == id or @latest(other) == before.latest(other) }
+}
+
 // Every parameter starts out invalid, since no sensor has reported yet.
 pub fn Tracker.new(take catalog: Catalog) -> Tracker {
   claim identical(result.catalog, catalog)
@@ -128,18 +169,7 @@ pub fn Tracker.latest(self, id: ParameterId) -> Latest? {
 pub fn Tracker.record(edit self, id: ParameterId, sample: Sample, age: Age) -> List<Change> {
   require @catalog.has(id) and @catalog.is_raw(id)
   claim @has_reported(result, old self)
-
-  // A first or a newer sample is kept, and no other changes the age or makes the sample valid.
-  claim if (old self).latest(id) is some(held) and sample.measured_at <= held.sample.measured_at {
-    @latest(id) is some(latest)
-      and latest.age == held.age
-      and latest.sample.measured_at == held.sample.measured_at
-      and latest.sample.is_valid
-        == (held.sample.is_valid
-          and (sample.is_valid or sample.measured_at < held.sample.measured_at))
-  } else {
-    @latest(id) == Latest { sample, age }
-  }
+  claim @has_recorded(old self, id, sample, age)
 
   // No other raw parameter is affected.
   claim every other: ParameterId {
@@ -155,15 +185,7 @@ pub fn Tracker.record(edit self, id: ParameterId, sample: Sample, age: Age) -> L
 // Makes every sample older by `elapsed`.
 pub fn Tracker.advance(edit self, elapsed: Age) -> List<Change> {
   claim @has_reported(result, old self)
-  claim every id in @catalog.order {
-    match (old self).latest(id) {
-      some(held) => @latest(id) is some(latest)
-        and latest.sample == held.sample
-        and latest.age == held.age + elapsed
-        and latest.age >= held.age
-      none => @latest(id) is none
-    }
-  }
+  claim @has_aged(old self, elapsed)
 
   // Waiting never makes anything look better.
   claim every id in @catalog.order { is_no_better(@status(id), (old self).status(id)) }
