@@ -7,6 +7,9 @@ import tasks
 import ./catalog { Age, Catalog, Formula, LoadError, ParameterId, RawParameter }
 import ./tracker { Change, Latest, Sample, Status, Tracker, is_aged, is_no_better }
 
+// Only a sample's age on arrival comes from the wall clock, which may be set at any time.
+claim never uses Clock.now except [Monitor.feed]
+
 // The time between the timer's ticks. A library can't sleep for less than a millisecond.
 pub type Period = Duration where it >= 1ms, "the timer's period has to be at least 1 ms"
 
@@ -129,15 +132,25 @@ export fn Monitor.feed(edit self, name: Str, sample: Sample) -> List<Change> fai
   claim if fails { identical(self, old self) }
   claim identical(@tracker.catalog, old @tracker.catalog)
 
-  // The result has every change that aging made, and then every change that the sample made.
+  // The result has every change that aging made, and then every change that the sample made. The
+  // sample starts out as old as the wall clock says. `aged` leaves no room for made-up changes,
+  // since its samples are fixed, and so are its statuses (`same_samples_same_statuses`).
   claim if succeeds {
-    any split in 0..=result.size {
-      any aged: Tracker {
-        aged.has_reported(result[..split], old @tracker)
-          and @tracker.has_reported(result[split..], aged)
+    @tracker.catalog.find(name) is some(id)
+      and last Clock.now returned arrival
+      and any split in 0..=result.size {
+        any aged: Tracker {
+          aged.has_aged(old @tracker, @aged_at - old @aged_at)
+            and aged.has_reported(result[..split], old @tracker)
+            and @tracker.has_recorded(aged, id, sample, arrival - sample.measured_at)
+            and @tracker.has_reported(result[split..], aged)
+        }
       }
-    }
   }
+
+  // The sample's age is counted from no later than when the wall clock was read.
+  claim before Clock.now { Clock.monotonic called }
+  claim Clock.monotonic.calls.size <= 1
 
   // A first or a newer sample is kept.
   claim if succeeds {

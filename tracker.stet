@@ -278,6 +278,16 @@ pub proof fn taint_reaches_all_downstream(tracker: Tracker, chain: [ParameterId]
   if chain.size > 1 { taint_reaches_all_downstream(tracker, chain[1..]) }
 }
 
+// The samples leave no choice of statuses.
+pub proof fn same_samples_same_statuses(a: Tracker, b: Tracker) {
+  require identical(a.catalog, b.catalog)
+  require every id in a.catalog.order { a.latest(id) == b.latest(id) }
+  claim every id in a.catalog.order { a.status(id) == b.status(id) }
+
+  nothing_heals_alone(a.catalog, a.samples, a.statuses, b, a.catalog.order.size)
+  nothing_heals_alone(b.catalog, b.samples, b.statuses, a, b.catalog.order.size)
+}
+
 // If no raw parameter has got better, then none of the first `count` parameters has.
 proof fn nothing_heals_alone(
   catalog: Catalog,
