@@ -47,7 +47,7 @@ type Links = ManyToMany<Parameter, Parameter, ()>
 pub type Catalog {
   parameters: Parameters,
   pub readonly links: Links,
-  // Every parameter, each after all of its inputs.
+  // Every parameter once, each after all of its inputs.
   pub readonly order: List<ParameterId>,
 }
   // Both ends of every link are real parameters, and each parameter is found by its own name.
@@ -57,6 +57,7 @@ pub type Catalog {
   claim only_formulas_have_inputs(@parameters, @links)
   // There's no cycle, since a formula that was on one couldn't come after all of its inputs.
   claim is_inputs_first(@parameters, @links, @order)
+  claim @order.all_distinct(id => id)
 
 spec fn has_own_names(parameters: Parameters) -> Bool {
   (every id: ParameterId {
@@ -138,6 +139,12 @@ pub spec fn Catalog.matches(self, raw_parameters: [RawParameter], formulas: [For
   declares(@parameters, raw_parameters, formulas)
     and has_every_link(@parameters, @links, formulas)
     and has_no_other_link(@parameters, @links, formulas)
+}
+
+pub spec fn Catalog.has_input(self, formula: Str, input: Str) -> Bool {
+  @find(formula) is some(formula_id)
+    and @find(input) is some(input_id)
+    and @links.has(formula_id, input_id)
 }
 
 pub fn Catalog.load(raw_parameters: [RawParameter], formulas: [Formula]) -> Catalog
@@ -225,6 +232,7 @@ fn link(parameters: Parameters, formulas: [Formula]) -> Links fails LoadError {
 fn inputs_first(parameters: Parameters, links: Links) -> List<ParameterId> fails LoadError {
   proved require links.joins(parameters.by_id, parameters.by_id)
   claim if succeeds { is_inputs_first(parameters, links, result) }
+  claim if succeeds { result.all_distinct(id => id) }
 
   by_id = parameters.by_id
   dependencies = graph.Graph.from_edges(by_id.size(), edges_of(by_id, links))
@@ -246,6 +254,9 @@ fn inputs_first(parameters: Parameters, links: Links) -> List<ParameterId> fails
   }
 
   prove every n in 0..by_id.size() { positions.has(u32(n)) }
+
+  // There are as many positions as parameters, and none is missing, so none is there twice.
+  proof pigeonhole(range_list(0, by_id.size()), n => n, positions.map(position => Int(position)))
   prove every id: ParameterId {
     if by_id.has(id) { order.has(id) }
   }

@@ -97,9 +97,19 @@ spec fn are_the_changes(
     })
 }
 
+// No formula is listed ahead of one of its inputs.
+spec fn lists_inputs_first(changes: [Change], catalog: Catalog) -> Bool {
+  every j in 0..changes.size {
+    every i in 0..j {
+      not catalog.has_input(changes[i].parameter, changes[j].parameter)
+    }
+  }
+}
+
 pub spec fn Tracker.has_reported(self, changes: [Change], before: Tracker) -> Bool {
   identical(@catalog, before.catalog)
     and are_the_changes(changes, @catalog, before.statuses, @statuses)
+    and lists_inputs_first(changes, @catalog)
 }
 
 // It has just the samples that `before` had, and each is older by exactly `elapsed`.
@@ -221,11 +231,13 @@ fn settle(catalog: Catalog, samples: [Latest?], edit statuses: [Status]) -> List
 
   claim every id in catalog.order { is_settled(catalog, samples, statuses, id) }
   claim are_the_changes(result, catalog, old statuses, statuses)
+  claim lists_inputs_first(result, catalog)
 
   var changes = List<Change>()
   for at, id in catalog.order {
     invariant every done in 0..at { is_settled(catalog, samples, statuses, catalog.order[done]) }
     invariant are_the_changes(changes, catalog, old statuses, statuses)
+    invariant lists_inputs_first(changes, catalog)
     invariant if changes.is_empty() { statuses == old statuses }
     invariant every change in changes {
       any done in 0..at {
@@ -243,6 +255,8 @@ fn settle(catalog: Catalog, samples: [Latest?], edit statuses: [Status]) -> List
     }
 
     if current != previous {
+      prove every done in 0..at { not catalog.links.has(catalog.order[done], id) }
+      prove every change in changes { not catalog.has_input(change.parameter, parameter.name) }
       statuses[position] = current
       changes.push(Change { parameter: parameter.name, previous, current })
     }
