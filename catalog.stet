@@ -159,12 +159,19 @@ pub fn Catalog.load(raw_parameters: [RawParameter], formulas: [Formula]) -> Cata
 
 pub fn Catalog.size(self) -> Size { @parameters.by_id.size() }
 
-pub fn Catalog.find(self, name: Str) -> ParameterId? { @parameters.find(name) }
+pub fn Catalog.find(self, name: Str) -> ParameterId? {
+  claim every id: ParameterId {
+    (result == id) == (@parameters.has(id) and @parameters.at(id).name == name)
+  }
+
+  @parameters.find(name)
+}
 
 pub fn Catalog.has(self, id: ParameterId) -> Bool { @parameters.has(id) }
 
 pub fn Catalog.parameter(self, id: ParameterId) -> read Parameter {
   require @has(id)
+  claim @parameters.get(id) == result
 
   @parameters.at(id)
 }
@@ -179,6 +186,7 @@ pub fn Catalog.is_raw(self, id: ParameterId) -> Bool {
 // Returns a number below `size()` that no other parameter has.
 pub fn Catalog.position_of(self, id: ParameterId) -> Size {
   require @has(id)
+  claim result < @size() and @parameters.by_id.id_at(result) == id
 
   @parameters.by_id.position_of(id)
 }

@@ -129,8 +129,17 @@ export fn Monitor.tick(edit self) waits -> List<Change> {
 // It first ages all the samples, so that a formula can't turn fresh on an input that has expired
 // unnoticed. It returns the changes that this makes, and then those that the new sample makes.
 export fn Monitor.feed(edit self, name: Str, sample: Sample) -> List<Change> fails Refusal {
+  // It's refused for just these reasons, and then nothing changes. It never puts the timer off.
+  claim match @tracker.catalog.find(name) {
+    none => fails :unknown(name)
+    some(id) if not @tracker.catalog.is_raw(id) => fails :not_raw(name)
+    some(_) => last Clock.now returned arrival
+      and if sample.measured_at > arrival { fails :from_the_future(name) } else { succeeds }
+  }
+
   claim if fails { identical(self, old self) }
   claim identical(@tracker.catalog, old @tracker.catalog)
+  claim @next_tick == old @next_tick
 
   // The result has every change that aging made, and then every change that the sample made. The
   // sample starts out as old as the wall clock says. `aged` leaves no room for made-up changes,
@@ -200,7 +209,7 @@ export fn Monitor.status(self, name: Str) -> Status fails Refusal {
   claim if @tracker.catalog.find(name) is some(id) {
     succeeds and result == @tracker.status(id)
   } else {
-    fails
+    fails :unknown(name)
   }
 
   @tracker.status(@find(name))
@@ -209,11 +218,22 @@ export fn Monitor.status(self, name: Str) -> Status fails Refusal {
 // Returns how old a raw parameter's latest sample was when the samples were last aged, or none if
 // it has had none.
 export fn Monitor.age(self, name: Str) -> Age? fails Refusal {
+  claim match @tracker.catalog.find(name) {
+    none => fails :unknown(name)
+    some(id) if not @tracker.catalog.is_raw(id) => fails :not_raw(name)
+    some(id) => succeeds and result == @tracker.latest(id)?.age
+  }
+
   @tracker.latest(@find_raw(name))?.age
 }
 
 // Returns every parameter's name and status, with each formula after its inputs.
 export fn Monitor.statuses(self) -> List<(Text, Status)> {
+  claim result.size == @tracker.catalog.order.size
+  claim every at, id in @tracker.catalog.order {
+    @tracker.catalog.find(result[at].0) == id and result[at].1 == @tracker.status(id)
+  }
+
   @tracker.catalog.order.map(id => (@tracker.catalog.parameter(id).name, @tracker.status(id)))
 }
 

@@ -283,6 +283,17 @@ fn worst_input(catalog: Catalog, statuses: [Status], formula: ParameterId) -> St
   worst
 }
 
+// The other claims are in terms of `status` and `latest`, so this holds those to the rules too.
+pub proof fn getters_follow_the_rules(tracker: Tracker, id: ParameterId) {
+  require tracker.catalog.has(id)
+  claim match tracker.catalog.parameter(id).source {
+    :sensor(max_age) => follows_sample(tracker.status(id), tracker.latest(id), max_age)
+    :formula => follows_inputs(tracker.status(id), tracker.catalog, tracker.statuses, id)
+  }
+
+  claim tracker.status(id) == tracker.statuses[tracker.catalog.position_of(id)]
+}
+
 // However long the chain of formulas, the first never looks better than the parameter at its end.
 pub proof fn taint_reaches_all_downstream(tracker: Tracker, chain: [ParameterId]) {
   require chain.size > 0, every id in chain { tracker.catalog.has(id) }
