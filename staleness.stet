@@ -3,6 +3,8 @@
 // A panic would cost the ground software its monitor, so every index has to be proved.
 must only panic explicitly
 
+part proofs/silence
+
 import tasks
 import ./catalog { Age, Catalog, Formula, LoadError, ParameterId, RawParameter }
 import ./tracker { Change, Latest, Sample, Status, Tracker, is_aged, is_no_better }
@@ -41,6 +43,23 @@ pub type Monitor {
   period: Period,
   // It's kept here so that a tick that's canceled and begun again is due at the same time.
   next_tick: MonotonicTime,
+}
+  // No call, including any that's added later, can lose a sample or any of its age.
+  claim every method { keeps_its_samples(old self, self) }
+
+// Each sample has been replaced by a newer one, or else has aged by just the time that has passed.
+spec fn keeps_its_samples(before: Monitor, after: Monitor) -> Bool {
+  identical(after.tracker.catalog, before.tracker.catalog)
+    and after.aged_at >= before.aged_at
+    and every id in after.tracker.catalog.order {
+      if before.tracker.latest(id) is some(held) {
+        after.tracker.latest(id) is some(latest)
+          and latest.sample.measured_at >= held.sample.measured_at
+          and if latest.sample.measured_at == held.sample.measured_at {
+            latest.age == held.age + (after.aged_at - before.aged_at) and latest.age >= held.age
+          }
+      }
+    }
 }
 
 // The parameter looks no better than it did. It has the same sample, if any, and that's older by
