@@ -141,6 +141,34 @@ pub spec fn Catalog.matches(self, raw_parameters: [RawParameter], formulas: [For
     and has_no_other_link(@parameters, @links, formulas)
 }
 
+// The names of the raw parameters, and then those of the formulas.
+spec fn names_of(raw_parameters: [RawParameter], formulas: [Formula]) -> [Text] {
+  raw_parameters.map(raw => raw.name) + formulas.map(formula => formula.name)
+}
+
+spec fn has_only_names(parameters: Parameters, names: [Text]) -> Bool {
+  every name: Text { parameters.find(name) is none or names.has(name) }
+}
+
+// The lists really have this fault. The graph package claims nothing about the cycles that it
+// finds, so those are only tested.
+pub spec fn is_fault_of(
+  error: LoadError,
+  raw_parameters: [RawParameter],
+  formulas: [Formula],
+) -> Bool {
+  names = names_of(raw_parameters, formulas)
+  match error {
+    :duplicate_name(name) => any at in 0..names.size { names[at] == name and names[..at].has(name) }
+    :no_inputs(name) => any formula in formulas {
+      formula.name == name and formula.inputs.is_empty()
+    }
+    :unknown_input(name, input) => not names.has(input)
+      and any formula in formulas { formula.name == name and formula.inputs.has(input) }
+    :cycle(_) => true
+  }
+}
+
 pub spec fn Catalog.has_input(self, formula: Str, input: Str) -> Bool {
   @find(formula) is some(formula_id)
     and @find(input) is some(input_id)
@@ -150,6 +178,7 @@ pub spec fn Catalog.has_input(self, formula: Str, input: Str) -> Bool {
 pub fn Catalog.load(raw_parameters: [RawParameter], formulas: [Formula]) -> Catalog
     fails LoadError {
   claim if succeeds { result.matches(raw_parameters, formulas) }
+  claim if fails error { is_fault_of(error, raw_parameters, formulas) }
 
   parameters = declare(raw_parameters, formulas)
   links = link(parameters, formulas)
@@ -196,18 +225,24 @@ fn declare(raw_parameters: [RawParameter], formulas: [Formula]) -> Parameters fa
     has_own_names(result) and declares(result, raw_parameters, formulas)
   }
 
+  claim if fails error { is_fault_of(error, raw_parameters, formulas) }
+
+  spec names = names_of(raw_parameters, formulas)
   var parameters = Parameters.new()
   for at, raw in raw_parameters {
     invariant has_own_names(parameters)
     invariant declares(parameters, raw_parameters[..at], [])
+    invariant has_only_names(parameters, names[..at])
 
     _ = parameters.add(raw.name, Parameter { name: raw.name, source: :sensor(raw.max_age) })
       else fail :duplicate_name(raw.name)
   }
 
-  for formula in formulas {
+  for at, formula in formulas {
     invariant has_own_names(parameters)
+    invariant has_only_names(parameters, names[..raw_parameters.size + at])
 
+    prove names[raw_parameters.size + at] == formula.name
     _ = parameters.add(formula.name, Parameter { name: formula.name, source: :formula })
       else fail :duplicate_name(formula.name)
   }
@@ -219,6 +254,16 @@ fn link(parameters: Parameters, formulas: [Formula]) -> Links fails LoadError {
   claim if succeeds { result.joins(parameters.by_id, parameters.by_id) }
   claim if succeeds { has_every_link(parameters, result, formulas) }
   claim if succeeds { has_no_other_link(parameters, result, formulas) }
+  claim if fails error {
+    match error {
+      :no_inputs(name) => any formula in formulas {
+        formula.name == name and formula.inputs.is_empty()
+      }
+      :unknown_input(name, input) => parameters.find(input) is none
+        and any formula in formulas { formula.name == name and formula.inputs.has(input) }
+      else => false
+    }
+  }
 
   var links = Links.new()
   for at, formula in formulas {
@@ -241,6 +286,7 @@ fn inputs_first(parameters: Parameters, links: Links) -> List<ParameterId> fails
   proved require links.joins(parameters.by_id, parameters.by_id)
   claim if succeeds { is_inputs_first(parameters, links, result) }
   claim if succeeds { result.all_distinct(id => id) }
+  claim succeeds or fails :cycle(_)
 
   by_id = parameters.by_id
   dependencies = graph.Graph.from_edges(by_id.size(), edges_of(by_id, links))

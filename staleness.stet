@@ -6,7 +6,7 @@ must only panic explicitly
 part proofs/silence
 
 import tasks
-import ./catalog { Age, Catalog, Formula, LoadError, ParameterId, RawParameter }
+import ./catalog { Age, Catalog, Formula, LoadError, ParameterId, RawParameter, is_fault_of }
 import ./tracker { Change, Latest, Sample, Status, Tracker, is_aged, is_no_better }
 
 // Only a sample's age on arrival comes from the wall clock, which may be set at any time.
@@ -87,6 +87,7 @@ export fn Monitor.load(
   period: Period,
 ) -> Monitor fails LoadError {
   claim if succeeds { result.tracker.catalog.matches(raw_parameters, formulas) }
+  claim if fails error { is_fault_of(error, raw_parameters, formulas) }
   claim if succeeds {
     every id in result.tracker.catalog.order {
       result.tracker.status(id) is :invalid and result.tracker.latest(id) is none
