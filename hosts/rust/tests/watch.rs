@@ -39,6 +39,20 @@ fn the_loop_survives_a_refused_sample_and_notices_a_silent_link() {
 }
 
 #[test]
+fn samples_that_are_refused_cannot_hold_the_timer_off() {
+    let mut monitor = monitor_of(&["volts"], Micros::from_millis(20));
+    monitor.feed("volts", &live()).unwrap();
+    thread::sleep(Duration::from_millis(21));
+
+    // The downlink is always ready, and a sample that's refused ages nothing.
+    let (sender, receiver) = downlink::channel();
+    (0..3).for_each(|_| sender.send("watts", live()));
+    drop(sender);
+    block_on(watch(&mut monitor, receiver, |_| {})).unwrap();
+    assert_eq!(monitor.status("total").unwrap(), Stale);
+}
+
+#[test]
 fn no_change_is_lost_while_samples_race_the_timer() {
     let sensors = ["a", "b", "c"];
     let mut monitor = monitor_of(&sensors, Micros(700));
