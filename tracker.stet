@@ -275,7 +275,16 @@ fn worst_input(catalog: Catalog, statuses: [Status], formula: ParameterId) -> St
   claim follows_inputs(result, catalog, statuses, formula)
 
   var worst = Status.fresh
-  for input in catalog.links.rights_of(formula) {
+  inputs = catalog.links.rights_of(formula)
+  for at, input in inputs {
+    // The prover can find these itself, but only by a long search that sometimes fails.
+    invariant every done in inputs[..at] {
+      is_no_better(worst, statuses[catalog.position_of(done)])
+    }
+
+    invariant worst is :fresh
+      or any done in inputs[..at] { statuses[catalog.position_of(done)] == worst }
+
     status = statuses[catalog.position_of(input)]
     if Int(status) > Int(worst) { worst = status }
   }
