@@ -230,7 +230,6 @@ fn declare(raw_parameters: [RawParameter], formulas: [Formula]) -> Parameters fa
   spec names = names_of(raw_parameters, formulas)
   var parameters = Parameters.new()
   for at, raw in raw_parameters {
-    invariant has_own_names(parameters)
     invariant declares(parameters, raw_parameters[..at], [])
     invariant has_only_names(parameters, names[..at])
 
@@ -239,7 +238,6 @@ fn declare(raw_parameters: [RawParameter], formulas: [Formula]) -> Parameters fa
   }
 
   for at, formula in formulas {
-    invariant has_own_names(parameters)
     invariant has_only_names(parameters, names[..raw_parameters.size + at])
 
     prove names[raw_parameters.size + at] == formula.name

@@ -277,11 +277,12 @@ fn worst_input(catalog: Catalog, statuses: [Status], formula: ParameterId) -> St
   var worst = Status.fresh
   inputs = catalog.links.rights_of(formula)
   for at, input in inputs {
-    // The prover can find these itself, but only by a long search that sometimes fails.
+    // The prover can find this itself, but only by a long search that sometimes fails.
     invariant every done in inputs[..at] {
       is_no_better(worst, statuses[catalog.position_of(done)])
     }
 
+    // And the answer is only worse than fresh if an input is as bad.
     invariant worst is :fresh
       or any done in inputs[..at] { statuses[catalog.position_of(done)] == worst }
 
