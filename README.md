@@ -47,14 +47,38 @@ fn main() -> Result<(), Box<dyn std::error::Error>> {
 - Each `feed` or `tick` visits every parameter. With 500 sensors and 500 formulas, that took about 5 µs, or 16 µs if a status changed.
 
 ## What's proved
+**Statuses**
 - A formula's status is exactly the worst of its inputs', so it's never better than anything upstream of it.
-- A raw parameter's status follows from its latest sample and that sample's age, as in the table.
-- A sample that isn't refused is kept if it's the first or the newest. It never improves another raw parameter, and a tick never improves any parameter.
-- A sample's age never decreases until a newer sample replaces it.
-- `tick` returns each change that it made, once, and no others. `feed` does the same for its aging, and then for its sample. A sample that's refused changes nothing.
+- A raw parameter's status follows from its latest sample and that sample's age, as in the table. Everything starts out invalid.
+- `status`, `statuses` and `age` give just that state, and `statuses` lists each parameter once, after its inputs.
+
+**Ages**
+- Each `feed` that isn't refused, and each `tick` that isn't cut short, reads the monotonic clock and ages every sample by exactly the time since they were last aged. A tick reads it after any sleep.
+- So over any run of calls, however close together, a sensor that gets no sample isn't fresh once they've spanned more than its maximum age (proofs/silence.stet).
+- A sample's age never decreases until a newer sample replaces it, and an older sample never replaces a newer one.
+- A tick asks to sleep for just the time until it's due, and the next is due a period later. Neither a `feed` nor a tick that's cut short puts it off.
+
+**Samples**
+- A sample is refused exactly if its name is unknown, it's for a formula, or it's stamped later than the wall clock's time. The error says which, and nothing changes.
+- Any other sample is kept if it's the first or the newest, and starts out as old as the wall clock says.
+- A sample never improves another raw parameter, and a tick never improves any parameter. Those keep the samples that they had, and only get older.
+
+**Changes**
+- `tick` returns each change that it made, once, and no others, with each formula after its inputs. `feed` returns such a list for its aging, and then one for its sample.
+
+**Loading**
 - Lists that load have no cycle and no unknown input, and what's loaded has just the parameters, maximum ages and inputs that they give.
-- No index or sum in the library's own code can go out of range.
+- If lists are rejected for a duplicate name, an unknown input or a formula with no inputs, they really have the fault that's named.
+
+No index or sum in the library's own code can go out of range.
+
+## Where the proofs stop
+- They're about the Stet calls that return, and take the clocks' readings as true. NOTES.md says what happens if the wall clock is set back, or the machine is suspended.
+- Nothing ages between calls, so it's up to the caller to keep the timer running, and to pass each change on.
+- They rely on the claims of Stet's standard library and its graph package.
 
 ## What's only tested, or checked as it runs
-- Tested: that good lists load and good samples aren't refused, which error a bad one gets, that ages match the clocks, when the timer ticks, dropping a tick, `statuses` and `age`, and the Rust caller. The statuses and changes are also compared with a plain model, on generated formulas and samples.
-- Checked as it runs, with a panic that comes back as an error: that the monotonic clock never goes back, that there are at most 2^30 parameters and 2^30 links, and two lookups while loading.
+- Tested: that lists are only rejected for a cycle if they have one, which formulas that error names, the errors' wording, and that a tick really sleeps for the time that it asks.
+- Tested in Rust: the built crate, dropping a tick's future, feeding from several threads, and the ground station's loop.
+- The exported calls are also compared with a plain model (model.tests), on generated formulas, samples, ticks and wall clock settings, with times down to a microsecond. That covers the statuses, ages, refusals, tick times, and the changes and their order.
+- Checked as it runs, and returned as an error: that a maximum age isn't negative, that the period is at least 1 ms, that the monotonic clock never goes back, that there are at most 2^30 parameters and 2^30 links, and two lookups while loading.

@@ -44,7 +44,7 @@ pub type Monitor {
   // It's kept here so that a tick that's canceled and begun again is due at the same time.
   next_tick: MonotonicTime,
 }
-  // No call, including any that's added later, can lose a sample or any of its age.
+  // No method, including any that's added later, can lose a sample or any of its age.
   claim every method { keeps_its_samples(old self, self) }
 
 // Each sample has been replaced by a newer one, or else has aged by just the time that has passed.
