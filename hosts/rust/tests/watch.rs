@@ -1,7 +1,7 @@
 //! Runs the ground station's loop, with samples arriving from other threads.
 use ground_station::{downlink, watch};
 use std::collections::BTreeMap;
-use std::time::{Duration, SystemTime};
+use std::time::{Duration, SystemTime, UNIX_EPOCH};
 use std::{sync::mpsc, thread};
 use stet_staleness::stet::{block_on, Micros};
 use stet_staleness::Status::{Invalid, Stale};
@@ -36,6 +36,18 @@ fn the_loop_survives_a_refused_sample_and_notices_a_silent_link() {
             break;
         }
     }
+}
+
+#[test]
+fn the_loop_survives_a_stamp_whose_milliseconds_were_taken_for_seconds() {
+    let mut monitor = monitor_of(&["volts"], Micros::from_millis(20));
+    let (sender, receiver) = downlink::channel();
+    let measured_at = UNIX_EPOCH + Duration::from_secs(1_800_000_000_000);
+    sender.send("volts", Sample { measured_at, is_valid: true });
+    sender.send("volts", live());
+    drop(sender);
+    block_on(watch(&mut monitor, receiver, |_| {})).unwrap();
+    assert_ne!(monitor.status("total").unwrap(), Invalid);
 }
 
 #[test]
