@@ -51,6 +51,25 @@ fn the_loop_survives_a_stamp_whose_milliseconds_were_taken_for_seconds() {
 }
 
 #[test]
+fn no_sample_can_stop_the_loop_or_shut_out_the_next() {
+    // The stamps are of every size that a SystemTime can hold, on both sides of 1970.
+    let spans = (0..63).map(|bit| Duration::from_secs(1 << bit));
+    let stamps = spans.flat_map(|span| [UNIX_EPOCH + span, UNIX_EPOCH - span]);
+    for measured_at in stamps {
+        let mut monitor = monitor_of(&["volts"], Micros::from_millis(1));
+        let (sender, receiver) = downlink::channel();
+        for name in ["volts", "total", "watts", "", "\0"] {
+            sender.send(name, Sample { measured_at, is_valid: false });
+        }
+        sender.send("volts", live());
+        drop(sender);
+        let end = block_on(watch(&mut monitor, receiver, |_| {}));
+        assert!(end.is_ok(), "{measured_at:?} ended the loop: {end:?}");
+        assert_ne!(monitor.status("total").unwrap(), Invalid, "after {measured_at:?}");
+    }
+}
+
+#[test]
 fn samples_that_are_refused_cannot_hold_the_timer_off() {
     let mut monitor = monitor_of(&["volts"], Micros::from_millis(20));
     monitor.feed("volts", &live()).unwrap();
