@@ -4,7 +4,7 @@ pub mod downlink;
 
 use std::future::{poll_fn, Future};
 use std::{pin::pin, task::Poll};
-use stet_staleness::stet::{CallError, Error};
+use stet_staleness::stet::{CallError, Error, ErrorKind};
 use stet_staleness::{Change, Monitor};
 
 /// Passes every change of status to `report`, until the downlink closes.
@@ -20,11 +20,14 @@ pub async fn watch(
             Either::Second(None) => return Ok(()),
             Either::Second(Some((name, sample))) => match monitor.feed(&name, &sample) {
                 Ok(changes) => changes,
-                Err(Error::Failed(refusal)) => {
-                    eprintln!("dropped a sample: {refusal}");
+                // A stamp that's out of Stet's range is an invalid argument, and not a `Refusal`.
+                Err(Error::Call(error)) if error.kind != ErrorKind::InvalidArgument => {
+                    return Err(error)
+                }
+                Err(error) => {
+                    eprintln!("dropped a sample of {name:?}: {error}");
                     continue;
                 }
-                Err(Error::Call(error)) => return Err(error),
             },
         };
         changes.into_iter().for_each(&mut report);
