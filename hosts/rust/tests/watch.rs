@@ -84,6 +84,16 @@ fn samples_that_are_refused_cannot_hold_the_timer_off() {
 }
 
 #[test]
+fn figures_go_stale_after_the_downlink_closes() {
+    let mut monitor = monitor_of(&["volts"], Micros::from_millis(200));
+    let (sender, receiver) = downlink::channel();
+    sender.send("volts", live());
+    drop(sender);
+    block_on(watch(&mut monitor, receiver, |_| {})).unwrap();
+    assert_eq!(monitor.status("total").unwrap(), Stale);
+}
+
+#[test]
 fn no_change_is_lost_while_samples_race_the_timer() {
     let sensors = ["a", "b", "c"];
     let mut monitor = monitor_of(&sensors, Micros(700));
