@@ -4,7 +4,7 @@ use std::collections::BTreeMap;
 use std::time::{Duration, SystemTime, UNIX_EPOCH};
 use std::{sync::mpsc, thread};
 use stet_staleness::stet::{block_on, Micros};
-use stet_staleness::Status::{Invalid, Stale};
+use stet_staleness::Status::{Fresh, Invalid, Stale};
 use stet_staleness::{Formula, Monitor, RawParameter, Sample};
 
 /// Returns a monitor with one formula, `total`, of all the sensors.
@@ -91,6 +91,32 @@ fn figures_go_stale_after_the_downlink_closes() {
     drop(sender);
     block_on(watch(&mut monitor, receiver, |_| {})).unwrap();
     assert_eq!(monitor.status("total").unwrap(), Stale);
+}
+
+#[test]
+fn however_a_pass_ends_nothing_is_left_looking_fresh() {
+    // No formula has "lone" as an input, and it's the last to expire.
+    let sensors = [("quick", 5), ("slow", 20), ("lone", 40)]
+        .map(|(name, ms)| RawParameter { name: name.into(), max_age: Micros::from_millis(ms) });
+    let formulas = [Formula { name: "total".into(), inputs: vec!["quick".into(), "slow".into()] }];
+
+    // Each digit of `ending`, in base 3, makes a sensor's last sample missing, valid or not valid.
+    for ending in 0..27 {
+        let mut monitor = Monitor::load(&sensors, &formulas, Micros::from_millis(1)).unwrap();
+        let mut display = BTreeMap::from_iter(monitor.statuses().unwrap());
+        let (sender, receiver) = downlink::channel();
+        for (sensor, digit) in sensors.iter().zip([ending % 3, ending / 3 % 3, ending / 9]) {
+            if digit > 0 {
+                sender.send(&sensor.name, Sample { is_valid: digit == 1, ..live() });
+            }
+        }
+        drop(sender);
+        block_on(watch(&mut monitor, receiver, |change| {
+            display.insert(change.parameter, change.current);
+        }))
+        .unwrap();
+        assert!(display.values().all(|status| *status != Fresh), "ending {ending}: {display:?}");
+    }
 }
 
 #[test]
