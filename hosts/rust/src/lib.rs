@@ -5,9 +5,10 @@ pub mod downlink;
 use std::future::{poll_fn, Future};
 use std::{pin::pin, task::Poll};
 use stet_staleness::stet::{CallError, Error, ErrorKind};
-use stet_staleness::{Change, Monitor};
+use stet_staleness::{Change, Monitor, Status};
 
-/// Passes every change of status to `report`, until the downlink closes.
+/// Passes every change of status to `report`, until the downlink has closed and nothing is fresh.
+/// To stop sooner, drop the future.
 pub async fn watch(
     monitor: &mut Monitor,
     mut downlink: downlink::Receiver,
@@ -17,7 +18,7 @@ pub async fn watch(
         // The timer goes first, so that a flood of samples that are refused can't hold it off.
         let changes = match select(monitor.tick(), downlink.receive()).await {
             Either::First(changes) => changes?,
-            Either::Second(None) => return Ok(()),
+            Either::Second(None) => break,
             Either::Second(Some((name, sample))) => match monitor.feed(&name, &sample) {
                 Ok(changes) => changes,
                 // A stamp that's out of Stet's range is an invalid argument, and not a `Refusal`.
@@ -32,6 +33,12 @@ pub async fn watch(
         };
         changes.into_iter().for_each(&mut report);
     }
+
+    // Every sensor has now stopped reporting, and only the timer can tell the operators.
+    while monitor.statuses()?.iter().any(|(_, status)| *status == Status::Fresh) {
+        monitor.tick().await?.into_iter().for_each(&mut report);
+    }
+    Ok(())
 }
 
 enum Either<A, B> {

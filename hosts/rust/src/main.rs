@@ -28,7 +28,6 @@ fn fly_pass(downlink: downlink::Sender) {
         }
         thread::sleep(Duration::from_millis(100));
     }
-    thread::sleep(Duration::from_millis(700));
 }
 
 fn main() -> Result<(), Box<dyn Error>> {

@@ -47,7 +47,7 @@ fn the_loop_survives_a_stamp_whose_milliseconds_were_taken_for_seconds() {
     sender.send("volts", live());
     drop(sender);
     block_on(watch(&mut monitor, receiver, |_| {})).unwrap();
-    assert_ne!(monitor.status("total").unwrap(), Invalid);
+    assert_eq!(monitor.status("total").unwrap(), Stale);
 }
 
 #[test]
@@ -65,7 +65,7 @@ fn no_sample_can_stop_the_loop_or_shut_out_the_next() {
         drop(sender);
         let end = block_on(watch(&mut monitor, receiver, |_| {}));
         assert!(end.is_ok(), "{measured_at:?} ended the loop: {end:?}");
-        assert_ne!(monitor.status("total").unwrap(), Invalid, "after {measured_at:?}");
+        assert_eq!(monitor.status("total").unwrap(), Stale, "after {measured_at:?}");
     }
 }
 
@@ -78,9 +78,20 @@ fn samples_that_are_refused_cannot_hold_the_timer_off() {
     // The downlink is always ready, and a sample that's refused ages nothing.
     let (sender, receiver) = downlink::channel();
     (0..3).for_each(|_| sender.send("watts", live()));
+
+    // This one is refused too, as from the future, unless the timer's report comes ahead of it.
+    let delay = Duration::from_millis(100);
+    sender.send("volts", Sample { measured_at: SystemTime::now() + delay, is_valid: false });
     drop(sender);
-    block_on(watch(&mut monitor, receiver, |_| {})).unwrap();
-    assert_eq!(monitor.status("total").unwrap(), Stale);
+    let mut totals = Vec::new();
+    block_on(watch(&mut monitor, receiver, |change| {
+        if change.parameter == "total" {
+            totals.push(change.current);
+            thread::sleep(delay);
+        }
+    }))
+    .unwrap();
+    assert_eq!(totals, [Stale, Invalid]);
 }
 
 #[test]
@@ -143,7 +154,7 @@ fn no_change_is_lost_while_samples_race_the_timer() {
     }))
     .unwrap();
     assert_eq!(display, BTreeMap::from_iter(monitor.statuses().unwrap()));
-    assert_ne!(display["total"], Invalid);
+    assert_eq!(display["total"], Stale);
 }
 
 #[test]
