@@ -96,6 +96,15 @@ test "after the wall clock is set back, no sample counts until it has caught up"
   expect monitor.status("volts") == :fresh
 }
 
+test "a sample that expired while the machine was suspended is stale" with Clock = FakeClock.new() {
+  var monitor = fresh_power_monitor()
+
+  // Only the wall clock counts the time that a machine spends suspended.
+  Clock.jump_after(500ms, 8h)
+  expect describe(monitor.tick()) == "volts stale, amps stale, power stale"
+  expect monitor.age("volts") == 8h + 1s
+}
+
 test "a sensor that repeats one sample goes stale" {
   var monitor = fresh_power_monitor()
   stuck = live()
