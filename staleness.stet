@@ -69,6 +69,17 @@ spec fn has_only_aged(before: Monitor, after: Monitor, id: ParameterId) -> Bool 
     and is_aged(after.tracker.latest(id), before.tracker.latest(id), after.aged_at - before.aged_at)
 }
 
+// No sensor looks fresh on a sample that the wall clock showed to be too old during the call.
+spec fn trusts_no_old_sample(tracker: Tracker) -> Bool {
+  any Clock.now returned date {
+    every id in tracker.catalog.order {
+      if tracker.catalog.parameter(id).source is :sensor(max_age) and tracker.status(id) is :fresh {
+        tracker.latest(id) is some(latest) and date - latest.sample.measured_at <= max_age
+      }
+    }
+  }
+}
+
 spec fn is_as_new(latest: Latest?, sample: Sample) -> Bool {
   latest is some(held) and held.sample.measured_at >= sample.measured_at
 }
@@ -111,6 +122,7 @@ export fn Monitor.load(
 // To feed in a sample while it's asleep, drop its future, as `select!` does. That changes nothing,
 // and doesn't put the tick off.
 export fn Monitor.tick(edit self) waits -> List<Change> {
+  claim was_cut_short() or trusts_no_old_sample(@tracker)
   claim @tracker.has_reported(result, old @tracker)
   claim every id in @tracker.catalog.order { has_only_aged(old self, self, id) }
 
@@ -149,6 +161,8 @@ export fn Monitor.tick(edit self) waits -> List<Change> {
 // It first ages all the samples, so that a formula can't turn fresh on an input that has expired
 // unnoticed. It returns the changes that this makes, and then those that the new sample makes.
 export fn Monitor.feed(edit self, name: Str, sample: Sample) -> List<Change> fails Refusal {
+  claim if succeeds { trusts_no_old_sample(@tracker) }
+
   // It's refused for just these reasons, and then nothing changes. It never puts the timer off.
   claim match @tracker.catalog.find(name) {
     none => fails :unknown(name)
