@@ -26,5 +26,6 @@ The spec leaves these open. Each says what the library does for now.
 - Feeding in a sample ages all the others first. So one call can report a parameter going stale and then fresh again.
 - Changes are listed with each formula after its inputs. Everything starts out invalid, and that isn't reported as a change.
 - The next tick is due one period after the last one ended. Ticks that were missed aren't made up.
-- The wall clock gives a sample's age on arrival, and after that it ages by the monotonic clock, which may not count time that the machine spends suspended. If the wall clock is set back, samples are refused or ignored until it has caught up, so their parameters go stale. While it's behind, a delayed sample looks younger by that much.
-- If `feed` is held up between reading the two clocks, its sample may look older by that long, but never younger.
+- The wall clock gives a sample's age on arrival. After that it ages by the monotonic clock, but is never younger than the wall clock says. So a suspend counts, from the first call after it, and so does setting the wall clock forward.
+- If the wall clock is set back, samples are refused or ignored until it has caught up, so their parameters go stale. While it's behind, a delayed sample looks younger by that much.
+- If `feed` is held up between reading the clocks, its new sample may look older by that long, but never younger.

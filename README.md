@@ -54,7 +54,8 @@ fn main() -> Result<(), Box<dyn std::error::Error>> {
 - `status`, `statuses` and `age` give just that state, and `statuses` lists each parameter once, after its inputs.
 
 **Ages**
-- Each `feed` that isn't refused, and each `tick` that isn't cut short, reads the monotonic clock and ages every sample by exactly the time since they were last aged. A tick reads it after any sleep.
+- Each `feed` that isn't refused, and each `tick` that isn't cut short, ages every sample by exactly the monotonic clock's time since they were last aged, or up to the age that the wall clock gives it, if that's more. A tick reads the clocks after any sleep.
+- After such a call, no sensor is fresh on a sample that the wall clock shows to be past its maximum age, even if the machine was suspended.
 - So over any run of calls, however close together, a sensor that gets no sample isn't fresh once they've spanned more than its maximum age (proofs/silence.stet).
 - A sample's age never decreases until a newer sample replaces it, and an older sample never replaces a newer one.
 - A tick asks to sleep for just the time until it's due, and the next is due a period later. Neither a `feed` nor a tick that's cut short puts it off.
@@ -74,7 +75,7 @@ fn main() -> Result<(), Box<dyn std::error::Error>> {
 No index or sum in the library's own code can go out of range.
 
 ## Where the proofs stop
-- They're about the Stet calls that return, and take the clocks' readings as true. NOTES.md says what happens if the wall clock is set back, or the machine is suspended.
+- They're about the Stet calls that return, and take the clocks' readings as true. NOTES.md says what happens if the wall clock is wrong.
 - Nothing ages between calls, so it's up to the caller to keep the timer running, and to pass each change on.
 - They rely on the claims of Stet's standard library and its graph package.
 

@@ -30,8 +30,14 @@ pub fn Model.new(max_ages: [Duration], wiring: Wiring) -> Model {
   Model { raw_parameters, formulas }
 }
 
-pub fn Model.wait(edit self, time: Duration) {
-  for edit measurement in @history { measurement.age += time }
+// `time` has passed, and the wall clock now says `date`. Whichever makes a sample older counts.
+pub fn Model.wait(edit self, time: Duration, date: Moment) {
+  for edit measurement in @history {
+    measurement.age += time
+    if measurement.sample.measured_at + measurement.age < date {
+      measurement.age = date - measurement.sample.measured_at
+    }
+  }
 }
 
 pub fn Model.record(edit self, name: Str, sample: Sample, age: Duration) {

@@ -9,9 +9,6 @@ import tasks
 import ./catalog { Age, Catalog, Formula, LoadError, ParameterId, RawParameter, is_fault_of }
 import ./tracker { Change, Latest, Sample, Status, Tracker, is_aged, is_no_better }
 
-// Only a sample's age on arrival comes from the wall clock, which may be set at any time.
-claim never uses Clock.now except [Monitor.feed]
-
 // The time between the timer's ticks. A library can't sleep for less than a millisecond.
 pub type Period = Duration where it >= 1ms, "the timer's period has to be at least 1 ms"
 
@@ -38,7 +35,7 @@ Refusal is Shown {
 // Keeps the status of every parameter. A status only changes in a call that returns the change.
 pub type Monitor {
   tracker: Tracker,
-  // The samples' ages are as of this time. Setting the wall clock doesn't affect them.
+  // The samples' ages are as of this time.
   aged_at: MonotonicTime,
   period: Period,
   // It's kept here so that a tick that's canceled and begun again is due at the same time.
@@ -47,7 +44,8 @@ pub type Monitor {
   // No method, including any that's added later, can lose a sample or any of its age.
   claim every method { keeps_its_samples(old self, self) }
 
-// Each sample has been replaced by a newer one, or else has aged by just the time that has passed.
+// Each sample has been replaced by a newer one, or else has aged by at least the time that has
+// passed.
 spec fn keeps_its_samples(before: Monitor, after: Monitor) -> Bool {
   identical(after.tracker.catalog, before.tracker.catalog)
     and after.aged_at >= before.aged_at
@@ -56,17 +54,22 @@ spec fn keeps_its_samples(before: Monitor, after: Monitor) -> Bool {
         after.tracker.latest(id) is some(latest)
           and latest.sample.measured_at >= held.sample.measured_at
           and if latest.sample.measured_at == held.sample.measured_at {
-            latest.age == held.age + (after.aged_at - before.aged_at) and latest.age >= held.age
+            latest.age >= held.age + (after.aged_at - before.aged_at) and latest.age >= held.age
           }
       }
     }
 }
 
 // The parameter looks no better than it did. It has the same sample, if any, and that's older by
-// just the time that has passed.
-spec fn has_only_aged(before: Monitor, after: Monitor, id: ParameterId) -> Bool {
+// just the time that has passed, or else is just as old as the wall clock's `date` says.
+spec fn has_only_aged(before: Monitor, after: Monitor, id: ParameterId, date: Moment) -> Bool {
   is_no_better(after.tracker.status(id), before.tracker.status(id))
-    and is_aged(after.tracker.latest(id), before.tracker.latest(id), after.aged_at - before.aged_at)
+    and is_aged(
+      after.tracker.latest(id),
+      before.tracker.latest(id),
+      after.aged_at - before.aged_at,
+      date,
+    )
 }
 
 // No sensor looks fresh on a sample that the wall clock showed to be too old during the call.
@@ -124,7 +127,10 @@ export fn Monitor.load(
 export fn Monitor.tick(edit self) waits -> List<Change> {
   claim was_cut_short() or trusts_no_old_sample(@tracker)
   claim @tracker.has_reported(result, old @tracker)
-  claim every id in @tracker.catalog.order { has_only_aged(old self, self, id) }
+  claim was_cut_short()
+    or any Clock.now returned date {
+      every id in @tracker.catalog.order { has_only_aged(old self, self, id, date) }
+    }
 
   // Unless its sleep is cut short, it ages the samples up to a time that it read after any sleep.
   claim if was_cut_short() {
@@ -134,6 +140,7 @@ export fn Monitor.tick(edit self) waits -> List<Change> {
   }
 
   claim after sleep_through returned true { has_read_clock(@aged_at) }
+  claim before sleep_through { Clock.now never called }  // So the date is from after it too.
 
   // It sleeps for just the time that's left, and the next tick is due a period after this one.
   claim sleep_through.calls.size <= 1
@@ -147,7 +154,7 @@ export fn Monitor.tick(edit self) waits -> List<Change> {
   remaining = @next_tick - Clock.monotonic()
   if remaining > 0s and not sleep_through(remaining) { return [] }
 
-  changes = @catch_up(Clock.monotonic())
+  changes = @catch_up(read_clocks())
 
   // The period starts after the work, or slow ticks could follow each other with no sleep between
   // them, and leave no room for a sample.
@@ -183,7 +190,9 @@ export fn Monitor.feed(edit self, name: Str, sample: Sample) -> List<Change> fai
       and last Clock.now returned arrival
       and any split in 0..=result.size {
         any aged: Tracker {
-          aged.has_aged(old @tracker, @aged_at - old @aged_at)
+          (any Clock.now returned date {
+            aged.has_aged(old @tracker, @aged_at - old @aged_at, date)
+          })
             and aged.has_reported(result[..split], old @tracker)
             and @tracker.has_recorded(aged, id, sample, arrival - sample.measured_at)
             and @tracker.has_reported(result[split..], aged)
@@ -191,8 +200,8 @@ export fn Monitor.feed(edit self, name: Str, sample: Sample) -> List<Change> fai
       }
   }
 
-  // The sample's age is counted from no later than when the wall clock was read.
-  claim before Clock.now { Clock.monotonic called }
+  // The sample's age is counted from no later than when the wall clock was last read.
+  claim after Clock.monotonic returned _ { Clock.now called }
   claim Clock.monotonic.calls.size <= 1
 
   // A first or a newer sample is kept.
@@ -203,11 +212,14 @@ export fn Monitor.feed(edit self, name: Str, sample: Sample) -> List<Change> fai
 
   // It ages the samples up to the clock's time, and touches no other raw parameter but for that.
   claim if succeeds { has_read_clock(@aged_at) }
-  claim every id in @tracker.catalog.order {
-    if @tracker.catalog.is_raw(id) and @tracker.catalog.find(name) != id {
-      has_only_aged(old self, self, id)
+  claim fails
+    or any Clock.now returned date {
+      every id in @tracker.catalog.order {
+        if @tracker.catalog.is_raw(id) and @tracker.catalog.find(name) != id {
+          has_only_aged(old self, self, id, date)
+        }
+      }
     }
-  }
 
   // A sample that isn't newer doesn't renew its own parameter either.
   claim if @tracker.catalog.find(name) is some(id)
@@ -216,15 +228,15 @@ export fn Monitor.feed(edit self, name: Str, sample: Sample) -> List<Change> fai
       and (old @tracker).latest(id) is some(held)
       and @tracker.latest(id) is some(latest)
       and latest.sample.measured_at == held.sample.measured_at
-      and latest.age == held.age + (@aged_at - old @aged_at)
+      and latest.age >= held.age + (@aged_at - old @aged_at)
       and latest.age >= held.age
   }
 
   id = @find_raw(name)
+  now = read_clocks()
 
-  // The monotonic clock is read first. In the other order, a stall between the two readings would
-  // never be counted in the sample's age.
-  now = Clock.monotonic()
+  // This reads the wall clock again, so that a stall before the monotonic clock was read is counted
+  // in the new sample's age.
   age = Age.of(Clock.now() - sample.measured_at) else fail :from_the_future(name)
   expired = @catch_up(now)
   spec aged = @tracker
@@ -282,10 +294,19 @@ fn Monitor.find_raw(self, name: Str) -> ParameterId fails Refusal {
 }
 
 // Ages the samples by the time that has passed since they were last aged.
-fn Monitor.catch_up(edit self, now: MonotonicTime) -> List<Change> {
-  elapsed = Age.of(now - @aged_at) else panic("the monotonic clock never goes back")
-  @aged_at = now
-  @tracker.advance(elapsed)
+fn Monitor.catch_up(edit self, now: Readings) -> List<Change> {
+  elapsed = Age.of(now.monotonic - @aged_at) else panic("the monotonic clock never goes back")
+  @aged_at = now.monotonic
+  @tracker.advance(elapsed, now.date)
+}
+
+data Readings { date: Moment, monotonic: MonotonicTime }
+
+// The wall clock is read first. In the other order, a stall between the two readings would be
+// counted twice in every sample's age: now by the wall clock, and next time by the monotonic one.
+fn read_clocks() -> Readings {
+  date = Clock.now()
+  Readings { date, monotonic: Clock.monotonic() }
 }
 
 // Returns false if the sleep was cut short. Claims can ask about this, but not about `tasks.sleep`.

@@ -77,11 +77,21 @@ test "each error names the parameter" {
   expect "{Refusal.from_the_future("x")}" == "a sample of x is stamped with a time in the future"
 }
 
-test "setting the wall clock doesn't affect an age" with Clock = FakeClock.new() {
+test "setting the wall clock back doesn't affect an age" with Clock = FakeClock.new() {
   var monitor = fresh_power_monitor()
-  Clock.jump_after(1s, each(-1h, 1h))
+  Clock.jump_after(1s, -1h)
   pass(3s)
   expect describe(monitor.feed("amps", live())) == "volts stale, power stale"
+}
+
+test "setting the wall clock forward ages every sample, until a new one replaces it"
+    with Clock = FakeClock.new() {
+  var monitor = fresh_power_monitor()
+  Clock.jump_after(1s, 1h)
+  pass(3s)
+  expect describe(monitor.feed("amps", live()))
+    == "volts stale, amps stale, power stale, amps fresh"
+  expect describe(monitor.feed("volts", live())) == "volts fresh, power fresh"
 }
 
 test "after the wall clock is set back, no sample counts until it has caught up"
@@ -166,8 +176,8 @@ shared type PreciseClock {
   skipped: Duration = 0s,
   // How far the wall clock has been set, forward or back.
   offset: Duration = 0s,
-  // How long the thread is held up after it next reads either clock.
-  stall: Duration = 0s,
+  // How long the thread is held up after each of its next readings of either clock.
+  stalls: List<Duration> = [],
 }
 
 PreciseClock is Clock {
@@ -178,11 +188,13 @@ PreciseClock is Clock {
 
 fn PreciseClock.read_skipped(edit self) -> Duration {
   reading = @skipped
-  @skipped += replace(edit @stall, 0s)
+  if not @stalls.is_empty() { @skipped += @stalls.remove(0) }
   reading
 }
 
-fn PreciseClock.stall_once(edit self, time: Duration) { @stall = time }
+fn PreciseClock.stall_after(edit self, readings: Int, time: Duration) {
+  @stalls = List.filled(readings - 1, 0s) + [time]
+}
 
 fn PreciseClock.skip(edit self, time: Duration) { @skipped += time }
 
@@ -205,15 +217,28 @@ test "a silent sensor goes stale on time, however busy the downlink" with Clock 
   expect describe(monitor.feed("busy", live())) == "silent stale, figure stale"
 }
 
-test "a sample isn't younger for a stall between the two clock readings"
-    with Clock = PreciseClock {} {
+test "a sample isn't younger for a stall between clock readings" with Clock = PreciseClock {} {
   var monitor = power_monitor()
   sample = live()
-  Clock.stall_once(3s)
+  Clock.stall_after(each(1..=3), 3s)
   _ = monitor.feed("volts", sample)
+
+  // The wall clock mustn't be what makes up for the stall.
+  Clock.set_by(-1h)
   _ = monitor.tick()
   expect monitor.status("volts") == :stale
   expect monitor.age("volts") is some(age) and age >= 3s
+}
+
+test "a stall isn't counted twice in the samples that are already held"
+    with Clock = PreciseClock {} {
+  var monitor = fresh_power_monitor()
+  start = Clock.monotonic()
+  sample = live()
+  Clock.stall_after(each(1..=4), 3s)
+  _ = if each(true, false) { monitor.feed("volts", sample) } else { monitor.tick() }
+  _ = monitor.tick()
+  expect monitor.age("amps") == Clock.monotonic() - start
 }
 
 // ## The exported calls against the model
@@ -230,6 +255,7 @@ table Span  | time: Duration {
 
 type Step =
   | wait(Span)
+  // Setting it forward is also how a suspend looks.
   | set_clock(Span, is_back: Bool)
   | tick
   | canceled_tick
@@ -255,7 +281,7 @@ fn Pair.new(take model: Model, period: Period) -> Pair {
 // Ages the model up to now, and returns the changes.
 fn Pair.age_model(edit self) -> List<Change> {
   before = @model.statuses()
-  @model.wait(Clock.monotonic() - @aged_at)
+  @model.wait(Clock.monotonic() - @aged_at, Clock.now())
   @aged_at = Clock.monotonic()
   @model.changes_since(before)
 }

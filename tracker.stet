@@ -1,5 +1,5 @@
 // Works out each parameter's status from the latest samples. It never reads a clock, and is told
-// how much time has passed.
+// how much time has passed, and the date.
 
 must only panic explicitly
 
@@ -112,18 +112,19 @@ pub spec fn Tracker.has_reported(self, changes: [Change], before: Tracker) -> Bo
     and lists_inputs_first(changes, @catalog)
 }
 
-// It has just the samples that `before` had, and each is older by exactly `elapsed`.
-pub spec fn Tracker.has_aged(self, before: Tracker, elapsed: Duration) -> Bool {
+// It has just the samples that `before` had, and each is older by exactly `elapsed`, unless the
+// wall clock's `date` makes it older still.
+pub spec fn Tracker.has_aged(self, before: Tracker, elapsed: Duration, date: Moment) -> Bool {
   identical(@catalog, before.catalog)
     and elapsed >= 0s
-    and every id in @catalog.order { is_aged(@latest(id), before.latest(id), elapsed) }
+    and every id in @catalog.order { is_aged(@latest(id), before.latest(id), elapsed, date) }
 }
 
-pub spec fn is_aged(slot: Latest?, before: Latest?, elapsed: Duration) -> Bool {
+pub spec fn is_aged(slot: Latest?, before: Latest?, elapsed: Duration, date: Moment) -> Bool {
   match before {
     some(held) => slot is some(latest)
       and latest.sample == held.sample
-      and latest.age == held.age + elapsed
+      and latest.age == max(held.age + elapsed, date - held.sample.measured_at)
       and latest.age >= held.age
     none => slot is none
   }
@@ -192,16 +193,20 @@ pub fn Tracker.record(edit self, id: ParameterId, sample: Sample, age: Age) -> L
   settle(@catalog, @samples, edit @statuses)
 }
 
-// Makes every sample older by `elapsed`.
-pub fn Tracker.advance(edit self, elapsed: Age) -> List<Change> {
+// Makes every sample older by `elapsed`, and at least as old as the wall clock's `date` says.
+// `elapsed` misses any time that the machine spent suspended, and the date may have been set back,
+// so neither is enough alone.
+pub fn Tracker.advance(edit self, elapsed: Age, date: Moment) -> List<Change> {
   claim @has_reported(result, old self)
-  claim @has_aged(old self, elapsed)
+  claim @has_aged(old self, elapsed, date)
 
   // Waiting never makes anything look better.
   claim every id in @catalog.order { is_no_better(@status(id), (old self).status(id)) }
 
   for edit slot in @samples {
-    if edit slot is some(latest) { latest.age += elapsed }
+    if edit slot is some(latest) {
+      latest.age = max(latest.age + elapsed, date - latest.sample.measured_at)
+    }
   }
 
   changes = settle(@catalog, @samples, edit @statuses)

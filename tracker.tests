@@ -84,7 +84,8 @@ test "a second copy of a sample can make it invalid, but not valid or younger" {
   expect tracker.latest(tracker.id("volts"))?.age == 3s
 }
 
-fn Tracker.wait(edit self, time: Age) -> Text { describe(@advance(time)) }
+// The date is no later than any sample's, so it adds nothing.
+fn Tracker.wait(edit self, time: Age) -> Text { describe(@advance(time, Moment.epoch())) }
 
 test "a sample is fresh at its maximum age, and just after that all downstream is stale" {
   var tracker = fresh_power_system()
@@ -131,8 +132,8 @@ test "the statuses, the ages and the reported changes all agree with a model" (
     changes = match step {
       :wait(seconds) => {
         now += seconds * 1s
-        model.wait(seconds * 1s)
-        tracker.advance(seconds * 1s)
+        model.wait(seconds * 1s, now)
+        tracker.advance(seconds * 1s, now)
       }
       :feed(sensor, age, is_valid) => {
         name = "p{sensor % 3}"
