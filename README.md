@@ -57,7 +57,7 @@ fn main() -> Result<(), Box<dyn std::error::Error>> {
 - Each `feed` that isn't refused, and each `tick` that isn't cut short, ages every sample by exactly the monotonic clock's time since they were last aged, or up to the age that the wall clock gives it, if that's more. A tick reads the clocks after any sleep.
 - After such a call, no sensor is fresh on a sample that the wall clock shows to be past its maximum age, even if the machine was suspended.
 - So over any run of calls, however close together, a sensor that gets no sample isn't fresh once they've spanned more than its maximum age (proofs/silence.stet).
-- A sample's age never decreases until a newer sample replaces it, and an older sample never replaces a newer one.
+- A sample's age never decreases until a newer sample replaces it, and an older sample never replaces a newer one. Their stamps say which is newer.
 - A tick asks to sleep for just the time until it's due, and the next is due a period later. Neither a `feed` nor a tick that's cut short puts it off.
 
 **Samples**
@@ -75,12 +75,13 @@ fn main() -> Result<(), Box<dyn std::error::Error>> {
 No index or sum in the library's own code can go out of range.
 
 ## Where the proofs stop
-- They're about the Stet calls that return, and take the clocks' readings as true. NOTES.md says what happens if the wall clock is wrong.
+- They're about the Stet calls that return, and not the Rust around them. They take the clocks' readings as true. NOTES.md says what happens if the wall clock is wrong.
 - Nothing ages between calls, so it's up to the caller to keep the timer running, and to pass each change on.
 - They rely on the claims of Stet's standard library and its graph package.
 
 ## What's only tested, or checked as it runs
-- Tested: that lists are only rejected for a cycle if they have one, which formulas that error names, the errors' wording, and that a tick really sleeps for the time that it asks.
+- Tested: that a name that's used twice is always rejected, that lists are only rejected for a cycle if they have one, which formulas that error names, and the errors' wording.
+- Tested: that a tick really sleeps for the time that it asks, and is only cut short if it's canceled, and that a stall between clock readings isn't counted twice.
 - Tested in Rust: the built crate, dropping a tick's future, feeding from several threads, and the ground station's loop.
 - The exported calls are also compared with a plain model (model.tests), on generated formulas, samples, ticks and wall clock settings, with times down to a microsecond. That covers the statuses, ages, refusals, tick times, and the changes and their order.
 - Checked as it runs, and returned as an error: that a maximum age isn't negative, that the period is at least 1 ms, that the monotonic clock never goes back, that there are at most 2^30 parameters and 2^30 links, and two lookups while loading.
