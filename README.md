@@ -55,8 +55,8 @@ fn main() -> Result<(), Box<dyn std::error::Error>> {
 
 **Ages**
 - Each `feed` that isn't refused, and each `tick` that isn't cut short, ages every sample by exactly the monotonic clock's time since they were last aged, or up to the age that the wall clock gives it, if that's more. A tick reads the clocks after any sleep.
-- After such a call, no sensor is fresh on a sample that the wall clock shows to be past its maximum age, even if the machine was suspended.
 - So over any run of calls, however close together, a sensor that gets no sample isn't fresh once they've spanned more than its maximum age (proofs/silence.stet).
+- After any of those calls, no sensor is fresh on a sample that the wall clock shows to be past its maximum age, even if the machine was suspended.
 - A sample's age never decreases until a newer sample replaces it, and an older sample never replaces a newer one. Their stamps say which is newer.
 - A tick asks to sleep for just the time until it's due, and the next is due a period later. Neither a `feed` nor a tick that's cut short puts it off.
 

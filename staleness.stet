@@ -43,7 +43,7 @@ pub type Monitor {
 }
   // No method, including any that's added later, can lose a sample or any of its age.
   claim every method { keeps_its_samples(old self, self) }
-  // Nor can one slow the timer down.
+  // Nor can one change the timer's period.
   claim every method { @period == old @period }
 
 // Each sample has been replaced by a newer one, or else has aged by at least the time that has
