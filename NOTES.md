@@ -3,14 +3,8 @@
 ## Open questions
 The spec leaves these open. Each says what the library does for now.
 
-- **What makes a raw parameter invalid?** Having no sample yet, or a latest sample that the ground software marked as not valid. Age alone only makes it stale, however long the silence.
-- **Is a sample's age counted from when it was measured, or from when it arrived?** From when it was measured, so that played-back data can't look live. So a new sample that's already past its maximum age leaves its parameter stale. To count from arrival, the caller stamps each sample as it arrives.
 - **How far may a sample's clock be ahead of this machine's?** Not at all. A sample that's stamped in the future is refused, since it would shut out the real ones that follow it. So a sensor whose clock is 1 ms ahead can't report a fault: its last good sample stays fresh until it expires. The alternative is an allowance for skew.
-- **Should a jump forward in the wall clock make samples stale?** It does, until the next ones come, because the library can't tell it from a suspend. The alternative is for the caller to pass in a clock that counts a suspend and can't be set.
 - **What should happen after the wall clock is set back?** A sample that's stamped before the latest one is ignored with no error, even if it reports a fault. The latest stays fresh until it expires, and then stale until the clock has caught up. So if one sample was stamped while the clock was a year ahead, its sensor is shut out for a year, or until the lists are loaded again. The alternative is to let any sample replace one whose stamp is now in the future, but then played-back data could replace a newer sample.
-- **Can the wall clock be trusted for a sample's age on arrival?** It is. While it's an hour behind, an hour-old sample looks live. That lasts until the sample expires or the clock is put right.
-- **Is a formula with no inputs a constant or a mistake?** It's rejected, since it would look fresh forever.
-- **Should the library work out the formulas' values?** It doesn't. The spec's formulas only name their inputs, so samples carry no values.
 
 ## Rules that must always hold
 1. A figure never looks better than the worst of its inputs, however far upstream that is.
@@ -22,12 +16,17 @@ The spec leaves these open. Each says what the library does for now.
 
 ## Other rules
 - Names are compared exactly, and raw parameters and formulas share them. A name that's used twice is rejected, but a formula may name an input twice.
+- A formula with no inputs is rejected, since it would look fresh forever.
+- Formulas only name their inputs. Samples carry no values, and the library works none out.
 - Loading stops at the first fault. A cycle's error lists the formulas on it.
 - A maximum age may be 0, and can't be negative. The timer's period is at least 1 ms.
+- A raw parameter is invalid only if it has no sample yet, or its latest is marked as not valid. Age alone only makes it stale, however long the silence.
+- A sample's age is counted from when it was measured, so that played-back data can't look live. A new sample that's already past its maximum age leaves its parameter stale. To count from arrival, the caller stamps each sample as it arrives.
 - A sample for an unknown name, or for a formula, is refused.
 - A sample that's older than the latest is ignored, with no error. One with the same time, to the microsecond, is a second copy: it doesn't renew the sample, but if either copy isn't valid, the sample isn't.
 - Feeding in a sample ages all the others first. So one call can report a parameter going stale and then fresh again.
 - Changes are listed with each formula after its inputs. Everything starts out invalid, and that isn't reported as a change.
 - The next tick is due one period after the last one ended. Ticks that were missed aren't made up.
-- The wall clock gives a sample's age on arrival. After that it ages by the monotonic clock, but is never younger than the wall clock says. So a suspend counts, from the first call after it, and so does setting the wall clock forward.
+- The wall clock is trusted for a sample's age on arrival. After that it ages by the monotonic clock, but is never younger than the wall clock says. So a suspend counts, from the first call after it.
+- A jump forward in the wall clock may make samples stale until the next ones come, because the library can't tell it from a suspend.
 - If `feed` is held up between reading the clocks, its new sample may look older by that long, but never younger.
