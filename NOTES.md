@@ -19,7 +19,7 @@ The spec leaves these open. Each says what the library does for now.
 - A formula with no inputs is rejected, since it would look fresh forever.
 - Formulas only name their inputs. Samples carry no values, and the library works none out.
 - Loading stops at the first fault. A cycle's error lists the formulas on it.
-- A maximum age may be 0, and can't be negative. The timer's period is at least 1 ms.
+- A maximum age may be 0, and can't be negative. The same goes for the allowance, of which a monitor has one. The timer's period is at least 1 ms.
 - A raw parameter is invalid only if it has no sample yet, or its latest is marked as not valid. Age alone only makes it stale, however long the silence.
 - A sample's age is counted from when it was measured, so that played-back data can't look live. A new sample that's already past its maximum age leaves its parameter stale. To count from arrival, the caller stamps each sample as it arrives.
 - A sample for an unknown name, or for a formula, is refused.

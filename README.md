@@ -24,7 +24,8 @@ fn main() -> Result<(), Box<dyn std::error::Error>> {
     let volts = RawParameter { name: "volts".into(), max_age: Micros::from_millis(500) };
     let margin = Formula { name: "margin".into(), inputs: vec!["volts".into()] };
     let period = Micros::from_millis(100);
-    let mut monitor = Monitor::load(&[volts], &[margin], period)?;
+    let allowance = Micros::from_millis(50); // How far ahead of this machine's clock a stamp may be.
+    let mut monitor = Monitor::load(&[volts], &[margin], period, allowance)?;
 
     // Both turn fresh.
     let sample = Sample { measured_at: SystemTime::now(), is_valid: true };
@@ -84,4 +85,4 @@ No index or sum in the library's own code can go out of range.
 - Tested: that a tick really sleeps for the time that it asks, and is only cut short if it's canceled, and that a stall between clock readings isn't counted twice.
 - Tested in Rust: the built crate, dropping a tick's future, feeding from several threads, and the ground station's loop.
 - The exported calls are also compared with a plain model (model.tests), on generated formulas, samples, ticks and wall clock settings, with times down to a microsecond. That covers the statuses, ages, refusals, tick times, and the changes and their order.
-- Checked as it runs, and returned as an error: that a maximum age isn't negative, that the period is at least 1 ms, that the monotonic clock never goes back, that there are at most 2^30 parameters and 2^30 links, and two lookups while loading.
+- Checked as it runs, and returned as an error: that neither a maximum age nor the allowance is negative, that the period is at least 1 ms, that the monotonic clock never goes back, that there are at most 2^30 parameters and 2^30 links, and two lookups while loading.

@@ -7,7 +7,7 @@ part proofs/silence
 
 import tasks
 import ./catalog { Age, Catalog, Formula, LoadError, ParameterId, RawParameter, is_fault_of }
-import ./tracker { Change, Latest, Sample, Status, Tracker, is_aged, is_no_better }
+import ./tracker { Allowance, Change, Latest, Sample, Status, Tracker, is_aged, is_no_better }
 
 // The time between the timer's ticks. A library can't sleep for less than a millisecond.
 pub type Period = Duration where it >= 1ms, "the timer's period has to be at least 1 ms"
@@ -37,14 +37,15 @@ pub type Monitor {
   tracker: Tracker,
   // The samples' ages are as of this time.
   aged_at: MonotonicTime,
+  allowance: Allowance,
   period: Period,
   // It's kept here so that a tick that's canceled and begun again is due at the same time.
   next_tick: MonotonicTime,
 }
   // No method, including any that's added later, can lose a sample or any of its age.
   claim every method { keeps_its_samples(old self, self) }
-  // Nor can one change the timer's period.
-  claim every method { @period == old @period }
+  // Nor can one change the timer's period or the allowance.
+  claim every method { @period == old @period and @allowance == old @allowance }
 
 // Each sample has been replaced by a newer one, or else has aged by at least the time that has
 // passed.
@@ -97,10 +98,12 @@ spec fn has_read_clock(time: MonotonicTime) -> Bool {
 spec fn was_cut_short() -> Bool { sleep_through returned false }
 
 // Checks and loads the parameters, which all start out invalid. Formulas may be in any order.
+// `allowance` is how far ahead of the wall clock a sample's stamp may be.
 export fn Monitor.load(
   raw_parameters: [RawParameter],
   formulas: [Formula],
   period: Period,
+  allowance: Allowance,
 ) -> Monitor fails LoadError {
   claim if succeeds { result.tracker.catalog.matches(raw_parameters, formulas) }
   claim if fails error { is_fault_of(error, raw_parameters, formulas) }
@@ -113,13 +116,14 @@ export fn Monitor.load(
   claim if succeeds {
     last Clock.monotonic returned now
       and result.aged_at == now
+      and result.allowance == allowance
       and result.period == period
       and result.next_tick == now + period
   }
 
   tracker = Tracker(Catalog.load(raw_parameters, formulas))
   now = Clock.monotonic()
-  Monitor { tracker, aged_at: now, period, next_tick: now + period }
+  Monitor { tracker, aged_at: now, allowance, period, next_tick: now + period }
 }
 
 // Sleeps until the timer's next tick, ages the samples, and returns the changes. Call it in a loop.

@@ -14,7 +14,7 @@ fn power_monitor() -> Monitor {
     RawParameter { name: "volts", max_age: 2s },
     RawParameter { name: "amps", max_age: 5s },
   ]
-  Monitor.load(raw_parameters, [Formula { name: "power", inputs: ["volts", "amps"] }], 1s)
+  Monitor.load(raw_parameters, [Formula { name: "power", inputs: ["volts", "amps"] }], 1s, 0s)
 }
 
 fn fresh_power_monitor() -> Monitor {
@@ -206,7 +206,8 @@ test "a silent sensor goes stale on time, however busy the downlink" with Clock 
     RawParameter { name: "silent", max_age: 3ms },
     RawParameter { name: "busy", max_age: 3ms },
   ]
-  var monitor = Monitor.load(raw_parameters, [Formula { name: "figure", inputs: ["silent"] }], 1s)
+  var monitor =
+    Monitor.load(raw_parameters, [Formula { name: "figure", inputs: ["silent"] }], 1s, 0s)
   for name in ["silent", "busy"] { _ = monitor.feed(name, live()) }
   for count in 1..=3ms / gap {
     Clock.skip(gap)
@@ -274,7 +275,7 @@ type Pair {
 }
 
 fn Pair.new(take model: Model, period: Period) -> Pair {
-  monitor = Monitor.load(model.raw_parameters, model.formulas, period)
+  monitor = Monitor.load(model.raw_parameters, model.formulas, period, 0s)
   Pair { monitor, model, period, aged_at: Clock.monotonic(), due: Clock.monotonic() + period }
 }
 

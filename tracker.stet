@@ -22,6 +22,9 @@ pub data Sample {
   is_valid: Bool,
 }
 
+// How far ahead of the wall clock a sample's stamp may be, since no two machines' clocks agree.
+pub type Allowance = Duration where it >= 0s, "the allowance can't be negative"
+
 // A raw parameter's latest sample, and how old it is by now.
 pub data Latest { sample: Sample, age: Age }
 

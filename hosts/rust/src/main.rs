@@ -37,7 +37,8 @@ fn main() -> Result<(), Box<dyn Error>> {
         name: name.into(),
         inputs: inputs.iter().map(|&input| input.into()).collect(),
     });
-    let mut monitor = Monitor::load(&sensors, &formulas, Micros::from_millis(20))?;
+    let (period, allowance) = (Micros::from_millis(20), Micros::from_millis(50));
+    let mut monitor = Monitor::load(&sensors, &formulas, period, allowance)?;
 
     let (sender, receiver) = downlink::channel();
     thread::spawn(|| fly_pass(sender));

@@ -7,7 +7,7 @@ use std::{
     thread,
     time::{Duration, Instant, SystemTime},
 };
-use stet_staleness::stet::{block_on, Error, Micros};
+use stet_staleness::stet::{block_on, Error, ErrorKind, Micros};
 use stet_staleness::Status::{Fresh, Invalid, Stale};
 use stet_staleness::{Change, Formula, LoadError, Monitor, RawParameter, Refusal, Sample, Status};
 
@@ -35,7 +35,7 @@ fn change(parameter: &str, previous: Status, current: Status) -> Change {
 }
 
 fn load(raw_parameters: &[RawParameter], formulas: &[Formula]) -> Monitor {
-    Monitor::load(raw_parameters, formulas, PERIOD).unwrap()
+    Monitor::load(raw_parameters, formulas, PERIOD, Micros(0)).unwrap()
 }
 
 #[test]
@@ -56,22 +56,31 @@ fn samples_and_changes_cross_over() {
 
 #[test]
 fn a_cycle_is_rejected_with_its_names() {
-    let error =
-        Monitor::load(&[], &[formula("a", &["b"]), formula("b", &["a"])], PERIOD).unwrap_err();
+    let formulas = [formula("a", &["b"]), formula("b", &["a"])];
+    let error = Monitor::load(&[], &formulas, PERIOD, Micros(0)).unwrap_err();
     assert!(matches!(&error, Error::Failed(LoadError::Cycle(names)) if names == &["a", "b"]));
     assert_eq!(error.to_string(), "these formulas form a cycle: a -> b -> a");
 }
 
 #[test]
 fn a_bad_argument_is_refused_and_the_monitor_carries_on() {
-    assert!(matches!(Monitor::load(&[raw("volts", Micros(-1))], &[], PERIOD), Err(Error::Call(_))));
-    assert!(matches!(Monitor::load(&[], &[], Micros(999)), Err(Error::Call(_))));
+    let negative_age = [raw("volts", Micros(-1))];
+    assert!(matches!(Monitor::load(&negative_age, &[], PERIOD, Micros(0)), Err(Error::Call(_))));
+    assert!(matches!(Monitor::load(&[], &[], Micros(999), Micros(0)), Err(Error::Call(_))));
 
     let mut monitor = load(&[raw("volts", HOUR)], &[]);
     let early = Sample { measured_at: SystemTime::now() + Duration::from_secs(3600), ..live() };
     assert!(matches!(monitor.feed("volts", &early), Err(Error::Failed(Refusal::FromTheFuture(_)))));
     assert!(matches!(monitor.feed("watts", &live()), Err(Error::Failed(Refusal::Unknown(_)))));
     assert_eq!(monitor.feed("volts", &live()).unwrap(), [change("volts", Invalid, Fresh)]);
+}
+
+#[test]
+fn a_negative_allowance_is_rejected_as_a_negative_maximum_age_is() {
+    for (max_age, allowance) in [(Micros(-1), HOUR), (HOUR, Micros(-1))] {
+        let result = Monitor::load(&[raw("volts", max_age)], &[], PERIOD, allowance);
+        assert!(matches!(result, Err(Error::Call(e)) if e.kind == ErrorKind::InvalidArgument));
+    }
 }
 
 #[test]

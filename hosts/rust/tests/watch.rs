@@ -13,7 +13,7 @@ fn monitor_of(sensors: &[&str], max_age: Micros) -> Monitor {
     let raw: Vec<_> =
         inputs.iter().map(|name| RawParameter { name: name.into(), max_age }).collect();
     let total = Formula { name: "total".into(), inputs };
-    Monitor::load(&raw, &[total], Micros::from_millis(1)).unwrap()
+    Monitor::load(&raw, &[total], Micros::from_millis(1), Micros(0)).unwrap()
 }
 
 fn live() -> Sample {
@@ -113,7 +113,8 @@ fn however_a_pass_ends_nothing_is_left_looking_fresh() {
 
     // Each digit of `ending`, in base 3, makes a sensor's last sample missing, valid or not valid.
     for ending in 0..27 {
-        let mut monitor = Monitor::load(&sensors, &formulas, Micros::from_millis(1)).unwrap();
+        let mut monitor =
+            Monitor::load(&sensors, &formulas, Micros::from_millis(1), Micros(0)).unwrap();
         let mut display = BTreeMap::from_iter(monitor.statuses().unwrap());
         let (sender, receiver) = downlink::channel();
         for (sensor, digit) in sensors.iter().zip([ending % 3, ending / 3 % 3, ending / 9]) {
