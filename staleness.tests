@@ -1,6 +1,7 @@
 import clock { FakeClock }
 import sim
 import tasks
+import time as dates
 import ./model { Model, Pick, Wiring }
 
 fn measured(ago: Duration, is_valid: Bool = true) -> Sample {
@@ -240,6 +241,86 @@ test "a stall isn't counted twice in the samples that are already held"
   _ = if each(true, false) { monitor.feed("volts", sample) } else { monitor.tick() }
   _ = monitor.tick()
   expect monitor.age("amps") == Clock.monotonic() - start
+}
+
+// ## Clocks that disagree
+fn today_at(time: Str) -> Moment { dates.parse("2027-03-01T{time}Z") else panic("not a time") }
+
+fn stamped(time: Str, is_valid: Bool = true) -> Sample {
+  Sample { measured_at: today_at(time), is_valid }
+}
+
+// Returns how far the wall clock has to be set to show this time.
+fn until(time: Str) -> Duration { today_at(time) - Clock.now() }
+
+fn margin_monitor(allowance: Allowance = 50ms) -> Monitor {
+  raw_parameters = [RawParameter { name: "volts", max_age: 2s }]
+  Monitor.load(raw_parameters, [Formula { name: "margin", inputs: ["volts"] }], 1s, allowance)
+}
+
+fn Monitor.are_both(self, status: Status) -> Bool {
+  @statuses() == [("volts", status), ("margin", status)]
+}
+
+test "a sample may be ahead by the allowance, and no more" with Clock = PreciseClock {} {
+  Clock.set_by(until("12:00:00"))
+  var monitor = margin_monitor()
+  expect monitor.feed(
+    "volts",
+    stamped("12:00:00.050001", each(true, false)),
+  ) fails :from_the_future("volts")
+  expect monitor.are_both(:invalid) and monitor.age("volts") is none
+  expect describe(monitor.feed("volts", stamped("12:00:00.050"))) == "volts fresh, margin fresh"
+  expect monitor.age("volts") == 0s
+}
+
+test "a sample that's ahead ages from its arrival, through a suspend too"
+    with Clock = PreciseClock {} {
+  (silence, report) = each((2s, ""), (2s + 1us, "volts stale, margin stale"))
+  suspended = each(0s, 1s)
+  Clock.set_by(until("12:00:00"))
+  var monitor = margin_monitor()
+  _ = monitor.feed("volts", stamped("12:00:00.050"))
+  Clock.skip(silence - suspended)
+  Clock.set_by(suspended)
+  expect describe(monitor.tick()) == report
+  expect monitor.age("volts") == silence
+}
+
+test "a fault report that's 1 ms ahead is heard, unless the allowance is 0"
+    with Clock = PreciseClock {} {
+  allowance = each(50ms, 0s)
+  Clock.set_by(until("12:00:00"))
+  var monitor = margin_monitor(allowance)
+  _ = monitor.feed("volts", stamped("12:00:00"))
+  Clock.skip(100ms)
+  fault = stamped("12:00:00.101", is_valid: false)
+  if allowance == 0s {
+    expect monitor.feed("volts", fault) fails :from_the_future("volts")
+    expect monitor.are_both(:fresh)
+  } else {
+    expect describe(monitor.feed("volts", fault)) == "volts invalid, margin invalid"
+  }
+}
+
+test "a sample that's ahead keeps its own stamp" with Clock = PreciseClock {} {
+  Clock.set_by(until("12:00:00"))
+  var monitor = margin_monitor()
+  _ = monitor.feed("volts", stamped("12:00:00.040"))
+  Clock.skip(10ms)
+  expect monitor.feed("volts", stamped("12:00:00.010", is_valid: false)).is_empty()
+  Clock.skip(10ms)
+  expect monitor.feed("volts", stamped("12:00:00.040")).is_empty()
+  expect monitor.are_both(:fresh) and monitor.age("volts") == 20ms
+}
+
+test "a source whose clock is 2 ms ahead is heard for a whole pass" with Clock = PreciseClock {} {
+  var monitor = margin_monitor()
+  expect describe(monitor.feed("volts", measured(-2ms))) == "volts fresh, margin fresh"
+  for _ in 1..24_000 {
+    Clock.skip(2500us)
+    expect monitor.feed("volts", measured(-2ms)).is_empty() and monitor.age("volts") == 0s
+  }
 }
 
 // ## The exported calls against the model
