@@ -9,7 +9,8 @@ pub type Pick = Int where 0 <= it <= 11
 // Each formula's first input, and its others.
 pub type Wiring = List<(Pick, List<Pick>)>
 
-data Measurement { name: Text, sample: Sample, age: Duration }
+// It ages as if it had been stamped `dated`.
+data Measurement { name: Text, sample: Sample, dated: Moment, age: Duration }
 
 pub type Model {
   pub readonly raw_parameters: List<RawParameter>,
@@ -34,14 +35,14 @@ pub fn Model.new(max_ages: [Duration], wiring: Wiring) -> Model {
 pub fn Model.wait(edit self, time: Duration, date: Moment) {
   for edit measurement in @history {
     measurement.age += time
-    if measurement.sample.measured_at + measurement.age < date {
-      measurement.age = date - measurement.sample.measured_at
-    }
+    if measurement.dated + measurement.age < date { measurement.age = date - measurement.dated }
   }
 }
 
-pub fn Model.record(edit self, name: Str, sample: Sample, age: Duration) {
-  @history.push(Measurement { name, sample, age })
+// The sample arrives when the wall clock says `date`.
+pub fn Model.record(edit self, name: Str, sample: Sample, date: Moment) {
+  dated = if sample.measured_at > date { date } else { sample.measured_at }
+  @history.push(Measurement { name, sample, dated, age: date - dated })
 }
 
 // Returns every copy of the sample that was measured last, in the order that they arrived.

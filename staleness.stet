@@ -181,7 +181,11 @@ export fn Monitor.feed(edit self, name: Str, sample: Sample) -> List<Change> fai
     none => fails :unknown(name)
     some(id) if not @tracker.catalog.is_raw(id) => fails :not_raw(name)
     some(_) => last Clock.now returned arrival
-      and if sample.measured_at > arrival { fails :from_the_future(name) } else { succeeds }
+      and if sample.measured_at - arrival > @allowance {
+        fails :from_the_future(name)
+      } else {
+        succeeds
+      }
   }
 
   claim if fails { identical(self, old self) }

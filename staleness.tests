@@ -342,6 +342,8 @@ type Step =
   | tick
   | canceled_tick
   | feed(sensor: Pick, ago: Span, is_valid: Bool)
+  // The source's clock is ahead, by the allowance or by more or less.
+  | feed_ahead(sensor: Pick, ahead: Span, is_valid: Bool)
   // The name may be a formula's or nobody's, and the stamp may be in the future.
   | feed_carelessly(name: Pick, ahead: Span)
 
@@ -350,14 +352,16 @@ type Pair {
   monitor: Monitor,
   model: Model,
   period: Period,
+  allowance: Allowance,
   // The time that the model has aged to, and when the next tick should come.
   aged_at: MonotonicTime,
   due: MonotonicTime,
 }
 
-fn Pair.new(take model: Model, period: Period) -> Pair {
-  monitor = Monitor.load(model.raw_parameters, model.formulas, period, 0s)
-  Pair { monitor, model, period, aged_at: Clock.monotonic(), due: Clock.monotonic() + period }
+fn Pair.new(take model: Model, period: Period, allowance: Allowance) -> Pair {
+  monitor = Monitor.load(model.raw_parameters, model.formulas, period, allowance)
+  now = Clock.monotonic()
+  Pair { monitor, model, period, allowance, aged_at: now, due: now + period }
 }
 
 // Ages the model up to now, and returns the changes.
@@ -389,13 +393,13 @@ fn Pair.feed(edit self, name: Str, ago: Duration, is_valid: Bool) {
     expect @monitor.feed(name, sample) fails :not_raw(name)
   } else if not @model.raw_parameters.any(raw => raw.name == name) {
     expect @monitor.feed(name, sample) fails :unknown(name)
-  } else if ago < 0s {
+  } else if ago < -@allowance {
     expect @monitor.feed(name, sample) fails :from_the_future(name)
   } else {
     changes = @monitor.feed(name, sample)
     by_aging = @age_model()
     aged = @model.statuses()
-    @model.record(name, sample, ago)
+    @model.record(name, sample, Clock.now())
     expect changes.size >= by_aging.size
     @model.expect_changes(changes[..by_aging.size], by_aging)
     @model.expect_changes(changes[by_aging.size..], @model.changes_since(aged))
@@ -415,10 +419,12 @@ test "the exported calls agree with the model, to the microsecond, on both clock
   max_ages: [Span; 3],
   wiring: Wiring,
   period: Span,
+  allowance: Span,
   is_warm: Bool,
   steps: List<Step>,
 ) with Clock = PreciseClock {} {
-  var pair = Pair(Model(max_ages.map(span => span.time), wiring), max(period.time, 1ms))
+  model = Model(max_ages.map(span => span.time), wiring)
+  var pair = Pair(model, max(period.time, 1ms), allowance.time)
   pair.expect_to_agree()
 
   // From a cold start, a short run seldom has a formula that's fresh.
@@ -437,6 +443,7 @@ test "the exported calls agree with the model, to the microsecond, on both clock
       }
       :canceled_tick => pair.tick(is_canceled: true)
       :feed(sensor, ago, is_valid) => pair.feed("p{sensor % 3}", ago.time, is_valid)
+      :feed_ahead(sensor, ahead, is_valid) => pair.feed("p{sensor % 3}", -ahead.time, is_valid)
       :feed_carelessly(name, ahead) => pair.feed("p{name}", -ahead.time, true)
     }
 

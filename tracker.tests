@@ -138,7 +138,7 @@ test "the statuses, the ages and the reported changes all agree with a model" (
       :feed(sensor, age, is_valid) => {
         name = "p{sensor % 3}"
         sample = Sample { measured_at: now - age * 1s, is_valid }
-        model.record(name, sample, age * 1s)
+        model.record(name, sample, now)
         tracker.record(tracker.id(name), sample, age * 1s)
       }
     }
