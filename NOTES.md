@@ -3,12 +3,11 @@
 ## Open questions
 The spec leaves these open. Each says what the library does for now.
 
-- **How far may a sample's clock be ahead of this machine's?** Not at all. A sample that's stamped in the future is refused, since it would shut out the real ones that follow it. So a sensor whose clock is 1 ms ahead can't report a fault: its last good sample stays fresh until it expires. The alternative is an allowance for skew.
 - **What should happen after the wall clock is set back?** A sample that's stamped before the latest one is ignored with no error, even if it reports a fault. The latest stays fresh until it expires, and then stale until the clock has caught up. So if one sample was stamped while the clock was a year ahead, its sensor is shut out for a year, or until the lists are loaded again. The alternative is to let any sample replace one whose stamp is now in the future, but then played-back data could replace a newer sample.
 
 ## Rules that must always hold
 1. A figure never looks better than the worst of its inputs, however far upstream that is.
-2. A sensor that stops reporting stops looking fresh once its sample is past its maximum age.
+2. A sensor that stops reporting stops looking fresh once its sample is past its maximum age. No allowance keeps it fresh for longer than that age after its last sample arrived.
 3. A sample freshens only its own parameter. A figure downstream is fresh when all of its inputs are, and no sooner.
 4. A sample never gets younger, and an older sample never replaces a newer one.
 5. Operators are told of every change of status, once, and of none that didn't happen.
@@ -23,6 +22,7 @@ The spec leaves these open. Each says what the library does for now.
 - A raw parameter is invalid only if it has no sample yet, or its latest is marked as not valid. Age alone only makes it stale, however long the silence.
 - A sample's age is counted from when it was measured, so that played-back data can't look live. A new sample that's already past its maximum age leaves its parameter stale. To count from arrival, the caller stamps each sample as it arrives.
 - A sample for an unknown name, or for a formula, is refused.
+- A sample that's stamped further ahead of the wall clock than the allowance is refused, valid or not. One that's ahead by the allowance or less ages as if it had been stamped on arrival, but keeps its own stamp for telling newer from older, and for spotting a second copy.
 - A sample that's older than the latest is ignored, with no error. One with the same time, to the microsecond, is a second copy: it doesn't renew the sample, but if either copy isn't valid, the sample isn't.
 - Feeding in a sample ages all the others first. So one call can report a parameter going stale and then fresh again.
 - Changes are listed with each formula after its inputs. Everything starts out invalid, and that isn't reported as a change.

@@ -46,6 +46,7 @@ fn main() -> Result<(), Box<dyn std::error::Error>> {
 - `feed` and `tick` each return the changes that they made. `status`, `statuses` and `age` give the state as of the last of those calls, so keep the timer running.
 - `tick` is async, and runs on any executor. It borrows the monitor while it sleeps, so don't run it under a lock that your feeders need. Race it against your next sample, as with `select!`. Dropping it loses no change, and doesn't put the tick off. `watch` in hosts/rust/src/lib.rs is such a loop. When its downlink closes, it keeps the timer running until nothing is fresh.
 - Carry on after a bad sample, as `watch` does. `feed` refuses most with a `Refusal`, but a stamp that's over about 18,000 years from 1970 gets a `CallError` of kind `InvalidArgument`. Neither changes the monitor.
+- The allowance is how far ahead of this machine's wall clock a stamp may be. A sample that's within it ages as if it had been stamped on arrival, and one that's further ahead is refused. Keep it small: a sample that's stamped ahead can shut out those behind it for as long as the allowance.
 - Each `feed` or `tick` visits every parameter. With 500 sensors and 500 formulas, that took about 5 µs, or 16 µs if a status changed.
 
 ## What's proved
@@ -57,13 +58,13 @@ fn main() -> Result<(), Box<dyn std::error::Error>> {
 **Ages**
 - Each `feed` that isn't refused, and each `tick` that isn't cut short, ages every sample by exactly the monotonic clock's time since they were last aged, or up to the age that the wall clock gives it, if that's more. A tick reads the clocks after any sleep.
 - So over any run of calls, however close together, a sensor that gets no sample isn't fresh once they've spanned more than its maximum age (proofs/silence.stet).
-- After any of those calls, no sensor is fresh on a sample that the wall clock shows to be past its maximum age, even if the machine was suspended.
+- After any of those calls, no sensor is fresh on a sample that the wall clock shows was stamped, or arrived, more than its maximum age ago. That holds whatever the allowance, and even if the machine was suspended.
 - A sample's age never decreases until a newer sample replaces it, and an older sample never replaces a newer one. Their stamps say which is newer.
 - A tick asks to sleep for just the time until it's due, and the next is due a period later. Neither a `feed` nor a tick that's cut short puts it off.
 
 **Samples**
-- A sample is refused exactly if its name is unknown, it's for a formula, or it's stamped later than the wall clock's time. The error says which, and nothing changes.
-- Any other sample is kept if it's the first or the newest, and starts out as old as the wall clock says.
+- A sample is refused exactly if its name is unknown, it's for a formula, or it's stamped further ahead of the wall clock than the allowance. The error says which, and nothing changes.
+- Any other sample is kept if it's the first or the newest, and starts out as old as the wall clock says, or at 0 if it's stamped ahead.
 - A sample never improves another raw parameter, and a tick never improves any parameter. Those keep the samples that they had, and only get older.
 
 **Changes**

@@ -18,8 +18,7 @@ pub type Refusal =
   | unknown(Text)
   // This is a formula, and only a raw parameter has samples.
   | not_raw(Text)
-  // This parameter's sample is stamped later than the wall clock's time. If it were kept, every
-  // real sample would be ignored as older until then.
+  // This parameter's sample is stamped further ahead of the wall clock than the allowance.
   | from_the_future(Text)
 
 Refusal is Shown {
@@ -75,15 +74,24 @@ spec fn has_only_aged(before: Monitor, after: Monitor, id: ParameterId, date: Mo
     )
 }
 
-// No sensor looks fresh on a sample that the wall clock showed to be too old during the call.
+// No sensor looks fresh on a sample that the wall clock showed, during the call, to have been
+// stamped or to have arrived more than its maximum age ago.
 spec fn trusts_no_old_sample(tracker: Tracker) -> Bool {
   any Clock.now returned date {
     every id in tracker.catalog.order {
       if tracker.catalog.parameter(id).source is :sensor(max_age) and tracker.status(id) is :fresh {
-        tracker.latest(id) is some(latest) and date - latest.sample.measured_at <= max_age
+        tracker.latest(id) is some(latest)
+          and date - latest.sample.measured_at <= max_age
+          and date - latest.arrived_at <= max_age
       }
     }
   }
+}
+
+// A sample starts out as old as the wall clock says, or at 0 if it's stamped ahead.
+spec fn on_arrival(sample: Sample, date: Moment) -> Latest {
+  age = if sample.measured_at > date { 0s } else { date - sample.measured_at }
+  Latest { sample, arrived_at: date, age }
 }
 
 spec fn is_as_new(latest: Latest?, sample: Sample) -> Bool {
@@ -192,9 +200,9 @@ export fn Monitor.feed(edit self, name: Str, sample: Sample) -> List<Change> fai
   claim identical(@tracker.catalog, old @tracker.catalog)
   claim @next_tick == old @next_tick
 
-  // The result has every change that aging made, and then every change that the sample made. The
-  // sample starts out as old as the wall clock says. `aged` leaves no room for made-up changes,
-  // since its samples are fixed, and so are its statuses (`same_samples_same_statuses`).
+  // The result has every change that aging made, and then every change that the sample made.
+  // `aged` leaves no room for made-up changes, since its samples are fixed, and so are its statuses
+  // (`same_samples_same_statuses`).
   claim if succeeds {
     @tracker.catalog.find(name) is some(id)
       and last Clock.now returned arrival
@@ -204,7 +212,7 @@ export fn Monitor.feed(edit self, name: Str, sample: Sample) -> List<Change> fai
             aged.has_aged(old @tracker, @aged_at - old @aged_at, date)
           })
             and aged.has_reported(result[..split], old @tracker)
-            and @tracker.has_recorded(aged, id, sample, arrival - sample.measured_at)
+            and @tracker.has_recorded(aged, id, on_arrival(sample, arrival))
             and @tracker.has_reported(result[split..], aged)
         }
       }
@@ -247,11 +255,13 @@ export fn Monitor.feed(edit self, name: Str, sample: Sample) -> List<Change> fai
 
   // This reads the wall clock again, so that a stall before the monotonic clock was read is counted
   // in the new sample's age.
-  age = Age.of(Clock.now() - sample.measured_at) else fail :from_the_future(name)
+  arrived_at = Clock.now()
+  if sample.measured_at - arrived_at > @allowance { fail :from_the_future(name) }
+  arrived = Latest { sample, arrived_at, age: max(arrived_at - sample.measured_at, 0s) }
   expired = @catch_up(now)
   spec aged = @tracker
   spec by_aging = expired
-  renewed = @tracker.record(id, sample, age)
+  renewed = @tracker.record(id, arrived)
   spec by_sample = renewed
   changes = expired + renewed
   prove changes[..by_aging.size] == by_aging and changes[by_aging.size..] == by_sample

@@ -25,8 +25,8 @@ pub data Sample {
 // How far ahead of the wall clock a sample's stamp may be, since no two machines' clocks agree.
 pub type Allowance = Duration where it >= 0s, "the allowance can't be negative"
 
-// A raw parameter's latest sample, and how old it is by now.
-pub data Latest { sample: Sample, age: Age }
+// A raw parameter's latest sample, the wall clock's time when it arrived, and how old it is by now.
+pub data Latest { sample: Sample, arrived_at: Moment, age: Age }
 
 // A parameter's status went from `previous` to `current`.
 pub data Change { parameter: Text, previous: Status, current: Status }
@@ -127,32 +127,34 @@ pub spec fn is_aged(slot: Latest?, before: Latest?, elapsed: Duration, date: Mom
   match before {
     some(held) => slot is some(latest)
       and latest.sample == held.sample
-      and latest.age == max(held.age + elapsed, date - held.sample.measured_at)
+      and latest.arrived_at == held.arrived_at
+      and latest.age == max(held.age + elapsed, age_by_wall_clock(held, date))
       and latest.age >= held.age
     none => slot is none
   }
 }
 
+// It's the time since the sample was stamped, or since it arrived if that's longer.
+spec fn age_by_wall_clock(latest: Latest, date: Moment) -> Duration {
+  max(date - latest.sample.measured_at, date - latest.arrived_at)
+}
+
 // A first or a newer sample is kept, and no other changes the age or makes the sample valid. No
 // other parameter's sample is affected.
-pub spec fn Tracker.has_recorded(
-  self,
-  before: Tracker,
-  id: ParameterId,
-  sample: Sample,
-  age: Duration,
-) -> Bool {
+pub spec fn Tracker.has_recorded(self, before: Tracker, id: ParameterId, arrived: Latest) -> Bool {
+  sample = arrived.sample
   identical(@catalog, before.catalog)
     and @catalog.has(id)
     and @latest(id) is some(latest)
     and (if before.latest(id) is some(held) and sample.measured_at <= held.sample.measured_at {
       latest.age == held.age
+        and latest.arrived_at == held.arrived_at
         and latest.sample.measured_at == held.sample.measured_at
         and latest.sample.is_valid
           == (held.sample.is_valid
             and (sample.is_valid or sample.measured_at < held.sample.measured_at))
     } else {
-      latest.sample == sample and latest.age == age
+      latest == arrived
     })
     and every other in @catalog.order { other == id or @latest(other) == before.latest(other) }
 }
@@ -178,12 +180,11 @@ pub fn Tracker.latest(self, id: ParameterId) -> Latest? {
   @samples[@catalog.position_of(id)]
 }
 
-// Makes this a raw parameter's latest sample, if it's newer than the one that it has. `age` is how
-// old the sample is already.
-pub fn Tracker.record(edit self, id: ParameterId, sample: Sample, age: Age) -> List<Change> {
+// Makes this a raw parameter's latest sample, if it's newer than the one that it has.
+pub fn Tracker.record(edit self, id: ParameterId, arrived: Latest) -> List<Change> {
   require @catalog.has(id) and @catalog.is_raw(id)
   claim @has_reported(result, old self)
-  claim @has_recorded(old self, id, sample, age)
+  claim @has_recorded(old self, id, arrived)
 
   // No other raw parameter is affected.
   claim every other: ParameterId {
@@ -192,7 +193,7 @@ pub fn Tracker.record(edit self, id: ParameterId, sample: Sample, age: Age) -> L
     }
   }
 
-  @samples[@catalog.position_of(id)] = newer_of(@latest(id), Latest { sample, age })
+  @samples[@catalog.position_of(id)] = newer_of(@latest(id), arrived)
   settle(@catalog, @samples, edit @statuses)
 }
 
@@ -208,7 +209,9 @@ pub fn Tracker.advance(edit self, elapsed: Age, date: Moment) -> List<Change> {
 
   for edit slot in @samples {
     if edit slot is some(latest) {
-      latest.age = max(latest.age + elapsed, date - latest.sample.measured_at)
+      // A sample that was stamped ahead ages as if it had been stamped on arrival.
+      start = min(latest.sample.measured_at, latest.arrived_at)
+      latest.age = max(latest.age + elapsed, date - start)
     }
   }
 

@@ -40,7 +40,8 @@ fn Tracker.feed(
   id = @id(name)
   next = (@latest(id)?.sample.measured_at else Moment.epoch()) + 1s
   measured_at = second.map(n => Moment.epoch() + n * 1s) else next
-  describe(@record(id, Sample { measured_at, is_valid }, age))
+  sample = Sample { measured_at, is_valid }
+  describe(@record(id, Latest { sample, arrived_at: Moment.epoch() + 1h, age }))
 }
 
 test "everything is invalid before the first sample" {
@@ -139,7 +140,7 @@ test "the statuses, the ages and the reported changes all agree with a model" (
         name = "p{sensor % 3}"
         sample = Sample { measured_at: now - age * 1s, is_valid }
         model.record(name, sample, now)
-        tracker.record(tracker.id(name), sample, age * 1s)
+        tracker.record(tracker.id(name), Latest { sample, arrived_at: now, age: age * 1s })
       }
     }
 

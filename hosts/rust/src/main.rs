@@ -18,7 +18,8 @@ const FORMULAS: [(&str, &[&str]); 3] = [
 
 fn fly_pass(downlink: downlink::Sender) {
     for frame in 0..25 {
-        let measured_at = SystemTime::now();
+        // The spacecraft's clock is a little ahead of this machine's.
+        let measured_at = SystemTime::now() + Duration::from_millis(2);
         for (name, _) in SENSORS {
             let is_silent = name == "star_tracker" && (5..15).contains(&frame);
             let is_valid = !(name == "bus_amps" && frame == 20);

@@ -84,6 +84,16 @@ fn a_negative_allowance_is_rejected_as_a_negative_maximum_age_is() {
 }
 
 #[test]
+fn a_stamp_may_be_ahead_by_the_allowance() {
+    let mut monitor = Monitor::load(&[raw("volts", HOUR)], &[], PERIOD, HOUR).unwrap();
+    let ahead = |s| Sample { measured_at: SystemTime::now() + Duration::from_secs(s), ..live() };
+    let refused = monitor.feed("volts", &ahead(7200));
+    assert!(matches!(refused, Err(Error::Failed(Refusal::FromTheFuture(_)))));
+    assert_eq!(monitor.feed("volts", &ahead(3600)).unwrap(), [change("volts", Invalid, Fresh)]);
+    assert_eq!(monitor.age("volts").unwrap(), Some(Micros(0)));
+}
+
+#[test]
 fn an_age_keeps_growing_when_the_monitor_moves_between_threads() {
     let mut monitor = load(&[raw("volts", HOUR), raw("amps", HOUR)], &[]);
     monitor.feed("volts", &live()).unwrap();
