@@ -323,6 +323,58 @@ test "a source whose clock is 2 ms ahead is heard for a whole pass" with Clock =
   }
 }
 
+// Its sample is stamped with the wall clock's time.
+fn fresh_margin_monitor() -> Monitor {
+  var monitor = margin_monitor()
+  expect describe(monitor.feed("volts", live())) == "volts fresh, margin fresh"
+  monitor
+}
+
+test "a sensor is heard again once the wall clock is put right" with Clock = PreciseClock {} {
+  Clock.set_by(until("13:00:00"))
+  var monitor = fresh_margin_monitor()
+  Clock.skip(3s)
+  Clock.set_by(until("12:00:03"))
+  expect describe(monitor.feed("volts", stamped("12:00:03")))
+    == "volts stale, margin stale, volts fresh, margin fresh"
+  expect monitor.age("volts") == 0s
+  expect monitor.feed("volts", stamped("12:00:02", is_valid: false)).is_empty()
+  expect monitor.are_both(:fresh) and monitor.age("volts") == 0s
+}
+
+test "a fault is heard just after the wall clock is set back" with Clock = PreciseClock {} {
+  Clock.set_by(until("13:00:00"))
+  var monitor = fresh_margin_monitor()
+  Clock.skip(1s)
+  Clock.set_by(until("12:00:01"))
+  changes = monitor.feed("volts", stamped("12:00:01", is_valid: false))
+  expect describe(changes) == "volts invalid, margin invalid"
+  expect changes.all(change => change.previous == :fresh)
+}
+
+test "after the wall clock is set back, only a younger sample replaces the latest"
+    with Clock = PreciseClock {} {
+  Clock.set_by(until("13:00:00"))
+  var monitor = fresh_margin_monitor()
+  Clock.skip(3s)
+  Clock.set_by(until("12:00:03"))
+  expect describe(monitor.tick()) == "volts stale, margin stale"
+  expect monitor.feed("volts", stamped("12:00:00", is_valid: false)).is_empty()
+  expect monitor.age("volts") == 3s
+  expect monitor.feed("volts", stamped("12:00:00.000001")).is_empty()
+  expect monitor.are_both(:stale) and monitor.age("volts") == 3s - 1us
+}
+
+test "the latest stamp is believed while it's ahead by no more than the allowance"
+    with Clock = PreciseClock {} {
+  (time, report) = each(("11:59:59.950", ""), ("11:59:59.949999", "volts invalid, margin invalid"))
+  Clock.set_by(until("12:00:00"))
+  var monitor = fresh_margin_monitor()
+  Clock.skip(1s)
+  Clock.set_by(until(time))
+  expect describe(monitor.feed("volts", stamped(time, is_valid: false))) == report
+}
+
 // ## The exported calls against the model
 // There are few lengths of time, so that ages often land on a maximum, or a microsecond from it.
 table Span  | time: Duration {
