@@ -1,5 +1,5 @@
-// A slow, plain model of the library, written from the spec. It keeps every sample, works each
-// status out from nothing, and calls none of the library's code.
+// A slow, plain model of the library, written from the spec. It keeps every copy of a sensor's
+// latest sample, works each status out from nothing, and calls none of the library's code.
 
 import ./catalog { Formula, RawParameter }
 import ./tracker { Change, Sample, Status }
@@ -15,12 +15,13 @@ data Measurement { name: Text, sample: Sample, dated: Moment, age: Duration }
 pub type Model {
   pub readonly raw_parameters: List<RawParameter>,
   pub readonly formulas: List<Formula>,
-  history: List<Measurement> = [],
+  pub readonly allowance: Duration,
+  kept: List<Measurement> = [],
 }
 
 // The raw parameters are p0 to p2. Each formula picks its inputs from the parameters that were made
 // before it, so there's no cycle. It's then listed ahead of them.
-pub fn Model.new(max_ages: [Duration], wiring: Wiring) -> Model {
+pub fn Model.new(max_ages: [Duration], wiring: Wiring, allowance: Duration) -> Model {
   raw_parameters = List.filled_by(3, i => RawParameter { name: "p{i}", max_age: max_ages[i] })
   var formulas = List<Formula>()
   for at, (first, others) in wiring {
@@ -28,12 +29,12 @@ pub fn Model.new(max_ages: [Duration], wiring: Wiring) -> Model {
     formulas.insert(0, Formula { name: "p{3 + at}", inputs })
   }
 
-  Model { raw_parameters, formulas }
+  Model { raw_parameters, formulas, allowance }
 }
 
 // `time` has passed, and the wall clock now says `date`. Whichever makes a sample older counts.
 pub fn Model.wait(edit self, time: Duration, date: Moment) {
-  for edit measurement in @history {
+  for edit measurement in @kept {
     measurement.age += time
     if measurement.dated + measurement.age < date { measurement.age = date - measurement.dated }
   }
@@ -42,14 +43,20 @@ pub fn Model.wait(edit self, time: Duration, date: Moment) {
 // The sample arrives when the wall clock says `date`.
 pub fn Model.record(edit self, name: Str, sample: Sample, date: Moment) {
   dated = if sample.measured_at > date { date } else { sample.measured_at }
-  @history.push(Measurement { name, sample, dated, age: date - dated })
+  age = date - dated
+  if @newest(name).first() is some(latest) {
+    stamp = latest.sample.measured_at
+    is_believed = stamp <= date + @allowance
+    is_newer = if is_believed { sample.measured_at > stamp } else { age < latest.age }
+    if not is_newer and sample.measured_at != stamp { return }
+    if is_newer { @kept.retain(it => it.name != name) }
+  }
+
+  @kept.push(Measurement { name, sample, dated, age })
 }
 
-// Returns every copy of the sample that was measured last, in the order that they arrived.
-fn Model.newest(self, name: Str) -> List<Measurement> {
-  own = @history.filter(it => it.name == name)
-  own.filter(it => own.all(other => other.sample.measured_at <= it.sample.measured_at))
-}
+// Returns every copy of the latest sample, in the order that they arrived.
+fn Model.newest(self, name: Str) -> List<Measurement> { @kept.filter(it => it.name == name) }
 
 pub fn Model.age(self, name: Str) -> Duration? { @newest(name).first()?.age }
 

@@ -184,6 +184,16 @@ export fn Monitor.tick(edit self) waits -> List<Change> {
 export fn Monitor.feed(edit self, name: Str, sample: Sample) -> List<Change> fails Refusal {
   claim if succeeds { trusts_no_old_sample(@tracker) }
 
+  // No stamp that's further ahead than the allowance can shut out a younger sample.
+  claim if succeeds {
+    @tracker.catalog.find(name) is some(id)
+      and @tracker.latest(id) is some(latest)
+      and last Clock.now returned arrival
+      and if latest.sample.measured_at - arrival > @allowance {
+        latest.age <= on_arrival(sample, arrival).age
+      }
+  }
+
   // It's refused for just these reasons, and then nothing changes. It never puts the timer off.
   claim match @tracker.catalog.find(name) {
     none => fails :unknown(name)

@@ -404,16 +404,14 @@ type Pair {
   monitor: Monitor,
   model: Model,
   period: Period,
-  allowance: Allowance,
   // The time that the model has aged to, and when the next tick should come.
   aged_at: MonotonicTime,
   due: MonotonicTime,
 }
 
-fn Pair.new(take model: Model, period: Period, allowance: Allowance) -> Pair {
-  monitor = Monitor.load(model.raw_parameters, model.formulas, period, allowance)
-  now = Clock.monotonic()
-  Pair { monitor, model, period, allowance, aged_at: now, due: now + period }
+fn Pair.new(take model: Model, period: Period) -> Pair {
+  monitor = Monitor.load(model.raw_parameters, model.formulas, period, model.allowance)
+  Pair { monitor, model, period, aged_at: Clock.monotonic(), due: Clock.monotonic() + period }
 }
 
 // Ages the model up to now, and returns the changes.
@@ -445,7 +443,7 @@ fn Pair.feed(edit self, name: Str, ago: Duration, is_valid: Bool) {
     expect @monitor.feed(name, sample) fails :not_raw(name)
   } else if not @model.raw_parameters.any(raw => raw.name == name) {
     expect @monitor.feed(name, sample) fails :unknown(name)
-  } else if ago < -@allowance {
+  } else if ago < -@model.allowance {
     expect @monitor.feed(name, sample) fails :from_the_future(name)
   } else {
     changes = @monitor.feed(name, sample)
@@ -475,8 +473,8 @@ test "the exported calls agree with the model, to the microsecond, on both clock
   is_warm: Bool,
   steps: List<Step>,
 ) with Clock = PreciseClock {} {
-  model = Model(max_ages.map(span => span.time), wiring)
-  var pair = Pair(model, max(period.time, 1ms), allowance.time)
+  model = Model(max_ages.map(span => span.time), wiring, allowance.time)
+  var pair = Pair(model, max(period.time, 1ms))
   pair.expect_to_agree()
 
   // From a cold start, a short run seldom has a formula that's fresh.

@@ -125,7 +125,7 @@ test "the statuses, the ages and the reported changes all agree with a model" (
   wiring: Wiring,
   steps: List<Step>,
 ) {
-  var model = Model(max_ages.map(seconds => seconds * 1s), wiring)
+  var model = Model(max_ages.map(seconds => seconds * 1s), wiring, allowance: 0s)
   var tracker = Tracker(Catalog.load(model.raw_parameters, model.formulas))
   var now = Moment.epoch()
   for step in steps {
