@@ -46,8 +46,16 @@ fn main() -> Result<(), Box<dyn std::error::Error>> {
 - `feed` and `tick` each return the changes that they made. `status`, `statuses` and `age` give the state as of the last of those calls, so keep the timer running.
 - `tick` is async, and runs on any executor. It borrows the monitor while it sleeps, so don't run it under a lock that your feeders need. Race it against your next sample, as with `select!`. Dropping it loses no change, and doesn't put the tick off. `watch` in hosts/rust/src/lib.rs is such a loop. When its downlink closes, it keeps the timer running until nothing is fresh.
 - Carry on after a bad sample, as `watch` does. `feed` refuses most with a `Refusal`, but a stamp that's over about 18,000 years from 1970 gets a `CallError` of kind `InvalidArgument`. Neither changes the monitor.
-- The allowance is how far ahead of this machine's wall clock a stamp may be. A sample that's within it ages as if it had been stamped on arrival, and one that's further ahead is refused. Keep it small: a sample that's stamped ahead can shut out those behind it for as long as the allowance.
 - Each `feed` or `tick` visits every parameter. With 500 sensors and 500 formulas, that took about 5 µs, or 16 µs if a status changed.
+
+## When the clocks disagree
+The allowance is how far ahead of this machine's wall clock a stamp may be. A sample that's ahead by that much or less ages as if it had been stamped on arrival, and one that's further ahead is refused.
+
+Stamps say which of two samples is *newer*, with one exception. If the wall clock has been set back, so that the latest sample's stamp is more than the allowance ahead of it, then an arriving sample is newer just if it's younger. So a sensor is still heard after the clock is put right.
+
+The library can't tell whether a clock that was set back is now right or wrong, and doesn't guess. The limits are:
+- While the wall clock is behind, an old sample can look live, and can replace one that's really newer.
+- A sample that's stamped ahead can shut out those behind it for as long as the allowance.
 
 ## What's proved
 **Statuses**
@@ -59,12 +67,13 @@ fn main() -> Result<(), Box<dyn std::error::Error>> {
 - Each `feed` that isn't refused, and each `tick` that isn't cut short, ages every sample by exactly the monotonic clock's time since they were last aged, or up to the age that the wall clock gives it, if that's more. A tick reads the clocks after any sleep.
 - So over any run of calls, however close together, a sensor that gets no sample isn't fresh once they've spanned more than its maximum age (proofs/silence.stet).
 - After any of those calls, no sensor is fresh on a sample that the wall clock shows was stamped, or arrived, more than its maximum age ago. That holds whatever the allowance, and even if the machine was suspended.
-- A sample's age never decreases until a newer sample replaces it, and an older sample never replaces a newer one. Their stamps say which is newer.
+- A sample's age never decreases until it's replaced, and only a newer sample replaces it.
 - A tick asks to sleep for just the time until it's due, and the next is due a period later. Neither a `feed` nor a tick that's cut short puts it off.
 
 **Samples**
 - A sample is refused exactly if its name is unknown, it's for a formula, or it's stamped further ahead of the wall clock than the allowance. The error says which, and nothing changes.
-- Any other sample is kept if it's the first or the newest, and starts out as old as the wall clock says, or at 0 if it's stamped ahead.
+- Any other sample is kept if it's the first, or is newer than the latest. It starts out as old as the wall clock says, or at 0 if it's stamped ahead.
+- So a sample that isn't refused, and is younger than the latest, is never ignored on account of a stamp that's more than the allowance ahead.
 - A sample never improves another raw parameter, and a tick never improves any parameter. Those keep the samples that they had, and only get older.
 
 **Changes**
@@ -77,7 +86,7 @@ fn main() -> Result<(), Box<dyn std::error::Error>> {
 No index or sum in the library's own code can go out of range.
 
 ## Where the proofs stop
-- They're about the Stet calls that return, and not the Rust around them. They take the clocks' readings as true. NOTES.md says what happens if the wall clock is wrong.
+- They're about the Stet calls that return, and not the Rust around them. They take the clocks' readings as true. A wall clock that's wrong has the limits above.
 - Nothing ages between calls, so it's up to the caller to keep the timer running, and to pass each change on.
 - They rely on the claims of Stet's standard library and its graph package.
 

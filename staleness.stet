@@ -7,7 +7,9 @@ part proofs/silence
 
 import tasks
 import ./catalog { Age, Catalog, Formula, LoadError, ParameterId, RawParameter, is_fault_of }
-import ./tracker { Allowance, Change, Latest, Sample, Status, Tracker, is_aged, is_no_better }
+import ./tracker {
+  Allowance, Change, Latest, Sample, Status, Tracker, age_after, is_aged, is_newer, is_no_better,
+}
 
 // The time between the timer's ticks. A library can't sleep for less than a millisecond.
 pub type Period = Duration where it >= 1ms, "the timer's period has to be at least 1 ms"
@@ -54,11 +56,30 @@ spec fn keeps_its_samples(before: Monitor, after: Monitor) -> Bool {
     and every id in after.tracker.catalog.order {
       if before.tracker.latest(id) is some(held) {
         after.tracker.latest(id) is some(latest)
-          and latest.sample.measured_at >= held.sample.measured_at
           and if latest.sample.measured_at == held.sample.measured_at {
             latest.age >= held.age + (after.aged_at - before.aged_at) and latest.age >= held.age
+          } else {
+            arrived_newer(latest.sample, held, after.aged_at - before.aged_at, before.allowance)
           }
       }
+    }
+}
+
+// The sample arrived during the call, and was newer than `held`, once that had aged.
+spec fn arrived_newer(
+  sample: Sample,
+  held: Latest,
+  elapsed: Duration,
+  allowance: Allowance,
+) -> Bool {
+  last Clock.now returned arrival
+    and any Clock.now returned date {
+      is_newer(
+        on_arrival(sample, arrival),
+        held.sample.measured_at,
+        age_after(held, elapsed, date),
+        allowance,
+      )
     }
 }
 
@@ -176,8 +197,9 @@ export fn Monitor.tick(edit self) waits -> List<Change> {
   changes
 }
 
-// Feeds in a raw parameter's sample, which replaces the one before it only if it was measured
-// later.
+// Feeds in a raw parameter's sample, which replaces the one before it only if it's newer. Stamps
+// say which is, unless the one before is now more than the allowance ahead of the wall clock. Then
+// the younger is.
 //
 // It first ages all the samples, so that a formula can't turn fresh on an input that has expired
 // unnoticed. It returns the changes that this makes, and then those that the new sample makes.
@@ -222,7 +244,7 @@ export fn Monitor.feed(edit self, name: Str, sample: Sample) -> List<Change> fai
             aged.has_aged(old @tracker, @aged_at - old @aged_at, date)
           })
             and aged.has_reported(result[..split], old @tracker)
-            and @tracker.has_recorded(aged, id, on_arrival(sample, arrival))
+            and @tracker.has_recorded(aged, id, on_arrival(sample, arrival), @allowance)
             and @tracker.has_reported(result[split..], aged)
         }
       }
@@ -232,7 +254,7 @@ export fn Monitor.feed(edit self, name: Str, sample: Sample) -> List<Change> fai
   claim after Clock.monotonic returned _ { Clock.now called }
   claim Clock.monotonic.calls.size <= 1
 
-  // A first or a newer sample is kept.
+  // A first sample is kept, and so is one with a later stamp.
   claim if succeeds {
     @tracker.catalog.find(name) is some(id)
       and (is_as_new((old @tracker).latest(id), sample) or @tracker.latest(id)?.sample == sample)
@@ -251,9 +273,9 @@ export fn Monitor.feed(edit self, name: Str, sample: Sample) -> List<Change> fai
 
   // A sample that isn't newer doesn't renew its own parameter either.
   claim if @tracker.catalog.find(name) is some(id)
-      and is_as_new((old @tracker).latest(id), sample) {
-    is_no_better(@tracker.status(id), (old @tracker).status(id))
       and (old @tracker).latest(id) is some(held)
+      and not arrived_newer(sample, held, @aged_at - old @aged_at, @allowance) {
+    is_no_better(@tracker.status(id), (old @tracker).status(id))
       and @tracker.latest(id) is some(latest)
       and latest.sample.measured_at == held.sample.measured_at
       and latest.age >= held.age + (@aged_at - old @aged_at)
@@ -271,7 +293,7 @@ export fn Monitor.feed(edit self, name: Str, sample: Sample) -> List<Change> fai
   expired = @catch_up(now)
   spec aged = @tracker
   spec by_aging = expired
-  renewed = @tracker.record(id, arrived)
+  renewed = @tracker.record(id, arrived, @allowance)
   spec by_sample = renewed
   changes = expired + renewed
   prove changes[..by_aging.size] == by_aging and changes[by_aging.size..] == by_sample

@@ -95,13 +95,13 @@ test "setting the wall clock forward ages every sample, until a new one replaces
   expect describe(monitor.feed("volts", live())) == "volts fresh, power fresh"
 }
 
-test "after the wall clock is set back, no sample counts until it has caught up"
-    with Clock = FakeClock.new() {
+test "after the wall clock is set back, a live sample counts at once" with Clock = FakeClock.new() {
   var monitor = fresh_power_monitor()
   Clock.jump_after(1s, -1h)
   pass(3s)
   expect monitor.feed("volts", measured(-1h)) fails :from_the_future("volts")
-  expect describe(monitor.feed("volts", live())) == "volts stale, power stale"
+  expect describe(monitor.feed("volts", live()))
+    == "volts stale, power stale, volts fresh, power fresh"
   pass(1h)
   _ = monitor.feed("volts", live())
   expect monitor.status("volts") == :fresh

@@ -128,34 +128,57 @@ pub spec fn is_aged(slot: Latest?, before: Latest?, elapsed: Duration, date: Mom
     some(held) => slot is some(latest)
       and latest.sample == held.sample
       and latest.arrived_at == held.arrived_at
-      and latest.age == max(held.age + elapsed, age_by_wall_clock(held, date))
+      and latest.age == age_after(held, elapsed, date)
       and latest.age >= held.age
     none => slot is none
   }
 }
 
-// It's the time since the sample was stamped, or since it arrived if that's longer.
-spec fn age_by_wall_clock(latest: Latest, date: Moment) -> Duration {
-  max(date - latest.sample.measured_at, date - latest.arrived_at)
+// By the wall clock, a sample's age is the time since it was stamped, or since it arrived if that's
+// longer.
+pub spec fn age_after(held: Latest, elapsed: Duration, date: Moment) -> Duration {
+  max(held.age + elapsed, max(date - held.sample.measured_at, date - held.arrived_at))
+}
+
+// Stamps say which is newer, unless the held sample's is more than the allowance ahead of the wall
+// clock as the other arrives. Then ages do.
+pub spec fn is_newer(
+  arrived: Latest,
+  held_stamp: Moment,
+  held_age: Duration,
+  allowance: Allowance,
+) -> Bool {
+  if held_stamp - arrived.arrived_at > allowance {
+    arrived.age < held_age
+  } else {
+    arrived.sample.measured_at > held_stamp
+  }
 }
 
 // A first or a newer sample is kept, and no other changes the age or makes the sample valid. No
 // other parameter's sample is affected.
-pub spec fn Tracker.has_recorded(self, before: Tracker, id: ParameterId, arrived: Latest) -> Bool {
+pub spec fn Tracker.has_recorded(
+  self,
+  before: Tracker,
+  id: ParameterId,
+  arrived: Latest,
+  allowance: Allowance,
+) -> Bool {
   sample = arrived.sample
   identical(@catalog, before.catalog)
     and @catalog.has(id)
     and @latest(id) is some(latest)
-    and (if before.latest(id) is some(held) and sample.measured_at <= held.sample.measured_at {
-      latest.age == held.age
-        and latest.arrived_at == held.arrived_at
-        and latest.sample.measured_at == held.sample.measured_at
-        and latest.sample.is_valid
-          == (held.sample.is_valid
-            and (sample.is_valid or sample.measured_at < held.sample.measured_at))
-    } else {
-      latest == arrived
-    })
+    and (if before.latest(id) is some(held)
+        and not is_newer(arrived, held.sample.measured_at, held.age, allowance) {
+          latest.age == held.age
+            and latest.arrived_at == held.arrived_at
+            and latest.sample.measured_at == held.sample.measured_at
+            and latest.sample.is_valid
+              == (held.sample.is_valid
+                and (sample.is_valid or sample.measured_at < held.sample.measured_at))
+        } else {
+          latest == arrived
+        })
     and every other in @catalog.order { other == id or @latest(other) == before.latest(other) }
 }
 
@@ -180,11 +203,18 @@ pub fn Tracker.latest(self, id: ParameterId) -> Latest? {
   @samples[@catalog.position_of(id)]
 }
 
-// Makes this a raw parameter's latest sample, if it's newer than the one that it has.
-pub fn Tracker.record(edit self, id: ParameterId, arrived: Latest) -> List<Change> {
+// Makes this a raw parameter's latest sample, if it's newer than the one that it has. That one has
+// to have been aged up to this one's arrival.
+pub fn Tracker.record(
+  edit self,
+  id: ParameterId,
+  arrived: Latest,
+  allowance: Allowance,
+) -> List<Change> {
   require @catalog.has(id) and @catalog.is_raw(id)
+  require arrived.sample.measured_at - arrived.arrived_at <= allowance
   claim @has_reported(result, old self)
-  claim @has_recorded(old self, id, arrived)
+  claim @has_recorded(old self, id, arrived, allowance)
 
   // No other raw parameter is affected.
   claim every other: ParameterId {
@@ -193,7 +223,7 @@ pub fn Tracker.record(edit self, id: ParameterId, arrived: Latest) -> List<Chang
     }
   }
 
-  @samples[@catalog.position_of(id)] = newer_of(@latest(id), arrived)
+  @samples[@catalog.position_of(id)] = newer_of(@latest(id), arrived, allowance)
   settle(@catalog, @samples, edit @statuses)
 }
 
@@ -220,8 +250,14 @@ pub fn Tracker.advance(edit self, elapsed: Age, date: Moment) -> List<Change> {
   changes
 }
 
-fn newer_of(current: Latest?, arrived: Latest) -> Latest {
+fn newer_of(current: Latest?, arrived: Latest, allowance: Allowance) -> Latest {
   held = current else return arrived
+
+  // A stamp can only be this far ahead if the wall clock has been set back, so it isn't believed.
+  if held.sample.measured_at - arrived.arrived_at > allowance {
+    return if arrived.age < held.age { arrived } else { held }
+  }
+
   if arrived.sample.measured_at > held.sample.measured_at { return arrived }
 
   // A second copy of a sample doesn't renew it, but one that's marked as not valid is believed.

@@ -41,7 +41,7 @@ fn Tracker.feed(
   next = (@latest(id)?.sample.measured_at else Moment.epoch()) + 1s
   measured_at = second.map(n => Moment.epoch() + n * 1s) else next
   sample = Sample { measured_at, is_valid }
-  describe(@record(id, Latest { sample, arrived_at: Moment.epoch() + 1h, age }))
+  describe(@record(id, Latest { sample, arrived_at: Moment.epoch() + 1h, age }, allowance: 0s))
 }
 
 test "everything is invalid before the first sample" {
@@ -140,7 +140,8 @@ test "the statuses, the ages and the reported changes all agree with a model" (
         name = "p{sensor % 3}"
         sample = Sample { measured_at: now - age * 1s, is_valid }
         model.record(name, sample, now)
-        tracker.record(tracker.id(name), Latest { sample, arrived_at: now, age: age * 1s })
+        arrived = Latest { sample, arrived_at: now, age: age * 1s }
+        tracker.record(tracker.id(name), arrived, allowance: 0s)
       }
     }
 

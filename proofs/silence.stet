@@ -21,11 +21,24 @@ pub fn run_in_silence(edit monitor: Monitor, silent: ParameterId, calls: [Call])
       latest.age >= monitor.aged_at - (old monitor).aged_at
     }
 
-    match call {
-      :tick => _ = monitor.tick()
-      :feed(name, sample) => if monitor.tracker.catalog.find(name) != silent {
-        _ = monitor.feed(name, sample) catch _ { continue }
-      }
+    call_in_silence(edit monitor, silent, call)
+  }
+}
+
+fn call_in_silence(edit monitor: Monitor, silent: ParameterId, call: Call) {
+  require monitor.tracker.catalog.has(silent)
+  claim identical(monitor.tracker.catalog, (old monitor).tracker.catalog)
+  claim monitor.aged_at >= (old monitor).aged_at
+  claim if monitor.tracker.catalog.is_raw(silent)
+      and monitor.tracker.latest(silent) is some(latest) {
+    (old monitor).tracker.latest(silent) is some(held)
+      and latest.age >= held.age + (monitor.aged_at - (old monitor).aged_at)
+  }
+
+  match call {
+    :tick => _ = monitor.tick()
+    :feed(name, sample) => if monitor.tracker.catalog.find(name) != silent {
+      _ = monitor.feed(name, sample) catch _ { return }
     }
   }
 }
