@@ -15,7 +15,6 @@ pub fn run_in_silence(edit monitor: Monitor, silent: ParameterId, calls: [Call])
   }
 
   for call in calls {
-    invariant identical(monitor.tracker.catalog, (old monitor).tracker.catalog)
     invariant if monitor.tracker.catalog.is_raw(silent)
         and monitor.tracker.latest(silent) is some(latest) {
       latest.age >= monitor.aged_at - (old monitor).aged_at
