@@ -27,6 +27,6 @@ None.
 - Feeding in a sample ages all the others first. So one call can report a parameter going stale and then fresh again.
 - Changes are listed with each formula after its inputs. Everything starts out invalid, and that isn't reported as a change.
 - The next tick is due one period after the last one ended. Ticks that were missed aren't made up.
-- The wall clock is trusted for a sample's age on arrival. After that it ages by the monotonic clock, but is never younger than the wall clock says. So a suspend counts, from the first call after it.
+- The wall clock is trusted for a sample's age on arrival. After that it ages by the monotonic clock, but is never younger than the wall clock says. So a suspend counts, from the first call after it, less however far the clock was set back between the sample's arrival and that call.
 - A jump forward in the wall clock may make samples stale until the next ones come, because the library can't tell it from a suspend. Setting the clock back changes no age and no status by itself.
-- If `feed` is held up between reading the clocks, its new sample may look older by that long, but never younger.
+- If `feed` is held up between reading the clocks, its new sample may look older by that long, but never younger. That's the age that counts where ages decide which is newer, so a stall can get that one sample ignored, but can't let an older one in.

@@ -24,7 +24,7 @@ fn main() -> Result<(), Box<dyn std::error::Error>> {
     let volts = RawParameter { name: "volts".into(), max_age: Micros::from_millis(500) };
     let margin = Formula { name: "margin".into(), inputs: vec!["volts".into()] };
     let period = Micros::from_millis(100);
-    let allowance = Micros::from_millis(50); // How far ahead of this machine's clock a stamp may be.
+    let allowance = Micros::from_millis(50); // How far ahead of our clock a stamp may be.
     let mut monitor = Monitor::load(&[volts], &[margin], period, allowance)?;
 
     // Both turn fresh.
@@ -87,12 +87,13 @@ No index or sum in the library's own code can go out of range.
 
 ## Where the proofs stop
 - They're about the Stet calls that return, and not the Rust around them. They take the clocks' readings as true. A wall clock that's wrong has the limits above.
+- The two clocks can't be read at one instant. If `feed` is held up between them, its sample may look older by that long. Where ages decide which is newer, that can get the one sample ignored.
 - Nothing ages between calls, so it's up to the caller to keep the timer running, and to pass each change on.
 - They rely on the claims of Stet's standard library and its graph package.
 
 ## What's only tested, or checked as it runs
 - Tested: that a name that's used twice is always rejected, that lists are only rejected for a cycle if they have one, which formulas that error names, and the errors' wording.
-- Tested: that a tick really sleeps for the time that it asks, and is only cut short if it's canceled, and that a stall between clock readings isn't counted twice.
+- Tested: that a tick really sleeps for the time that it asks, and is only cut short if it's canceled, and that a stall between clock readings isn't counted twice, and doesn't let an older sample in.
 - Tested in Rust: the built crate, dropping a tick's future, feeding from several threads, and the ground station's loop.
-- The exported calls are also compared with a plain model (model.tests), on generated formulas, samples, ticks and wall clock settings, with times down to a microsecond. That covers the statuses, ages, refusals, tick times, and the changes and their order.
+- The exported calls are also compared with a plain model (model.tests), on generated formulas, allowances, samples, ticks and wall clock settings, with times down to a microsecond. That covers the statuses, ages, refusals, tick times, and the changes and their order.
 - Checked as it runs, and returned as an error: that neither a maximum age nor the allowance is negative, that the period is at least 1 ms, that the monotonic clock never goes back, that there are at most 2^30 parameters and 2^30 links, and two lookups while loading.

@@ -375,6 +375,19 @@ test "the latest stamp is believed while it's ahead by no more than the allowanc
   expect describe(monitor.feed("volts", stamped(time, is_valid: false))) == report
 }
 
+test "after the wall clock is set back, a stall doesn't let an older sample in"
+    with Clock = PreciseClock {} {
+  var monitor = fresh_margin_monitor()
+  Clock.skip(1s)
+  Clock.set_by(-1h)
+  played_back = measured(1s + each(0s, 1us), is_valid: false)
+  Clock.stall_after(each(1..=3), 3s)
+  _ = monitor.feed("volts", played_back)
+  _ = monitor.tick()
+  expect monitor.are_both(:stale)
+  expect describe(monitor.feed("volts", live())) == "volts fresh, margin fresh"
+}
+
 // ## The exported calls against the model
 // There are few lengths of time, so that ages often land on a maximum, or a microsecond from it.
 table Span  | time: Duration {
