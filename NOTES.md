@@ -5,12 +5,13 @@ None.
 
 ## Rules that must always hold
 1. A figure never looks better than the worst of its inputs, however far upstream that is.
-2. A sensor that stops reporting stops looking fresh once its sample is past its maximum age. No allowance keeps it fresh for longer than that age after its last sample arrived.
+2. A sensor that stops reporting stops looking fresh once its sample is past the maximum age that's then in force, however often the lists change. No allowance keeps it fresh for longer than that age after its last sample arrived.
 3. A sample freshens only its own parameter. A figure downstream is fresh when all of its inputs are, and no sooner.
-4. A sample never gets younger, and only a newer one replaces it.
-5. Operators are told of every change of status, once, and of none that didn't happen.
+4. A sample never gets younger, and only a newer one replaces it. New lists never lose the sample of a sensor that they keep.
+5. Operators are told of every change of status, once, and of none that didn't happen. So someone who starts with every name invalid, and follows only the reported changes, has every parameter's true status after each call, and has every removed name as invalid. Each change starts from the status that they had.
 6. Formulas that contain a cycle, or name an unknown input, are never loaded.
 7. A sample that isn't refused, and is younger than the latest, is never ignored on account of a stamp that's more than the allowance ahead of the wall clock.
+8. Lists that are rejected change nothing, not even an age.
 
 ## Other rules
 - Names are compared exactly, and raw parameters and formulas share them. A name that's used twice is rejected, but a formula may name an input twice.
@@ -30,3 +31,11 @@ None.
 - The wall clock is trusted for a sample's age on arrival. After that it ages by the monotonic clock, but is never younger than the wall clock says. So a suspend counts, from the first call after it, less however far the clock was set back between the sample's arrival and that call.
 - A jump forward in the wall clock may make samples stale until the next ones come, because the library can't tell it from a suspend. Setting the clock back changes no age and no status by itself.
 - If `feed` is held up between reading the clocks, its new sample may look older by that long, but never younger. That's the age that counts where ages decide which is newer, so a stall can get that one sample ignored, but can't let an older one in.
+- New lists are given whole, and are checked as on loading, with the same errors. They don't put the next tick off.
+- Parameters are matched by name, wherever they stand in the lists. A sensor that's a sensor in both keeps its latest sample, with its stamp, validity and age, and its new maximum age applies to that sample at once. Any other sensor has no sample.
+- A name that changes from sensor to formula, or back, is neither added nor removed. One that's left out is unknown from then on, and nothing of it is remembered if it comes back.
+- A change of lists reports the names added and those removed, each once and in any order, and one list of changes in three parts:
+  1. What aging the samples under the old lists changes.
+  2. Each removed parameter that isn't invalid by then going invalid, with each formula after its old inputs.
+  3. Each parameter of the new lists whose status now differs, with each formula after its new inputs. An added one counts as having been invalid, and nothing passes through another status on the way.
+- The ground station's loop takes new lists in order with the samples. It passes on the added names, then the changes, and then the removed names, so a display never gets a change for a name that it doesn't have. If lists are rejected for any reason, it says why and carries on with the old ones.
