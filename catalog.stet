@@ -196,6 +196,14 @@ pub fn Catalog.find(self, name: Str) -> ParameterId? {
   @parameters.find(name)
 }
 
+// Returns every parameter's name, with each formula after its inputs.
+pub fn Catalog.names(self) -> List<Text> { @order.map(id => @parameter(id).name) }
+
+// Returns the names that `other` doesn't have, with each formula after its inputs.
+pub fn Catalog.names_not_in(self, other: Catalog) -> List<Text> {
+  @names().filter(name => other.find(name) is none)
+}
+
 pub fn Catalog.has(self, id: ParameterId) -> Bool { @parameters.has(id) }
 
 pub fn Catalog.parameter(self, id: ParameterId) -> read Parameter {

@@ -2,19 +2,17 @@ fn raw(name: Str) -> RawParameter { RawParameter { name, max_age: 1s } }
 
 fn formula(name: Str, inputs: [Text]) -> Formula { Formula { name, inputs } }
 
-fn Catalog.names_in_order(self) -> List<Text> { @order.map(id => @parameters.at(id).name) }
-
 test "a formula may be listed before its inputs" {
   formulas = [formula("margin", ["power", "load"]), formula("power", ["volts", "amps"])]
   catalog = Catalog.load([raw("volts"), raw("amps"), raw("load")], formulas)
-  expect catalog.names_in_order() == ["volts", "amps", "load", "power", "margin"]
+  expect catalog.names() == ["volts", "amps", "load", "power", "margin"]
 }
 
 test "empty lists load" { expect Catalog.load([], []).order.is_empty() }
 
 test "an input may be named twice, or be reached by two paths" {
   formulas = [formula("square", ["x", "x"]), formula("sum", ["square", "x"])]
-  expect Catalog.load([raw("x")], formulas).names_in_order() == ["x", "square", "sum"]
+  expect Catalog.load([raw("x")], formulas).names() == ["x", "square", "sum"]
 }
 
 test "a name can't be used twice" {

@@ -8,7 +8,8 @@ part proofs/silence
 import tasks
 import ./catalog { Age, Catalog, Formula, LoadError, ParameterId, RawParameter, is_fault_of }
 import ./tracker {
-  Allowance, Change, Latest, Sample, Status, Tracker, age_after, is_aged, is_newer, is_no_better,
+  Allowance, Change, Latest, Reload, Sample, Status, Tracker, age_after, is_aged, is_newer,
+  is_no_better,
 }
 
 // The time between the timer's ticks. A library can't sleep for less than a millisecond.
@@ -43,9 +44,10 @@ pub type Monitor {
   // It's kept here so that a tick that's canceled and begun again is due at the same time.
   next_tick: MonotonicTime,
 }
-  // No method, including any that's added later, can lose a sample or any of its age.
-  claim every method { keeps_its_samples(old self, self) }
-  // Nor can one change the timer's period or the allowance.
+  // No method, including any that's added later, can lose a sample or any of its age. Only `reload`
+  // can change the catalog, and it says for itself what it keeps.
+  claim every method except [reload] { keeps_its_samples(old self, self) }
+  // No method can change the timer's period or the allowance.
   claim every method { @period == old @period and @allowance == old @allowance }
 
 // Each sample has been replaced by a newer one, or else has aged by at least the time that has
@@ -300,6 +302,21 @@ export fn Monitor.feed(edit self, name: Str, sample: Sample) -> List<Change> fai
   prove aged.has_reported(changes[..by_aging.size], old @tracker)
     and @tracker.has_reported(changes[by_aging.size..], aged)
   changes
+}
+
+// Replaces both lists, which are checked as `load` checks them. If they're rejected, nothing
+// changes. A sensor that's a sensor in both keeps its sample, under its new maximum age.
+//
+// It returns the names that it added and removed, and the changes in three parts: those from aging
+// the samples under the old lists, the removed parameters going invalid, and then those of the
+// parameters in the new lists. An added parameter counts as having been invalid.
+export fn Monitor.reload(edit self, raw_parameters: [RawParameter], formulas: [Formula]) -> Reload
+    fails LoadError {
+  // Long lists take a while to check, so the clocks are read afterward.
+  catalog = Catalog.load(raw_parameters, formulas)
+  expired = @catch_up(read_clocks())
+  reload = @tracker.reload(catalog)
+  Reload { ..reload, changes: expired + reload.changes }
 }
 
 // Returns a parameter's status, as it was last reported.

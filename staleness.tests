@@ -388,6 +388,149 @@ test "after the wall clock is set back, a stall doesn't let an older sample in"
   expect describe(monitor.feed("volts", live())) == "volts fresh, margin fresh"
 }
 
+// ## Changing the lists
+fn raw(name: Str, max_age: Age) -> RawParameter { RawParameter { name, max_age } }
+
+fn formula(name: Str, inputs: [Text]) -> Formula { Formula { name, inputs } }
+
+fn first_sensors() -> List<RawParameter> { [raw("volts", 2s), raw("amps", 5s)] }
+
+fn first_formulas() -> List<Formula> {
+  [formula("power", ["volts", "amps"]), formula("margin", ["power"])]
+}
+
+// Both of its sensors have a sample that's stamped with the wall clock's time.
+fn first_monitor() -> Monitor {
+  var monitor = Monitor.load(first_sensors(), first_formulas(), 1s, 50ms)
+  for name in ["volts", "amps"] { _ = monitor.feed(name, live()) }
+  expect monitor.is_all_fresh()
+  monitor
+}
+
+fn Monitor.is_all_fresh(self) -> Bool {
+  @statuses() == [("volts", :fresh), ("amps", :fresh), ("power", :fresh), ("margin", :fresh)]
+}
+
+fn steps_of(changes: [Change]) -> List<Text> {
+  changes.map(change => "{change.parameter} {change.previous.name}>{change.current.name}")
+}
+
+fn Reload.has_same_names(self) -> Bool { @added.is_empty() and @removed.is_empty() }
+
+test "the same lists in another order keep the samples, their stamps and the timer" {
+  start = Clock.monotonic()
+  var monitor = first_monitor()
+  pass(500ms)
+  reload = monitor.reload(first_sensors().reversed(), first_formulas().reversed())
+  expect reload.has_same_names() and reload.changes.is_empty()
+  expect monitor.age("volts") == 500ms and monitor.age("amps") == 500ms
+  expect monitor.feed("volts", measured(1500ms, is_valid: false)).is_empty()
+  expect monitor.tick().is_empty() and Clock.monotonic() == start + 1s
+}
+
+test "a longer maximum age makes a sample fresh again, once it has aged under the old one"
+    with Clock = PreciseClock {} {
+  var monitor = first_monitor()
+  Clock.skip(3s)
+  reload = monitor.reload([raw("volts", 3s), raw("amps", 5s)], first_formulas())
+  expect reload.has_same_names()
+  expect describe(reload.changes)
+    == "volts stale, power stale, margin stale, volts fresh, power fresh, margin fresh"
+  expect monitor.age("volts") == 3s
+  Clock.skip(1us)
+  expect describe(monitor.tick()) == "volts stale, power stale, margin stale"
+}
+
+test "a longer maximum age that's a microsecond too short leaves a sample stale" {
+  var monitor = first_monitor()
+  pass(3s)
+  reload = monitor.reload([raw("volts", 3s - 1us), raw("amps", 5s)], first_formulas())
+  expect reload.has_same_names()
+  expect describe(reload.changes) == "volts stale, power stale, margin stale"
+}
+
+test "a shorter maximum age applies at once, even if the wall clock was set back"
+    with Clock = PreciseClock {} {
+  var monitor = first_monitor()
+  Clock.skip(1s)
+  Clock.set_by(-1h)
+  reload = monitor.reload([raw("volts", 2s), raw("amps", 500ms)], first_formulas())
+  expect reload.has_same_names()
+  expect steps_of(reload.changes) == ["amps fresh>stale", "power fresh>stale", "margin fresh>stale"]
+  expect monitor.age("amps") == 1s
+}
+
+test "an added sensor is invalid until it reports, and an added formula follows its inputs" {
+  var monitor = first_monitor()
+  pass(1s)
+  formulas = [
+    formula("power", ["volts", "amps"]),
+    formula("margin", ["power", "temp"]),
+    formula("draw", ["amps"]),
+  ]
+  reload = monitor.reload(first_sensors() + [raw("temp", 2s)], formulas)
+  expect reload.added.sorted() == ["draw", "temp"] and reload.removed.is_empty()
+  expect steps_of(reload.changes).sorted() == ["draw invalid>fresh", "margin fresh>invalid"]
+  expect describe(monitor.feed("temp", live())) == "temp fresh, margin fresh"
+}
+
+test "a name that's left out goes invalid, and is forgotten" {
+  var monitor = first_monitor()
+  pass(1s)
+  fewer = monitor.reload([raw("amps", 5s)], [formula("margin", ["amps"])])
+  expect fewer.added.is_empty() and fewer.removed.sorted() == ["power", "volts"]
+  expect steps_of(fewer.changes) == ["volts fresh>invalid", "power fresh>invalid"]
+  expect monitor.feed("volts", live()) fails :unknown("volts")
+
+  again = monitor.reload(first_sensors(), first_formulas())
+  expect again.added.sorted() == ["power", "volts"] and again.removed.is_empty()
+  expect steps_of(again.changes) == ["margin fresh>invalid"]
+  expect monitor.age("volts") is none and monitor.age("amps") == 1s
+}
+
+// A negative maximum age can only be given from Rust, so hosts/rust tests that.
+test "lists that are rejected change nothing, not even an age" {
+  var monitor = first_monitor()
+  pass(3s)
+  if each(true, false) {
+    expect monitor.reload([raw("amps", 5s)], first_formulas()) fails :unknown_input(
+      "power",
+      "volts",
+    )
+  } else {
+    formulas = [formula("power", ["volts", "amps", "margin"]), formula("margin", ["power"])]
+    expect monitor.reload(first_sensors(), formulas) fails :cycle(["power", "margin"])
+  }
+
+  expect monitor.is_all_fresh() and monitor.age("volts") == 0s and monitor.age("amps") == 0s
+  expect describe(monitor.tick()) == "volts stale, power stale, margin stale"
+}
+
+test "a name that goes from sensor to formula and back stays, but loses its sample" {
+  var monitor = first_monitor()
+  pass(1s)
+  formulas = [formula("volts", ["amps"]), formula("margin", ["power"])]
+  swapped = monitor.reload([raw("power", 2s), raw("amps", 5s)], formulas)
+  expect swapped.has_same_names()
+  expect steps_of(swapped.changes) == ["power fresh>invalid", "margin fresh>invalid"]
+  expect monitor.feed("volts", live()) fails :not_raw("volts")
+
+  again = monitor.reload(first_sensors(), first_formulas())
+  expect again.has_same_names() and steps_of(again.changes) == ["volts fresh>invalid"]
+  expect monitor.age("volts") is none
+}
+
+test "empty lists remove everything, after what has expired is reported" {
+  var monitor = first_monitor()
+  pass(3s)
+  reload = monitor.reload([], [])
+  expect reload.removed.sorted() == ["amps", "margin", "power", "volts"]
+  expect describe(reload.changes[..3]) == "volts stale, power stale, margin stale"
+  expect steps_of(reload.changes[3..])
+    == ["volts stale>invalid", "amps fresh>invalid", "power stale>invalid", "margin stale>invalid"]
+  expect monitor.statuses().is_empty()
+}
+
 // ## The exported calls against the model
 // There are few lengths of time, so that ages often land on a maximum, or a microsecond from it.
 table Span  | time: Duration {

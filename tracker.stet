@@ -31,6 +31,9 @@ pub data Latest { sample: Sample, arrived_at: Moment, age: Age }
 // A parameter's status went from `previous` to `current`.
 pub data Change { parameter: Text, previous: Status, current: Status }
 
+// What new lists did. A name that went from sensor to formula, or back, wasn't added or removed.
+pub data Reload { added: List<Text>, removed: List<Text>, changes: List<Change> }
+
 // Both lists are indexed by a parameter's position in the catalog.
 pub type Tracker { pub readonly catalog: Catalog, samples: List<Latest?>, statuses: List<Status> }
   claim @samples.size == @catalog.size() and @statuses.size == @catalog.size()
@@ -203,6 +206,18 @@ pub fn Tracker.latest(self, id: ParameterId) -> Latest? {
   @samples[@catalog.position_of(id)]
 }
 
+// A name that isn't in the catalog counts as invalid.
+pub fn Tracker.status_of(self, name: Str) -> Status {
+  id = @catalog.find(name) else return :invalid
+  @status(id)
+}
+
+// Only a sensor has a sample.
+pub fn Tracker.latest_of(self, name: Str) -> Latest? {
+  id = try @catalog.find(name)
+  if @catalog.is_raw(id) { @latest(id) } else { none }
+}
+
 // Makes this a raw parameter's latest sample, if it's newer than the one that it has. That one has
 // to have been aged up to this one's arrival.
 pub fn Tracker.record(
@@ -247,6 +262,45 @@ pub fn Tracker.advance(edit self, elapsed: Age, date: Moment) -> List<Change> {
 
   changes = settle(@catalog, @samples, edit @statuses)
   proof nothing_heals_alone(@catalog, @samples, @statuses, old self, @catalog.order.size)
+  changes
+}
+
+// Moves to a new catalog. The changes are those of the parameters that it drops, which go invalid,
+// and then those of its own.
+pub fn Tracker.reload(edit self, take catalog: Catalog) -> Reload {
+  next = @carried_over(catalog)
+  added = next.catalog.names_not_in(@catalog)
+  removed = @catalog.names_not_in(next.catalog)
+  changes = changes_among(removed, self, next) + changes_among(next.catalog.names(), self, next)
+  self = next
+  Reload { added, removed, changes }
+}
+
+// Returns a tracker for another catalog, whose sensors have the samples that their names have here.
+// An id means nothing outside its own catalog, so only names are compared.
+fn Tracker.carried_over(self, take catalog: Catalog) -> Tracker {
+  var samples: List<Latest?> = List.filled(catalog.size(), none)
+  for id in catalog.order {
+    if catalog.is_raw(id) {
+      samples[catalog.position_of(id)] = @latest_of(catalog.parameter(id).name)
+    }
+  }
+
+  // The old statuses aren't carried over, since `settle` wouldn't notice a formula's new inputs.
+  var statuses = List.filled(catalog.size(), Status.invalid)
+  _ = settle(catalog, samples, edit statuses)
+  Tracker { catalog, samples, statuses }
+}
+
+// Returns a change for each of these names whose status differs, in the order of the names.
+fn changes_among(names: [Text], before: Tracker, after: Tracker) -> List<Change> {
+  var changes = List<Change>()
+  for name in names {
+    previous = before.status_of(name)
+    current = after.status_of(name)
+    if current != previous { changes.push(Change { parameter: name, previous, current }) }
+  }
+
   changes
 }
 
