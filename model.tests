@@ -32,6 +32,26 @@ pub fn Model.new(max_ages: [Duration], wiring: Wiring, allowance: Duration) -> M
   Model { raw_parameters, formulas, allowance }
 }
 
+// Exchanges two names in lists that have no samples yet. Either name may be unused.
+pub fn Model.swap_names(edit self, a: Str, b: Str) {
+  for edit raw in @raw_parameters { raw.name = swapped(raw.name, a, b) }
+  for edit formula in @formulas {
+    formula.name = swapped(formula.name, a, b)
+    formula.inputs = formula.inputs.map(input => swapped(input, a, b))
+  }
+}
+
+fn swapped(name: Str, a: Str, b: Str) -> Text {
+  if name == a { b } else if name == b { a } else { name }
+}
+
+// Takes the other model's lists, and keeps just the samples of the names that are sensors in them.
+pub fn Model.reload(edit self, lists: Model) {
+  @raw_parameters = lists.raw_parameters
+  @formulas = lists.formulas
+  @kept.retain(it => lists.raw_parameters.any(raw => raw.name == it.name))
+}
+
 // `time` has passed, and the wall clock now says `date`. Whichever makes a sample older counts.
 pub fn Model.wait(edit self, time: Duration, date: Moment) {
   for edit measurement in @kept {
@@ -85,10 +105,15 @@ pub fn Model.statuses(self) -> Map<Text, Status> {
   statuses
 }
 
-// Returns the changes since the statuses were `before`, sorted by name.
+// Returns the changes since the statuses were `before`, sorted by name. A name that's new
+// counts as having been invalid.
 pub fn Model.changes_since(self, before: Map<Text, Status>) -> List<Change> {
   @statuses()
-    .map((parameter, current) => Change { parameter, previous: before[parameter], current })
+    .map((parameter, current) => Change {
+      parameter,
+      previous: before.get(parameter) else :invalid,
+      current,
+    })
     .filter(change => change.previous != change.current)
     .sorted_by(change => change.parameter)
 }

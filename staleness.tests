@@ -554,6 +554,12 @@ type Step =
   | feed_ahead(sensor: Pick, ahead: Span, is_valid: Bool)
   // The name may be a formula's or nobody's, and the stamp may be in the future.
   | feed_carelessly(name: Pick, ahead: Span)
+  // Swapping two names can move a sensor, make it a formula, or remove it and add another.
+  | reload(max_ages: [Span; 3], wiring: Wiring, swap: (Pick, Pick))
+  // The lists get one more formula, and it has this fault.
+  | reload_badly(Fault)
+
+type Fault = duplicate_name | no_inputs | unknown_input | cycle
 
 // A monitor and its model, which take each step together.
 type Pair {
@@ -563,6 +569,8 @@ type Pair {
   // The time that the model has aged to, and when the next tick should come.
   aged_at: MonotonicTime,
   due: MonotonicTime,
+  // What someone has who follows only the reported changes. Any other name is invalid.
+  display: Map<Text, Status> = Map(),
 }
 
 fn Pair.new(take model: Model, period: Period) -> Pair {
@@ -578,6 +586,15 @@ fn Pair.age_model(edit self) -> List<Change> {
   @model.changes_since(before)
 }
 
+fn Pair.show(edit self, changes: [Change]) {
+  for change in changes {
+    expect change.previous == (@display.get(change.parameter) else :invalid)
+    @display[change.parameter] = change.current
+  }
+}
+
+fn Pair.sensor(self, pick: Pick) -> Text { @model.raw_parameters[pick % 3].name }
+
 fn Pair.tick(edit self, is_canceled: Bool) {
   start = Clock.monotonic()
   changes = if is_canceled { tasks.limit_waits(0s, () => @monitor.tick()) } else { @monitor.tick() }
@@ -590,6 +607,7 @@ fn Pair.tick(edit self, is_canceled: Bool) {
   expect Clock.monotonic() == start + sleep
   expected = @age_model()
   @model.expect_changes(changes, expected)
+  @show(changes)
   @due = Clock.monotonic() + @period
 }
 
@@ -609,7 +627,41 @@ fn Pair.feed(edit self, name: Str, ago: Duration, is_valid: Bool) {
     expect changes.size >= by_aging.size
     @model.expect_changes(changes[..by_aging.size], by_aging)
     @model.expect_changes(changes[by_aging.size..], @model.changes_since(aged))
+    @show(changes)
   }
+}
+
+fn Pair.reload(edit self, lists: Model) {
+  reload = @monitor.reload(lists.raw_parameters, lists.formulas)
+  by_aging = @age_model()
+  aged = @model.statuses()
+  old_names = Set.of(aged.keys())
+  new_names = Set.of(lists.statuses().keys())
+  expect reload.added.sorted() == new_names.difference(old_names).keys().sorted()
+  expect reload.removed.sorted() == old_names.difference(new_names).keys().sorted()
+
+  by_removal = reload.removed.sorted()
+    .filter(name => aged[name] != :invalid)
+    .map(parameter => Change { parameter, previous: aged[parameter], current: :invalid })
+  split = by_aging.size + by_removal.size
+  expect reload.changes.size >= split
+  @model.expect_changes(reload.changes[..by_aging.size], by_aging)
+  @model.expect_changes(reload.changes[by_aging.size..split], by_removal)
+  @model.reload(lists)
+  @model.expect_changes(reload.changes[split..], @model.changes_since(aged))
+  @show(reload.changes)
+}
+
+fn Pair.reload_badly(edit self, fault: Fault) {
+  sensor = @sensor(0)
+  (extra, error) = match fault {
+    :duplicate_name => (formula(sensor, [sensor]), LoadError.duplicate_name(sensor))
+    :no_inputs => (formula("bad", []), LoadError.no_inputs("bad"))
+    :unknown_input => (formula("bad", ["x"]), LoadError.unknown_input("bad", "x"))
+    :cycle => (formula("bad", [sensor, "bad"]), LoadError.cycle(["bad"]))
+  }
+
+  expect @monitor.reload(@model.raw_parameters, @model.formulas + [extra]) fails error
 }
 
 fn Pair.expect_to_agree(self) {
@@ -619,6 +671,8 @@ fn Pair.expect_to_agree(self) {
   expect @model.is_in_order(listed.map(((name, _)) => name))
   for name, status in statuses { expect @monitor.status(name) == status }
   for raw in @model.raw_parameters { expect @monitor.age(raw.name) == @model.age(raw.name) }
+  for name, status in statuses { expect (@display.get(name) else :invalid) == status }
+  for name, status in @display { expect statuses.has(name) or status == :invalid }
 }
 
 test "the exported calls agree with the model, to the microsecond, on both clocks" (
@@ -648,9 +702,15 @@ test "the exported calls agree with the model, to the microsecond, on both clock
         pair.tick(is_canceled: false)
       }
       :canceled_tick => pair.tick(is_canceled: true)
-      :feed(sensor, ago, is_valid) => pair.feed("p{sensor % 3}", ago.time, is_valid)
-      :feed_ahead(sensor, ahead, is_valid) => pair.feed("p{sensor % 3}", -ahead.time, is_valid)
+      :feed(sensor, ago, is_valid) => pair.feed(pair.sensor(sensor), ago.time, is_valid)
+      :feed_ahead(sensor, ahead, is_valid) => pair.feed(pair.sensor(sensor), -ahead.time, is_valid)
       :feed_carelessly(name, ahead) => pair.feed("p{name}", -ahead.time, true)
+      :reload(new_ages, new_wiring, (a, b)) => {
+        var lists = Model(new_ages.map(span => span.time), new_wiring, allowance.time)
+        lists.swap_names("p{a}", "p{b}")
+        pair.reload(lists)
+      }
+      :reload_badly(fault) => pair.reload_badly(fault)
     }
 
     pair.expect_to_agree()
