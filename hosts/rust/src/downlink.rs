@@ -4,9 +4,13 @@ use std::future::poll_fn;
 use std::sync::mpsc::{self, TryRecvError};
 use std::sync::{Arc, Mutex};
 use std::task::{Poll, Waker};
-use stet_staleness::Sample;
+use stet_staleness::{Formula, RawParameter, Sample};
 
-type Message = (String, Sample);
+/// Samples and new lists share the channel, so that the loop gets them in the order they were sent.
+pub enum Message {
+    Sample(String, Sample),
+    Lists(Vec<RawParameter>, Vec<Formula>),
+}
 
 pub struct Sender {
     // The fields are dropped in this order, so the receiver wakes to find the channel closed.
@@ -30,13 +34,21 @@ pub fn channel() -> (Sender, Receiver) {
 
 impl Sender {
     pub fn send(&self, name: &str, sample: Sample) {
-        self.messages.send((name.into(), sample)).expect("the ground station has stopped");
+        self.post(Message::Sample(name.into(), sample));
+    }
+
+    pub fn send_lists(&self, raw_parameters: Vec<RawParameter>, formulas: Vec<Formula>) {
+        self.post(Message::Lists(raw_parameters, formulas));
+    }
+
+    fn post(&self, message: Message) {
+        self.messages.send(message).expect("the ground station has stopped");
         self.doorbell.ring();
     }
 }
 
 impl Receiver {
-    /// Waits for the next sample, or returns `None` once the sender has gone.
+    /// Waits for the next message, or returns `None` once the sender has gone.
     pub async fn receive(&mut self) -> Option<Message> {
         poll_fn(|context| {
             *self.waker.lock().unwrap() = Some(context.waker().clone());

@@ -1,44 +1,84 @@
-//! A ground station's main loop, which feeds in samples as they arrive and runs the aging timer
-//! in between.
+//! A ground station's main loop, which feeds in samples and new lists as they arrive, and runs the
+//! aging timer in between.
 pub mod downlink;
 
+use downlink::Message;
 use std::future::{poll_fn, Future};
 use std::{pin::pin, task::Poll};
 use stet_staleness::stet::{CallError, Error, ErrorKind};
-use stet_staleness::{Change, Monitor, Status};
+use stet_staleness::{Change, Formula, LoadError, Monitor, RawParameter, Reload, Sample, Status};
 
-/// Passes every change of status to `report`, until the downlink has closed and nothing is fresh.
-/// To stop sooner, drop the future.
+/// What the loop passes on. A name is added before its first change, and removed after its last.
+#[derive(Debug)]
+pub enum Event {
+    Changed(Change),
+    Added(String),
+    Removed(String),
+    /// New lists were rejected for this reason, and the old ones are still in force.
+    Rejected(Error<LoadError>),
+}
+
+/// Passes every event to `report`, until the downlink has closed and nothing is fresh. To stop
+/// sooner, drop the future.
 pub async fn watch(
     monitor: &mut Monitor,
     mut downlink: downlink::Receiver,
-    mut report: impl FnMut(Change),
+    mut report: impl FnMut(Event),
 ) -> Result<(), CallError> {
     loop {
-        // The timer goes first, so that a flood of samples that are refused can't hold it off.
-        let changes = match select(monitor.tick(), downlink.receive()).await {
-            Either::First(changes) => changes?,
+        // The timer goes first, so that a flood of messages that are refused can't hold it off.
+        let events = match select(monitor.tick(), downlink.receive()).await {
+            Either::First(changes) => events_of(changes?),
             Either::Second(None) => break,
-            Either::Second(Some((name, sample))) => match monitor.feed(&name, &sample) {
-                Ok(changes) => changes,
-                // A stamp that's out of Stet's range is an invalid argument, and not a `Refusal`.
-                Err(Error::Call(error)) if error.kind != ErrorKind::InvalidArgument => {
-                    return Err(error)
-                }
-                Err(error) => {
-                    eprintln!("dropped a sample of {name:?}: {error}");
-                    continue;
-                }
-            },
+            Either::Second(Some(Message::Sample(name, sample))) => feed(monitor, &name, &sample)?,
+            Either::Second(Some(Message::Lists(raw_parameters, formulas))) => {
+                reload(monitor, &raw_parameters, &formulas)?
+            }
         };
-        changes.into_iter().for_each(&mut report);
+        events.into_iter().for_each(&mut report);
     }
 
     // Every sensor has now stopped reporting, and only the timer can tell the operators.
     while monitor.statuses()?.iter().any(|(_, status)| *status == Status::Fresh) {
-        monitor.tick().await?.into_iter().for_each(&mut report);
+        events_of(monitor.tick().await?).into_iter().for_each(&mut report);
     }
     Ok(())
+}
+
+fn events_of(changes: Vec<Change>) -> Vec<Event> {
+    changes.into_iter().map(Event::Changed).collect()
+}
+
+fn feed(monitor: &mut Monitor, name: &str, sample: &Sample) -> Result<Vec<Event>, CallError> {
+    match monitor.feed(name, sample) {
+        Ok(changes) => Ok(events_of(changes)),
+        // A stamp that's out of Stet's range is an invalid argument, and not a `Refusal`.
+        Err(Error::Call(error)) if error.kind != ErrorKind::InvalidArgument => Err(error),
+        Err(error) => {
+            eprintln!("dropped a sample of {name:?}: {error}");
+            Ok(Vec::new())
+        }
+    }
+}
+
+fn reload(
+    monitor: &mut Monitor,
+    raw_parameters: &[RawParameter],
+    formulas: &[Formula],
+) -> Result<Vec<Event>, CallError> {
+    match monitor.reload(raw_parameters, formulas) {
+        Ok(Reload { added, removed, changes }) => {
+            let added = added.into_iter().map(Event::Added);
+            let removed = removed.into_iter().map(Event::Removed);
+            Ok(added.chain(events_of(changes)).chain(removed).collect())
+        }
+        // The call had begun to change the monitor, so there are no old lists to carry on with.
+        Err(Error::Call(error)) if error.handles_closed || error.kind == ErrorKind::AnswerLost => {
+            Err(error)
+        }
+        // A negative maximum age, or lists that are too big, get a `CallError` and no `LoadError`.
+        Err(error) => Ok(vec![Event::Rejected(error)]),
+    }
 }
 
 enum Either<A, B> {

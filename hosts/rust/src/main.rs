@@ -1,6 +1,6 @@
 //! Watches a simulated pass, in which the star tracker drops out, the current sensor glitches and
 //! the spacecraft finally sets below the horizon.
-use ground_station::{downlink, watch};
+use ground_station::{downlink, watch, Event};
 use std::time::{Duration, Instant, SystemTime};
 use std::{error::Error, thread};
 use stet_staleness::stet::{block_on, Micros};
@@ -31,6 +31,17 @@ fn fly_pass(downlink: downlink::Sender) {
     }
 }
 
+fn describe(event: Event) -> String {
+    match event {
+        Event::Changed(Change { parameter, previous, current }) => {
+            format!("{parameter:<15} {previous:?} -> {current:?}")
+        }
+        Event::Added(name) => format!("{name:<15} added"),
+        Event::Removed(name) => format!("{name:<15} removed"),
+        Event::Rejected(error) => format!("rejected new lists: {error}"),
+    }
+}
+
 fn main() -> Result<(), Box<dyn Error>> {
     let sensors = SENSORS
         .map(|(name, ms)| RawParameter { name: name.into(), max_age: Micros::from_millis(ms) });
@@ -44,9 +55,9 @@ fn main() -> Result<(), Box<dyn Error>> {
     let (sender, receiver) = downlink::channel();
     thread::spawn(|| fly_pass(sender));
     let start = Instant::now();
-    block_on(watch(&mut monitor, receiver, |Change { parameter, previous, current }| {
+    block_on(watch(&mut monitor, receiver, |event| {
         let seconds = start.elapsed().as_secs_f64();
-        println!("{seconds:.1}s  {parameter:<15} {previous:?} -> {current:?}");
+        println!("{seconds:.1}s  {}", describe(event));
     }))?;
     Ok(())
 }

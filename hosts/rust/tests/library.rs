@@ -84,6 +84,24 @@ fn a_negative_allowance_is_rejected_as_a_negative_maximum_age_is() {
 }
 
 #[test]
+fn new_lists_with_a_negative_maximum_age_change_nothing() {
+    let formulas = [formula("power", &["volts", "amps"]), formula("margin", &["power"])];
+    let max_age = Micros::from_millis(1);
+    let mut monitor = load(&[raw("volts", max_age), raw("amps", HOUR)], &formulas);
+    monitor.feed("amps", &live()).unwrap();
+    monitor.feed("volts", &live()).unwrap();
+    let state = |it: &Monitor| (it.statuses().unwrap(), ["volts", "amps"].map(|n| it.age(n).ok()));
+    let before = state(&monitor);
+    thread::sleep(Duration::from_millis(2));
+
+    let result = monitor.reload(&[raw("volts", max_age), raw("amps", Micros(-1))], &formulas);
+    assert!(matches!(result, Err(Error::Call(e)) if e.kind == ErrorKind::InvalidArgument));
+    assert_eq!(state(&monitor), before);
+    block_on(monitor.tick()).unwrap();
+    assert_eq!(monitor.status("margin").unwrap(), Stale);
+}
+
+#[test]
 fn a_stamp_may_be_ahead_by_the_allowance() {
     let mut monitor = Monitor::load(&[raw("volts", HOUR)], &[], PERIOD, HOUR).unwrap();
     let ahead = |s| Sample { measured_at: SystemTime::now() + Duration::from_secs(s), ..live() };
@@ -162,6 +180,21 @@ fn one_sensor_taints_a_chain_of_100_000_formulas() {
         monitor.feed("p0", &bad()).unwrap().last(),
         Some(&change("p100000", Fresh, Invalid))
     );
+}
+
+#[test]
+fn a_chain_of_100_000_formulas_moves_to_a_spare_sensor() {
+    let link = |n: usize| formula(&format!("p{n}"), &[&format!("p{}", n - 1)]);
+    let mut chain: Vec<_> = (2..=100_000).rev().map(link).collect();
+    chain.push(formula("p1", &["gyro"]));
+    let mut monitor = load(&[raw("gyro", HOUR), raw("spare", HOUR)], &chain);
+    monitor.feed("spare", &live()).unwrap();
+
+    *chain.last_mut().unwrap() = formula("p1", &["spare"]);
+    let reload = monitor.reload(&[raw("spare", HOUR)], &chain).unwrap();
+    assert_eq!((reload.added, reload.removed), (vec![], vec!["gyro".into()]));
+    let expected = (1..=100_000).map(|n| change(&format!("p{n}"), Invalid, Fresh));
+    assert!(reload.changes.into_iter().eq(expected));
 }
 
 #[test]

@@ -1,11 +1,11 @@
 //! Runs the ground station's loop, with samples arriving from other threads.
-use ground_station::{downlink, watch};
+use ground_station::{downlink, watch, Event};
 use std::collections::BTreeMap;
 use std::time::{Duration, SystemTime, UNIX_EPOCH};
 use std::{sync::mpsc, thread};
-use stet_staleness::stet::{block_on, Micros};
+use stet_staleness::stet::{block_on, CallError, Error, ErrorKind, Limits, Micros};
 use stet_staleness::Status::{Fresh, Invalid, Stale};
-use stet_staleness::{Formula, Monitor, RawParameter, Sample};
+use stet_staleness::{Change, Formula, LoadError, Monitor, RawParameter, Sample};
 
 /// Returns a monitor with one formula, `total`, of all the sensors.
 fn monitor_of(sensors: &[&str], max_age: Micros) -> Monitor {
@@ -20,13 +20,27 @@ fn live() -> Sample {
     Sample { measured_at: SystemTime::now(), is_valid: true }
 }
 
+/// Runs the loop for a pass in which the lists don't change.
+async fn watch_changes(
+    monitor: &mut Monitor,
+    downlink: downlink::Receiver,
+    mut report: impl FnMut(Change),
+) -> Result<(), CallError> {
+    watch(monitor, downlink, |event| match event {
+        Event::Changed(change) => report(change),
+        other => panic!("no lists were sent, but the loop said {other:?}"),
+    })
+    .await
+}
+
 #[test]
 fn the_loop_survives_a_refused_sample_and_notices_a_silent_link() {
     let mut monitor = monitor_of(&["volts"], Micros::from_millis(50));
     let (sender, receiver) = downlink::channel();
     let (report, reports) = mpsc::channel();
     thread::spawn(move || {
-        block_on(watch(&mut monitor, receiver, |change| report.send(change).unwrap())).unwrap()
+        block_on(watch_changes(&mut monitor, receiver, |change| report.send(change).unwrap()))
+            .unwrap()
     });
     sender.send("watts", live());
     sender.send("volts", live());
@@ -46,7 +60,7 @@ fn the_loop_survives_a_stamp_whose_milliseconds_were_taken_for_seconds() {
     sender.send("volts", Sample { measured_at, is_valid: true });
     sender.send("volts", live());
     drop(sender);
-    block_on(watch(&mut monitor, receiver, |_| {})).unwrap();
+    block_on(watch_changes(&mut monitor, receiver, |_| {})).unwrap();
     assert_eq!(monitor.status("total").unwrap(), Stale);
 }
 
@@ -63,7 +77,7 @@ fn no_sample_can_stop_the_loop_or_shut_out_the_next() {
         }
         sender.send("volts", live());
         drop(sender);
-        let end = block_on(watch(&mut monitor, receiver, |_| {}));
+        let end = block_on(watch_changes(&mut monitor, receiver, |_| {}));
         assert!(end.is_ok(), "{measured_at:?} ended the loop: {end:?}");
         assert_eq!(monitor.status("total").unwrap(), Stale, "after {measured_at:?}");
     }
@@ -84,7 +98,7 @@ fn samples_that_are_refused_cannot_hold_the_timer_off() {
     sender.send("volts", Sample { measured_at: SystemTime::now() + delay, is_valid: false });
     drop(sender);
     let mut totals = Vec::new();
-    block_on(watch(&mut monitor, receiver, |change| {
+    block_on(watch_changes(&mut monitor, receiver, |change| {
         if change.parameter == "total" {
             totals.push(change.current);
             thread::sleep(delay);
@@ -100,7 +114,7 @@ fn figures_go_stale_after_the_downlink_closes() {
     let (sender, receiver) = downlink::channel();
     sender.send("volts", live());
     drop(sender);
-    block_on(watch(&mut monitor, receiver, |_| {})).unwrap();
+    block_on(watch_changes(&mut monitor, receiver, |_| {})).unwrap();
     assert_eq!(monitor.status("total").unwrap(), Stale);
 }
 
@@ -123,7 +137,7 @@ fn however_a_pass_ends_nothing_is_left_looking_fresh() {
             }
         }
         drop(sender);
-        block_on(watch(&mut monitor, receiver, |change| {
+        block_on(watch_changes(&mut monitor, receiver, |change| {
             display.insert(change.parameter, change.current);
         }))
         .unwrap();
@@ -150,7 +164,7 @@ fn no_change_is_lost_while_samples_race_the_timer() {
             }
         })
     });
-    block_on(watch(&mut monitor, receiver, |change| {
+    block_on(watch_changes(&mut monitor, receiver, |change| {
         assert_eq!(display.insert(change.parameter, change.current), Some(change.previous));
     }))
     .unwrap();
@@ -169,7 +183,136 @@ fn samples_get_in_even_if_a_tick_takes_longer_than_the_period() {
     drop(sender);
     thread::spawn(move || {
         thread::sleep(Duration::from_millis(2));
-        block_on(watch(&mut monitor, receiver, |change| report.send(change).unwrap())).unwrap()
+        block_on(watch_changes(&mut monitor, receiver, |change| report.send(change).unwrap()))
+            .unwrap()
     });
     assert_eq!(reports.recv_timeout(Duration::from_secs(30)).unwrap().parameter, "p7");
+}
+
+fn raw(name: &str, max_age: Micros) -> RawParameter {
+    RawParameter { name: name.into(), max_age }
+}
+
+fn formula(name: &str, inputs: &[&str]) -> Formula {
+    Formula { name: name.into(), inputs: inputs.iter().map(|&input| input.into()).collect() }
+}
+
+/// Runs the loop to its end, and returns all that it passed on.
+fn events_of(monitor: &mut Monitor, downlink: downlink::Receiver) -> Vec<Event> {
+    let mut events = Vec::new();
+    block_on(watch(monitor, downlink, |event| events.push(event))).unwrap();
+    events
+}
+
+fn describe(events: &[Event]) -> Vec<String> {
+    let describe_one = |event: &Event| match event {
+        Event::Changed(it) => format!("{} {:?}>{:?}", it.parameter, it.previous, it.current),
+        Event::Added(name) => format!("{name} added"),
+        Event::Removed(name) => format!("{name} removed"),
+        Event::Rejected(error) => error.to_string(),
+    };
+    events.iter().map(describe_one).collect()
+}
+
+fn sorted(mut lines: Vec<String>) -> Vec<String> {
+    lines.sort();
+    lines
+}
+
+#[test]
+fn the_loop_takes_lists_in_order_with_the_samples_and_survives_bad_ones() {
+    let seconds = Micros::from_secs;
+    let sensors = vec![raw("volts", seconds(2)), raw("amps", seconds(5))];
+    let formulas = vec![formula("power", &["volts", "amps"]), formula("margin", &["power"])];
+    let mut monitor =
+        Monitor::load(&sensors, &formulas, seconds(1), Micros::from_millis(50)).unwrap();
+    monitor.feed("volts", &live()).unwrap();
+    monitor.feed("amps", &live()).unwrap();
+
+    let (sender, receiver) = downlink::channel();
+    let cycle = vec![formula("power", &["volts", "amps", "margin"]), formula("margin", &["power"])];
+    sender.send_lists(sensors.clone(), cycle);
+    sender.send_lists(vec![raw("volts", seconds(2)), raw("amps", Micros(-1))], formulas);
+    sender.send("temp", live());
+    sender.send_lists(
+        [sensors, vec![raw("temp", seconds(2))]].concat(),
+        vec![
+            formula("power", &["volts", "amps"]),
+            formula("margin", &["power", "temp"]),
+            formula("draw", &["amps"]),
+        ],
+    );
+    sender.send("temp", live());
+    drop(sender);
+
+    let events = events_of(&mut monitor, receiver);
+    assert!(matches!(&events[0], Event::Rejected(Error::Failed(LoadError::Cycle(_)))));
+    assert!(describe(&events)[1].contains("an age can't be negative"), "{:?}", events[1]);
+
+    // Had the first sample of temp been kept, margin would have stayed fresh.
+    assert_eq!(sorted(describe(&events[2..4])), ["draw added", "temp added"]);
+    assert_eq!(sorted(describe(&events[4..6])), ["draw Invalid>Fresh", "margin Fresh>Invalid"]);
+    assert_eq!(describe(&events[6..8]), ["temp Invalid>Fresh", "margin Invalid>Fresh"]);
+    assert_eq!(
+        sorted(describe(&events[8..])),
+        ["amps", "draw", "margin", "power", "temp", "volts"].map(|it| format!("{it} Fresh>Stale"))
+    );
+}
+
+#[test]
+fn the_loop_survives_lists_that_are_too_big_for_its_memory_limit() {
+    let mut monitor = monitor_of(&["volts"], Micros::from_millis(1));
+    let (sender, receiver) = downlink::channel();
+
+    // The limit has room to copy these in, as the early fault shows, but not to check them all.
+    let sensors: Vec<_> = (0..20_000).map(|n| raw(&format!("p{n}"), Micros(0))).collect();
+    sender.send_lists([&sensors[..1], &sensors].concat(), vec![]);
+    sender.send_lists(sensors, vec![]);
+    sender.send("volts", live());
+    drop(sender);
+    let events = Limits::new().memory(3 << 20).run(|| events_of(&mut monitor, receiver));
+    assert_eq!(describe(&events)[0], "two parameters are named p0");
+    assert!(matches!(&events[1], Event::Rejected(Error::Call(e)) if e.kind == ErrorKind::TooLarge));
+    assert_eq!(monitor.status("total").unwrap(), Stale);
+}
+
+#[test]
+fn a_display_stays_true_while_new_lists_race_the_samples_and_the_timer() {
+    let mut monitor = monitor_of(&["a", "b"], Micros(700));
+    let mut display = BTreeMap::from_iter(monitor.statuses().unwrap());
+    let (sender, receiver) = downlink::channel();
+    thread::spawn(move || {
+        let pause = |round: u64| thread::sleep(Duration::from_micros(round * 37 % 2000));
+        thread::scope(|scope| {
+            for name in ["a", "b", "c"] {
+                let sender = &sender;
+                scope.spawn(move || {
+                    for round in 0..300 {
+                        sender.send(name, live());
+                        pause(round);
+                    }
+                });
+            }
+
+            // The second sensor comes and goes, and every third set of lists is rejected.
+            for round in 0..200 {
+                let other = ["b", "c", "a"][round as usize % 3];
+                let sensors = vec![raw(other, Micros(700)), raw("a", Micros(round as i64 * 10))];
+                sender.send_lists(sensors, vec![formula("total", &["a", other])]);
+                pause(round * 3);
+            }
+        })
+    });
+    for event in events_of(&mut monitor, receiver) {
+        match event {
+            Event::Changed(Change { parameter, previous, current }) => {
+                assert_eq!(display.insert(parameter, current), Some(previous))
+            }
+            Event::Added(name) => assert_eq!(display.insert(name, Invalid), None),
+            Event::Removed(name) => assert_eq!(display.remove(&name), Some(Invalid)),
+            Event::Rejected(error) => assert_eq!(error.to_string(), "two parameters are named a"),
+        }
+    }
+    assert_eq!(display, BTreeMap::from_iter(monitor.statuses().unwrap()));
+    assert!(display.keys().eq(["a", "c", "total"]));
 }
