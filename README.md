@@ -43,10 +43,28 @@ fn main() -> Result<(), Box<dyn std::error::Error>> {
 }
 ```
 
-- `feed` and `tick` each return the changes that they made. `status`, `statuses` and `age` give the state as of the last of those calls, so keep the timer running.
+- `feed`, `tick` and `reload` each return the changes that they made. `status`, `statuses` and `age` give the state as of the last of those calls, so keep the timer running.
 - `tick` is async, and runs on any executor. It borrows the monitor while it sleeps, so don't run it under a lock that your feeders need. Race it against your next sample, as with `select!`. Dropping it loses no change, and doesn't put the tick off. `watch` in hosts/rust/src/lib.rs is such a loop. When its downlink closes, it keeps the timer running until nothing is fresh.
 - Carry on after a bad sample, as `watch` does. `feed` refuses most with a `Refusal`, but a stamp that's over about 18,000 years from 1970 gets a `CallError` of kind `InvalidArgument`. Neither changes the monitor.
 - Each `feed` or `tick` visits every parameter. With 500 sensors and 500 formulas, that took about 5 µs, or 16 µs if a status changed.
+
+## Changing the lists
+`reload` gives a running monitor new lists, whole, in the form that `load` takes. The period, the allowance and the time of the next tick stay. In the example above, this would move `margin` to a spare sensor:
+
+```rust
+let spare = RawParameter { name: "spare_volts".into(), max_age: Micros::from_secs(10) };
+let margin = Formula { name: "margin".into(), inputs: vec!["spare_volts".into()] };
+let reload = monitor.reload(&[spare], &[margin])?;
+println!("added {:?}, removed {:?}", reload.added, reload.removed);
+for change in reload.changes {
+    println!("{change:?}");
+}
+```
+
+- The lists are checked as on loading, with the same errors. If they're rejected, nothing changes.
+- A sensor that's a sensor in both lists keeps its sample, and its new maximum age applies at once. Any other sensor is invalid until it reports. A name that's left out is forgotten.
+- The changes come in three parts: what expired under the old lists, the removed parameters going invalid, and what differs under the new lists. So one call can report a parameter going stale and then fresh again.
+- While `watch` has the monitor, call `send_lists` on the sender that takes your samples, as the demo does when its gyro fails. The loop takes both in order, and passes on each added name, change and removed name as an `Event`. If the lists are rejected, it passes on why, and carries on with the old ones.
 
 ## When the clocks disagree
 The allowance is how far ahead of this machine's wall clock a stamp may be. A sample that's ahead by that much or less ages as if it had been stamped on arrival, and one that's further ahead is refused.

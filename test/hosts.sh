@@ -8,3 +8,7 @@ cargo test --offline --quiet --manifest-path hosts/rust/Cargo.toml
 # The demo's pass ends in silence, so the timer has to be what taints the last figure.
 cargo run --offline --quiet --manifest-path hosts/rust/Cargo.toml > dist/demo.txt
 grep ready_to_image dist/demo.txt | tail -n 1 | grep -q -e '-> Stale$'
+
+# Its change of lists drops the failed gyro, and attitude error comes back on the spare.
+grep -q ' gyro  *removed$' dist/demo.txt
+sed -n '/spare_gyro  *added$/,$p' dist/demo.txt | grep -q 'attitude_error  *Invalid -> Fresh$'
