@@ -175,6 +175,20 @@ pub spec fn Catalog.has_input(self, formula: Str, input: Str) -> Bool {
     and @links.has(formula_id, input_id)
 }
 
+// Each name is there once, and no formula is ahead of one of its inputs.
+pub spec fn Catalog.is_in_order(self, names: [Text]) -> Bool {
+  every j in 0..names.size {
+    every i in 0..j { names[i] != names[j] and not @has_input(names[i], names[j]) }
+  }
+}
+
+// `names` has each name that this catalog has and `other` doesn't, once, and nothing else.
+pub spec fn Catalog.has_only_here(self, names: [Text], other: Catalog) -> Bool {
+  (every name: Text {
+    names.has(name) == (@find(name) is not none and other.find(name) is none)
+  }) and @is_in_order(names)
+}
+
 pub fn Catalog.load(raw_parameters: [RawParameter], formulas: [Formula]) -> Catalog
     fails LoadError {
   claim if succeeds { result.matches(raw_parameters, formulas) }
@@ -197,10 +211,17 @@ pub fn Catalog.find(self, name: Str) -> ParameterId? {
 }
 
 // Returns every parameter's name, with each formula after its inputs.
-pub fn Catalog.names(self) -> List<Text> { @order.map(id => @parameter(id).name) }
+pub fn Catalog.names(self) -> List<Text> {
+  claim every name: Text { result.has(name) == (@find(name) is not none) }
+  claim @is_in_order(result)
+
+  @order.map(id => @parameter(id).name)
+}
 
 // Returns the names that `other` doesn't have, with each formula after its inputs.
 pub fn Catalog.names_not_in(self, other: Catalog) -> List<Text> {
+  claim @has_only_here(result, other)
+
   @names().filter(name => other.find(name) is none)
 }
 

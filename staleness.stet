@@ -97,6 +97,16 @@ spec fn has_only_aged(before: Monitor, after: Monitor, id: ParameterId, date: Mo
     )
 }
 
+// Each sensor has the sample, if any, that a sensor of its name had before, and that has only aged.
+spec fn has_carried_samples(before: Monitor, after: Monitor, date: Moment) -> Bool {
+  every id in after.tracker.catalog.order {
+    if after.tracker.catalog.is_raw(id) {
+      held = before.tracker.latest_of(after.tracker.catalog.parameter(id).name)
+      is_aged(after.tracker.latest(id), held, after.aged_at - before.aged_at, date)
+    }
+  }
+}
+
 // No sensor looks fresh on a sample that the wall clock showed, during the call, to have been
 // stamped or to have arrived more than its maximum age ago.
 spec fn trusts_no_old_sample(tracker: Tracker) -> Bool {
@@ -312,11 +322,45 @@ export fn Monitor.feed(edit self, name: Str, sample: Sample) -> List<Change> fai
 // parameters in the new lists. An added parameter counts as having been invalid.
 export fn Monitor.reload(edit self, raw_parameters: [RawParameter], formulas: [Formula]) -> Reload
     fails LoadError {
+  claim if succeeds { @tracker.catalog.matches(raw_parameters, formulas) }
+  claim if fails error { is_fault_of(error, raw_parameters, formulas) }
+  claim if fails { identical(self, old self) }
+  claim @next_tick == old @next_tick
+  claim if succeeds { has_read_clock(@aged_at) and @aged_at >= old @aged_at }
+  claim if succeeds { trusts_no_old_sample(@tracker) }
+
+  // No sensor that it keeps loses its sample or any of its age, and no other has a sample.
+  claim fails or any Clock.now returned date { has_carried_samples(old self, self, date) }
+
+  claim if succeeds {
+    @tracker.catalog.has_only_here(result.added, old @tracker.catalog)
+      and (old @tracker.catalog).has_only_here(result.removed, @tracker.catalog)
+  }
+
+  // The result has every change that aging made, and then every change that the new lists made.
+  claim if succeeds {
+    any split in 0..=result.changes.size {
+      any aged: Tracker {
+        (any Clock.now returned date { aged.has_aged(old @tracker, @aged_at - old @aged_at, date) })
+          and aged.has_reported(result.changes[..split], old @tracker)
+          and @tracker.has_kept_samples(aged)
+          and @tracker.has_reported_reload(result.changes[split..], result.removed, aged)
+      }
+    }
+  }
+
   // Long lists take a while to check, so the clocks are read afterward.
   catalog = Catalog.load(raw_parameters, formulas)
   expired = @catch_up(read_clocks())
-  reload = @tracker.reload(catalog)
-  Reload { ..reload, changes: expired + reload.changes }
+  spec aged = @tracker
+  spec by_aging = expired
+  Reload { added, removed, changes: moved } = @tracker.reload(catalog)
+  spec by_lists = moved
+  changes = expired + moved
+  prove changes[..by_aging.size] == by_aging and changes[by_aging.size..] == by_lists
+  prove aged.has_reported(changes[..by_aging.size], old @tracker)
+    and @tracker.has_reported_reload(changes[by_aging.size..], removed, aged)
+  Reload { added, removed, changes }
 }
 
 // Returns a parameter's status, as it was last reported.
@@ -326,6 +370,9 @@ export fn Monitor.status(self, name: Str) -> Status fails Refusal {
   } else {
     fails :unknown(name)
   }
+
+  // The claims about new lists go by `status_of`, so this holds it to what a caller sees.
+  claim @tracker.status_of(name) == if succeeds { result } else { :invalid }
 
   @tracker.status(@find(name))
 }

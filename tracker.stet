@@ -185,6 +185,69 @@ pub spec fn Tracker.has_recorded(
     and every other in @catalog.order { other == id or @latest(other) == before.latest(other) }
 }
 
+// A sensor that was a sensor in `before` has just the sample that it had, and nothing else has one.
+pub spec fn Tracker.has_kept_samples(self, before: Tracker) -> Bool {
+  every id in @catalog.order {
+    if @catalog.is_raw(id)
+        and before.catalog.find(@catalog.parameter(id).name) is some(old_id)
+        and before.catalog.is_raw(old_id) {
+      @latest(id) == before.latest(old_id)
+    } else {
+      @latest(id) is none
+    }
+  }
+}
+
+// `changes` has each of `names` whose status differs, once, with both statuses, and nothing else.
+spec fn are_changes_among(
+  changes: [Change],
+  names: [Text],
+  before: Tracker,
+  after: Tracker,
+) -> Bool {
+  (every change in changes {
+    names.has(change.parameter)
+      and change.previous == before.status_of(change.parameter)
+      and change.current == after.status_of(change.parameter)
+      and change.previous != change.current
+  })
+    and (every name in names {
+      if before.status_of(name) != after.status_of(name) {
+        any change in changes { change.parameter == name }
+      }
+    })
+    and (every j in 0..changes.size {
+      every i in 0..j { changes[i].parameter != changes[j].parameter }
+    })
+}
+
+// The changes are in the order of the names.
+spec fn keeps_order(changes: [Change], names: [Text]) -> Bool {
+  every j in 0..changes.size {
+    every i in 0..j {
+      any at in 0..names.size {
+        names[at] == changes[j].parameter and names[..at].has(changes[i].parameter)
+      }
+    }
+  }
+}
+
+// The removed parameters go invalid, each after its old inputs. Then come the changes of those in
+// the new catalog, each after its new inputs.
+pub spec fn Tracker.has_reported_reload(
+  self,
+  changes: [Change],
+  removed: [Text],
+  before: Tracker,
+) -> Bool {
+  any split in 0..=changes.size {
+    are_changes_among(changes[..split], removed, before, self)
+      and lists_inputs_first(changes[..split], before.catalog)
+      and are_changes_among(changes[split..], @catalog.names(), before, self)
+      and lists_inputs_first(changes[split..], @catalog)
+  }
+}
+
 // Every parameter starts out invalid, since no sensor has reported yet.
 pub fn Tracker.new(take catalog: Catalog) -> Tracker {
   claim identical(result.catalog, catalog)
@@ -268,10 +331,21 @@ pub fn Tracker.advance(edit self, elapsed: Age, date: Moment) -> List<Change> {
 // Moves to a new catalog. The changes are those of the parameters that it drops, which go invalid,
 // and then those of its own.
 pub fn Tracker.reload(edit self, take catalog: Catalog) -> Reload {
+  claim identical(@catalog, catalog) and @has_kept_samples(old self)
+  claim @catalog.has_only_here(result.added, old @catalog)
+  claim (old @catalog).has_only_here(result.removed, @catalog)
+  claim @has_reported_reload(result.changes, result.removed, old self)
+
   next = @carried_over(catalog)
   added = next.catalog.names_not_in(@catalog)
   removed = @catalog.names_not_in(next.catalog)
-  changes = changes_among(removed, self, next) + changes_among(next.catalog.names(), self, next)
+  dropped = changes_among(removed, self, next)
+  moved = changes_among(next.catalog.names(), self, next)
+  spec first = dropped
+  spec second = moved
+  changes = dropped + moved
+  prove changes[..first.size] == first and changes[first.size..] == second
+  prove lists_inputs_first(first, @catalog) and lists_inputs_first(second, next.catalog)
   self = next
   Reload { added, removed, changes }
 }
@@ -279,8 +353,19 @@ pub fn Tracker.reload(edit self, take catalog: Catalog) -> Reload {
 // Returns a tracker for another catalog, whose sensors have the samples that their names have here.
 // An id means nothing outside its own catalog, so only names are compared.
 fn Tracker.carried_over(self, take catalog: Catalog) -> Tracker {
+  claim identical(result.catalog, catalog) and result.has_kept_samples(self)
+
   var samples: List<Latest?> = List.filled(catalog.size(), none)
-  for id in catalog.order {
+  for at, id in catalog.order {
+    invariant every i, other in catalog.order {
+      samples[catalog.position_of(other)]
+        == if i < at and catalog.is_raw(other) {
+          @latest_of(catalog.parameter(other).name)
+        } else {
+          none
+        }
+    }
+
     if catalog.is_raw(id) {
       samples[catalog.position_of(id)] = @latest_of(catalog.parameter(id).name)
     }
@@ -294,8 +379,18 @@ fn Tracker.carried_over(self, take catalog: Catalog) -> Tracker {
 
 // Returns a change for each of these names whose status differs, in the order of the names.
 fn changes_among(names: [Text], before: Tracker, after: Tracker) -> List<Change> {
+  proved require every j in 0..names.size {
+    every i in 0..j { names[i] != names[j] }
+  }
+
+  claim are_changes_among(result, names, before, after)
+  claim keeps_order(result, names)
+
   var changes = List<Change>()
-  for name in names {
+  for at, name in names {
+    invariant are_changes_among(changes, names[..at], before, after)
+    invariant keeps_order(changes, names)
+
     previous = before.status_of(name)
     current = after.status_of(name)
     if current != previous { changes.push(Change { parameter: name, previous, current }) }
