@@ -2,21 +2,23 @@
 
 part of staleness
 
-pub type Call = tick | feed(name: Text, sample: Sample)
+pub type Call =
+  | tick
+  | feed(name: Text, sample: Sample)
+  | reload(raw_parameters: List<RawParameter>, formulas: List<Formula>)
 
 // Makes the calls, apart from any that would feed the silent sensor. Only the prover uses this.
-pub fn run_in_silence(edit monitor: Monitor, silent: ParameterId, calls: [Call]) {
-  require monitor.tracker.catalog.has(silent)
-
-  // However closely the calls follow each other, no time is lost between them.
-  claim if (old monitor).tracker.catalog.parameter(silent).source is :sensor(max_age)
+pub fn run_in_silence(edit monitor: Monitor, silent: Str, calls: [Call]) {
+  // However closely the calls follow each other, and however often the lists change, no time is
+  // lost between them. The maximum age is the one that's in force at the end.
+  claim if monitor.tracker.catalog.find(silent) is some(id)
+      and monitor.tracker.catalog.parameter(id).source is :sensor(max_age)
       and monitor.aged_at - (old monitor).aged_at > max_age {
-    monitor.tracker.status(silent) is not :fresh
+    monitor.tracker.status(id) is not :fresh
   }
 
   for call in calls {
-    invariant if monitor.tracker.catalog.is_raw(silent)
-        and monitor.tracker.latest(silent) is some(latest) {
+    invariant if monitor.tracker.latest_of(silent) is some(latest) {
       latest.age >= monitor.aged_at - (old monitor).aged_at
     }
 
@@ -24,20 +26,39 @@ pub fn run_in_silence(edit monitor: Monitor, silent: ParameterId, calls: [Call])
   }
 }
 
-fn call_in_silence(edit monitor: Monitor, silent: ParameterId, call: Call) {
-  require monitor.tracker.catalog.has(silent)
-  claim identical(monitor.tracker.catalog, (old monitor).tracker.catalog)
-  claim monitor.aged_at >= (old monitor).aged_at
-  claim if monitor.tracker.catalog.is_raw(silent)
-      and monitor.tracker.latest(silent) is some(latest) {
-    (old monitor).tracker.latest(silent) is some(held)
-      and latest.age >= held.age + (monitor.aged_at - (old monitor).aged_at)
+// If it has a sample, it had one before, and none of the time in between has been lost.
+spec fn has_lost_no_time(before: Monitor, after: Monitor, silent: Str) -> Bool {
+  if after.tracker.latest_of(silent) is some(latest) {
+    before.tracker.latest_of(silent) is some(held)
+      and latest.age >= held.age + (after.aged_at - before.aged_at)
   }
+}
+
+fn call_in_silence(edit monitor: Monitor, silent: Str, call: Call) {
+  claim monitor.aged_at >= (old monitor).aged_at
+  claim has_lost_no_time(old monitor, monitor, silent)
 
   match call {
-    :tick => _ = monitor.tick()
-    :feed(name, sample) => if monitor.tracker.catalog.find(name) != silent {
+    :tick => {
+      _ = monitor.tick()
+      prove has_lost_no_time(old monitor, monitor, silent)
+    }
+    :feed(name, sample) => if name != silent {
       _ = monitor.feed(name, sample) catch _ { return }
+      prove if monitor.tracker.catalog.find(silent) is some(id) {
+        monitor.tracker.catalog.order.has(id) and monitor.tracker.catalog.find(name) != id
+      }
+
+      prove has_lost_no_time(old monitor, monitor, silent)
+    }
+    :reload(raw_parameters, formulas) => {
+      _ = monitor.reload(raw_parameters, formulas) catch _ { return }
+      prove if monitor.tracker.catalog.find(silent) is some(id) {
+        monitor.tracker.catalog.order.has(id)
+          and monitor.tracker.catalog.parameter(id).name == silent
+      }
+
+      prove has_lost_no_time(old monitor, monitor, silent)
     }
   }
 }
