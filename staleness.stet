@@ -3,7 +3,7 @@
 // A panic would cost the ground software its monitor, so every index has to be proved.
 must only panic explicitly
 
-part proofs/silence
+part proofs/display, proofs/silence
 
 import tasks
 import ./catalog { Age, Catalog, Formula, LoadError, ParameterId, RawParameter, is_fault_of }
