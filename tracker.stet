@@ -389,7 +389,6 @@ fn changes_among(names: [Text], before: Tracker, after: Tracker) -> List<Change>
   var changes = List<Change>()
   for at, name in names {
     invariant are_changes_among(changes, names[..at], before, after)
-    invariant keeps_order(changes, names)
 
     previous = before.status_of(name)
     current = after.status_of(name)

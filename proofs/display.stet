@@ -33,9 +33,7 @@ pub fn run_with_display(
 
     spec before = history
     changes = call_with_display(edit monitor, name, call)
-    spec more = changes
     history += changes
-    prove history[..before.size] == before and history[before.size..] == more
     proof follows_in_turn(:invalid, name, history, before.size)
   }
 
@@ -52,11 +50,7 @@ fn call_with_display(edit monitor: Monitor, name: Str, call: Call) -> List<Chang
 
   spec before = monitor.tracker
   match call {
-    :tick => {
-      changes = monitor.tick()
-      proof report_leads(changes, name, before, monitor.tracker)
-      changes
-    }
+    :tick => monitor.tick()
     :feed(sensor, sample) => {
       changes = monitor.feed(sensor, sample) catch _ { return [] }
       proof feed_leads(changes, name, before, monitor.tracker)

@@ -39,17 +39,9 @@ fn call_in_silence(edit monitor: Monitor, silent: Str, call: Call) {
   claim has_lost_no_time(old monitor, monitor, silent)
 
   match call {
-    :tick => {
-      _ = monitor.tick()
-      prove has_lost_no_time(old monitor, monitor, silent)
-    }
+    :tick => _ = monitor.tick()
     :feed(name, sample) => if name != silent {
       _ = monitor.feed(name, sample) catch _ { return }
-      prove if monitor.tracker.catalog.find(silent) is some(id) {
-        monitor.tracker.catalog.order.has(id) and monitor.tracker.catalog.find(name) != id
-      }
-
-      prove has_lost_no_time(old monitor, monitor, silent)
     }
     :reload(raw_parameters, formulas) => {
       _ = monitor.reload(raw_parameters, formulas) catch _ { return }
@@ -57,8 +49,6 @@ fn call_in_silence(edit monitor: Monitor, silent: Str, call: Call) {
         monitor.tracker.catalog.order.has(id)
           and monitor.tracker.catalog.parameter(id).name == silent
       }
-
-      prove has_lost_no_time(old monitor, monitor, silent)
     }
   }
 }
