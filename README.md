@@ -98,7 +98,7 @@ All of this holds after a `reload` too, with the lists that are then in force.
 
 **Changes**
 - `tick` returns each change that it made, once, and no others, with each formula after its inputs. `feed` returns such a list for its aging, and then one for its sample.
-- `reload` returns such a list for its aging, one for the removed parameters going invalid, in the order of their old inputs, and one for the parameters of the new lists.
+- `reload` returns such a list for its aging, one for the removed parameters going invalid, each after its old inputs, and one for the parameters of the new lists.
 - So over any run of calls, someone who starts with every name invalid, and follows only the changes, has every parameter's true status after each call, and has every removed name as invalid. Each change starts from the status that they had (proofs/display.stet).
 
 **Loading, and new lists**

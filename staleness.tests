@@ -488,6 +488,18 @@ test "a name that's left out goes invalid, and is forgotten" {
   expect monitor.age("volts") is none and monitor.age("amps") == 1s
 }
 
+test "a stall while the lists change isn't lost or counted twice" with Clock = PreciseClock {} {
+  var monitor = first_monitor()
+  start = Clock.monotonic()
+  Clock.stall_after(each(1..=2), 3s)
+  _ = monitor.reload(first_sensors(), first_formulas())
+
+  // The wall clock mustn't be what makes up for the stall.
+  Clock.set_by(-1h)
+  _ = monitor.tick()
+  expect monitor.age("amps") == Clock.monotonic() - start
+}
+
 // A negative maximum age can only be given from Rust, so hosts/rust tests that.
 test "lists that are rejected change nothing, not even an age" {
   var monitor = first_monitor()
