@@ -39,9 +39,22 @@ fn call_in_silence(edit monitor: Monitor, silent: Str, call: Call) {
   claim has_lost_no_time(old monitor, monitor, silent)
 
   match call {
-    :tick => _ = monitor.tick()
+    :tick => {
+      _ = monitor.tick()
+
+      // Proving it for each kind of call saves a long search.
+      prove has_lost_no_time(old monitor, monitor, silent)
+    }
     :feed(name, sample) => if name != silent {
       _ = monitor.feed(name, sample) catch _ { return }
+
+      // The sample was for another parameter.
+      prove if monitor.tracker.catalog.find(silent) is some(id) {
+        monitor.tracker.catalog.order.has(id) and monitor.tracker.catalog.find(name) != id
+      }
+
+      // So this one has only aged.
+      prove has_lost_no_time(old monitor, monitor, silent)
     }
     :reload(raw_parameters, formulas) => {
       _ = monitor.reload(raw_parameters, formulas) catch _ { return }
@@ -49,6 +62,9 @@ fn call_in_silence(edit monitor: Monitor, silent: Str, call: Call) {
         monitor.tracker.catalog.order.has(id)
           and monitor.tracker.catalog.parameter(id).name == silent
       }
+
+      // Any sample that it has was carried over by its name.
+      prove has_lost_no_time(old monitor, monitor, silent)
     }
   }
 }
