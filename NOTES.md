@@ -6,12 +6,14 @@ None.
 ## Rules that must always hold
 1. A figure never looks better than the worst of its inputs, however far upstream that is.
 2. A sensor that stops reporting stops looking fresh once its sample is past the maximum age that's then in force, however often the lists change. No allowance keeps it fresh for longer than that age after its last sample arrived.
-3. A sample freshens only its own parameter. A figure downstream is fresh when all of its inputs are, and no sooner.
+3. A sample freshens only its own parameter. A figure downstream that has no mark is fresh when all of its inputs are, and no sooner.
 4. A sample never gets younger, and only a newer one replaces it. New lists never lose the sample of a sensor that they keep.
 5. Operators are told of every change of status, once, and of none that didn't happen. So someone who starts with every name invalid, and follows only the reported changes, has every parameter's true status after each call, and has every removed name as invalid. Each change starts from the status that they had.
 6. Formulas that contain a cycle, or name an unknown input, are never loaded.
 7. A sample that isn't refused, and is younger than the latest, is never ignored on account of a stamp that's more than the allowance ahead of the wall clock.
 8. Lists that are rejected change nothing, not even an age.
+9. A marked parameter is never fresh, and nor is anything that's computed from it.
+10. Once no mark is left, every status follows from the samples alone.
 
 ## Other rules
 - Names are compared exactly, and raw parameters and formulas share them. A name that's used twice is rejected, but a formula may name an input twice.
@@ -19,7 +21,7 @@ None.
 - Formulas only name their inputs. Samples carry no values, and the library works none out.
 - Loading stops at the first fault. A cycle's error lists the formulas on it.
 - A maximum age may be 0, and can't be negative. The same goes for the allowance, of which a monitor has one. The timer's period is at least 1 ms.
-- A raw parameter is invalid only if it has no sample yet, or its latest is marked as not valid. Age alone only makes it stale, however long the silence.
+- A raw parameter is invalid only if it has no sample yet, its latest isn't valid, or an operator has marked it invalid. Age alone only makes it stale, however long the silence.
 - A sample's age is counted from when it was measured, so that played-back data can't look live. A new sample that's already past its maximum age leaves its parameter stale. To count from arrival, the caller stamps each sample as it arrives.
 - A sample for an unknown name, or for a formula, is refused.
 - A sample that's stamped further ahead of the wall clock than the allowance is refused, valid or not. One that's ahead by the allowance or less ages as if it had been stamped on arrival, but keeps its own stamp for telling newer from older, and for spotting a second copy.
@@ -39,3 +41,9 @@ None.
   2. Each removed parameter that isn't invalid by then going invalid, with each formula after its old inputs.
   3. Each parameter of the new lists whose status now differs, with each formula after its new inputs. An added one counts as having been invalid, and nothing passes through another status on the way.
 - The ground station's loop takes new lists in order with the samples. It passes on the added names, then the changes, and then the removed names, so a display never gets a change for a name that it doesn't have. If lists are rejected for any reason, it says why and carries on with the old ones.
+- An operator can mark any sensor or formula as stale or invalid. Its status is then the worse of the mark and what its sample or its inputs give it, so a stale mark never hides that it's invalid.
+- A parameter has one mark at most, and another replaces it, with no status in between. It lasts until it's lifted, whatever samples arrive, and those are still taken in and aged. The formulas downstream get no mark of their own.
+- Marking or lifting ages all the samples first, even if the mark stays as it was. It reports what that changes, and then its own changes, and doesn't put the next tick off. Lifting a mark that isn't there is no error.
+- Marking, lifting or asking about an unknown name is refused, and nothing changes, not even an age.
+- New lists keep the mark of each name that they keep, even if it changes from sensor to formula, or back. A removed name's mark is forgotten.
+- The ground station's loop takes marks and lifts in order with the samples and new lists, and passes on their changes. If it refuses one, it passes on why, and carries on.
