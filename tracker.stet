@@ -1,5 +1,5 @@
-// Works out each parameter's status from the latest samples. It never reads a clock, and is told
-// how much time has passed, and the date.
+// Works out each parameter's status from the latest samples and the operators' marks. It never
+// reads a clock, and is told how much time has passed, and the date.
 
 must only panic explicitly
 
@@ -7,11 +7,18 @@ import ./catalog { Age, Catalog, ParameterId }
 
 // How far a parameter can be trusted, from best to worst.
 pub type Status =
-  // Its sample is within its maximum age, or all of its inputs are fresh.
+  // It has no mark, and its sample is within its maximum age, or all of its inputs are fresh.
   | fresh
-  // Its sample is past its maximum age, or an input is stale and none is invalid.
+  // Its sample is past its maximum age, or an input or its mark is stale, and nothing is worse.
   | stale
-  // It has no sample yet, or its sample isn't valid, or an input is invalid.
+  // It has no sample yet, or its sample isn't valid, or an input or its mark is invalid.
+  | invalid
+
+// What an operator knows about a parameter. Its status is never better than its mark.
+pub type Mark =
+  // It's in doubt.
+  | stale
+  // It's known to be wrong.
   | invalid
 
 // What matters about a measurement, apart from its value.
@@ -34,22 +41,46 @@ pub data Change { parameter: Text, previous: Status, current: Status }
 // What new lists did. A name that went from sensor to formula, or back, wasn't added or removed.
 pub data Reload { added: List<Text>, removed: List<Text>, changes: List<Change> }
 
-// Both lists are indexed by a parameter's position in the catalog.
-pub type Tracker { pub readonly catalog: Catalog, samples: List<Latest?>, statuses: List<Status> }
+// The lists are indexed by a parameter's position in the catalog.
+pub type Tracker {
+  pub readonly catalog: Catalog,
+  samples: List<Latest?>,
+  marks: List<Mark?>,
+  statuses: List<Status>,
+}
   claim @samples.size == @catalog.size() and @statuses.size == @catalog.size()
-  // Every status follows from the samples, by the rules below.
-  claim every id in @catalog.order { is_settled(@catalog, @samples, @statuses, id) }
+  claim @marks.size == @catalog.size()
+  // Every status follows from the samples and the marks, by the rules below.
+  claim every id in @catalog.order { is_settled(@catalog, @samples, @marks, @statuses, id) }
 
 spec fn is_settled(
+  catalog: Catalog,
+  samples: [Latest?],
+  marks: [Mark?],
+  statuses: [Status],
+  id: ParameterId,
+) -> Bool {
+  position = catalog.position_of(id)
+  status = statuses[position]
+  match marks[position] {
+    none => follows_source(status, catalog, samples, statuses, id)
+    some(:stale) => status
+      == if follows_source(:invalid, catalog, samples, statuses, id) { :invalid } else { :stale }
+    some(:invalid) => status is :invalid
+  }
+}
+
+// This is the status that its sample or its inputs give it.
+spec fn follows_source(
+  status: Status,
   catalog: Catalog,
   samples: [Latest?],
   statuses: [Status],
   id: ParameterId,
 ) -> Bool {
-  position = catalog.position_of(id)
   match catalog.parameter(id).source {
-    :sensor(max_age) => follows_sample(statuses[position], samples[position], max_age)
-    :formula => follows_inputs(statuses[position], catalog, statuses, id)
+    :sensor(max_age) => follows_sample(status, samples[catalog.position_of(id)], max_age)
+    :formula => follows_inputs(status, catalog, statuses, id)
   }
 }
 
@@ -254,7 +285,12 @@ pub fn Tracker.new(take catalog: Catalog) -> Tracker {
   claim every id in catalog.order { result.status(id) is :invalid and result.latest(id) is none }
 
   size = catalog.size()
-  Tracker { catalog, samples: List.filled(size, none), statuses: List.filled(size, :invalid) }
+  Tracker {
+    catalog,
+    samples: List.filled(size, none),
+    marks: List.filled(size, none),
+    statuses: List.filled(size, :invalid),
+  }
 }
 
 pub fn Tracker.status(self, id: ParameterId) -> Status {
@@ -269,6 +305,12 @@ pub fn Tracker.latest(self, id: ParameterId) -> Latest? {
   @samples[@catalog.position_of(id)]
 }
 
+pub fn Tracker.mark(self, id: ParameterId) -> Mark? {
+  require @catalog.has(id)
+
+  @marks[@catalog.position_of(id)]
+}
+
 // A name that isn't in the catalog counts as invalid.
 pub fn Tracker.status_of(self, name: Str) -> Status {
   id = @catalog.find(name) else return :invalid
@@ -280,6 +322,9 @@ pub fn Tracker.latest_of(self, name: Str) -> Latest? {
   id = try @catalog.find(name)
   if @catalog.is_raw(id) { @latest(id) } else { none }
 }
+
+// A name that isn't in the catalog has no mark.
+pub fn Tracker.mark_of(self, name: Str) -> Mark? { @mark(try @catalog.find(name)) }
 
 // Makes this a raw parameter's latest sample, if it's newer than the one that it has. That one has
 // to have been aged up to this one's arrival.
@@ -302,7 +347,15 @@ pub fn Tracker.record(
   }
 
   @samples[@catalog.position_of(id)] = newer_of(@latest(id), arrived, allowance)
-  settle(@catalog, @samples, edit @statuses)
+  settle(@catalog, @samples, @marks, edit @statuses)
+}
+
+// Replaces a parameter's mark, or lifts it if `mark` is none.
+pub fn Tracker.set_mark(edit self, id: ParameterId, mark: Mark?) -> List<Change> {
+  require @catalog.has(id)
+
+  @marks[@catalog.position_of(id)] = mark
+  settle(@catalog, @samples, @marks, edit @statuses, has_new_mark: true)
 }
 
 // Makes every sample older by `elapsed`, and at least as old as the wall clock's `date` says.
@@ -323,8 +376,8 @@ pub fn Tracker.advance(edit self, elapsed: Age, date: Moment) -> List<Change> {
     }
   }
 
-  changes = settle(@catalog, @samples, edit @statuses)
-  proof nothing_heals_alone(@catalog, @samples, @statuses, old self, @catalog.order.size)
+  changes = settle(@catalog, @samples, @marks, edit @statuses)
+  proof nothing_heals_alone(@catalog, @samples, @marks, @statuses, old self, @catalog.order.size)
   changes
 }
 
@@ -350,12 +403,13 @@ pub fn Tracker.reload(edit self, take catalog: Catalog) -> Reload {
   Reload { added, removed, changes }
 }
 
-// Returns a tracker for another catalog, whose sensors have the samples that their names have here.
-// An id means nothing outside its own catalog, so only names are compared.
+// Returns a tracker for another catalog, whose parameters have the samples and marks that their
+// names have here. An id means nothing outside its own catalog, so only names are compared.
 fn Tracker.carried_over(self, take catalog: Catalog) -> Tracker {
   claim identical(result.catalog, catalog) and result.has_kept_samples(self)
 
   var samples: List<Latest?> = List.filled(catalog.size(), none)
+  var marks: List<Mark?> = List.filled(catalog.size(), none)
   for at, id in catalog.order {
     invariant every i, other in catalog.order {
       samples[catalog.position_of(other)]
@@ -366,6 +420,7 @@ fn Tracker.carried_over(self, take catalog: Catalog) -> Tracker {
         }
     }
 
+    marks[catalog.position_of(id)] = @mark_of(catalog.parameter(id).name)
     if catalog.is_raw(id) {
       samples[catalog.position_of(id)] = @latest_of(catalog.parameter(id).name)
     }
@@ -373,8 +428,8 @@ fn Tracker.carried_over(self, take catalog: Catalog) -> Tracker {
 
   // The old statuses aren't carried over, since `settle` wouldn't notice a formula's new inputs.
   var statuses = List.filled(catalog.size(), Status.invalid)
-  _ = settle(catalog, samples, edit statuses)
-  Tracker { catalog, samples, statuses }
+  _ = settle(catalog, samples, marks, edit statuses)
+  Tracker { catalog, samples, marks, statuses }
 }
 
 // Returns a change for each of these names whose status differs, in the order of the names.
@@ -416,21 +471,32 @@ fn newer_of(current: Latest?, arrived: Latest, allowance: Allowance) -> Latest {
   held
 }
 
-// Brings the statuses into line with the samples, and returns what changed. A formula comes after
-// its inputs, so one pass is enough, and no status passes through a wrong value on the way.
-fn settle(catalog: Catalog, samples: [Latest?], edit statuses: [Status]) -> List<Change> {
+// Brings the statuses into line with the samples and marks, and returns what changed. A formula
+// comes after its inputs, so one pass is enough, and no status passes through a wrong value on the
+// way.
+fn settle(
+  catalog: Catalog,
+  samples: [Latest?],
+  marks: [Mark?],
+  edit statuses: [Status],
+  has_new_mark: Bool = false,
+) -> List<Change> {
   proved require samples.size == catalog.size() and statuses.size == catalog.size()
-  proved require every id in catalog.order {
-    catalog.is_raw(id) or is_settled(catalog, samples, statuses, id)
+  proved require marks.size == catalog.size()
+  proved require has_new_mark or every id in catalog.order {
+    catalog.is_raw(id) or is_settled(catalog, samples, marks, statuses, id)
   }
 
-  claim every id in catalog.order { is_settled(catalog, samples, statuses, id) }
+  claim every id in catalog.order { is_settled(catalog, samples, marks, statuses, id) }
   claim are_the_changes(result, catalog, old statuses, statuses)
   claim lists_inputs_first(result, catalog)
 
   var changes = List<Change>()
   for at, id in catalog.order {
-    invariant every done in 0..at { is_settled(catalog, samples, statuses, catalog.order[done]) }
+    invariant every done in 0..at {
+      is_settled(catalog, samples, marks, statuses, catalog.order[done])
+    }
+
     invariant are_the_changes(changes, catalog, old statuses, statuses)
     invariant lists_inputs_first(changes, catalog)
     invariant if changes.is_empty() { statuses == old statuses }
@@ -444,9 +510,10 @@ fn settle(catalog: Catalog, samples: [Latest?], edit statuses: [Status]) -> List
     parameter = catalog.parameter(id)
     previous = statuses[position]
     current = match parameter.source {
-      :sensor(max_age) => status_of_sample(samples[position], max_age)
-      // A formula can only change if something before it has, which most calls never see.
-      :formula => if changes.is_empty() { previous } else { worst_input(catalog, statuses, id) }
+      :sensor(max_age) => with_mark(status_of_sample(samples[position], max_age), marks[position])
+      // A formula can only change if a mark or something before it has, which most calls never see.
+      :formula if changes.is_empty() and not has_new_mark => previous
+      :formula => with_mark(worst_input(catalog, statuses, id), marks[position])
     }
 
     if current != previous {
@@ -458,6 +525,13 @@ fn settle(catalog: Catalog, samples: [Latest?], edit statuses: [Status]) -> List
   }
 
   changes
+}
+
+// A mark can only make a status worse.
+table with_mark(status: Status, mark: Mark?) -> Status {
+  _      | some(:invalid) => :invalid
+  :fresh | some(:stale)   => :stale
+  _      | _              => status
 }
 
 fn status_of_sample(slot: Latest?, max_age: Age) -> Status {
@@ -514,21 +588,24 @@ pub proof fn same_samples_same_statuses(a: Tracker, b: Tracker) {
   require every id in a.catalog.order { a.latest(id) == b.latest(id) }
   claim every id in a.catalog.order { a.status(id) == b.status(id) }
 
-  nothing_heals_alone(a.catalog, a.samples, a.statuses, b, a.catalog.order.size)
-  nothing_heals_alone(b.catalog, b.samples, b.statuses, a, b.catalog.order.size)
+  nothing_heals_alone(a.catalog, a.samples, a.marks, a.statuses, b, a.catalog.order.size)
+  nothing_heals_alone(b.catalog, b.samples, b.marks, b.statuses, a, b.catalog.order.size)
 }
 
-// If no raw parameter has got better, then none of the first `count` parameters has.
+// If the marks are the same and no raw parameter has got better, then none of the first `count`
+// parameters has.
 proof fn nothing_heals_alone(
   catalog: Catalog,
   samples: [Latest?],
+  marks: [Mark?],
   statuses: [Status],
   before: Tracker,
   count: Size,
 ) {
   require identical(catalog, before.catalog), count <= catalog.order.size
   require samples.size == catalog.size(), statuses.size == catalog.size()
-  require every id in catalog.order { is_settled(catalog, samples, statuses, id) }
+  require marks == before.marks
+  require every id in catalog.order { is_settled(catalog, samples, marks, statuses, id) }
   require every id in catalog.order {
     if catalog.is_raw(id) {
       is_no_better(statuses[catalog.position_of(id)], before.status(id))
@@ -540,6 +617,6 @@ proof fn nothing_heals_alone(
   }
 
   if count > 0 {
-    nothing_heals_alone(catalog, samples, statuses, before, count - 1)
+    nothing_heals_alone(catalog, samples, marks, statuses, before, count - 1)
   }
 }

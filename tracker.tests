@@ -117,6 +117,31 @@ test "an age doesn't wrap around, however long the silence" {
   expect tracker.latest(tracker.id("load"))?.age == longest
 }
 
+fn Tracker.put(edit self, name: Str, mark: Mark?) -> Text { describe(@set_mark(@id(name), mark)) }
+
+test "a mark taints its parameter and what's downstream, and nothing else" {
+  var tracker = fresh_power_system()
+  expect tracker.put("load", :invalid) == "load fresh>invalid, margin fresh>invalid"
+  expect tracker.put("power", :stale) == "power fresh>stale"
+  expect tracker.put("load", none) == "load invalid>fresh, margin invalid>stale"
+  expect tracker.put("power", none) == "power stale>fresh, margin stale>fresh"
+}
+
+test "a stale mark doesn't hide that a sensor or a formula is invalid" {
+  var tracker = power_system()
+  expect tracker.put("volts", :stale) == "" and tracker.put("power", :stale) == ""
+  expect tracker.feed("volts") == "volts invalid>stale"
+  expect tracker.feed("amps") == "amps invalid>fresh, power invalid>stale"
+  expect tracker.feed("volts", is_valid: false) == "volts stale>invalid, power stale>invalid"
+}
+
+test "a marked formula stays marked while its inputs expire and recover" {
+  var tracker = fresh_power_system()
+  _ = tracker.put("power", each(Mark.all))
+  expect tracker.wait(3s) == "volts fresh>stale"
+  expect tracker.feed("volts") == "volts stale>fresh"
+}
+
 type Seconds = Int where 0 <= it <= 3
 type Step = wait(Seconds) | feed(sensor: Pick, age: Seconds, is_valid: Bool)
 
