@@ -8,14 +8,14 @@ part proofs/display, proofs/silence
 import tasks
 import ./catalog { Age, Catalog, Formula, LoadError, ParameterId, RawParameter, is_fault_of }
 import ./tracker {
-  Allowance, Change, Latest, Reload, Sample, Status, Tracker, age_after, is_aged, is_newer,
+  Allowance, Change, Latest, Mark, Reload, Sample, Status, Tracker, age_after, is_aged, is_newer,
   is_no_better,
 }
 
 // The time between the timer's ticks. A library can't sleep for less than a millisecond.
 pub type Period = Duration where it >= 1ms, "the timer's period has to be at least 1 ms"
 
-// Why a sample or a question was refused. The call that fails changes nothing.
+// Why a sample, a mark or a question was refused. The call that fails changes nothing.
 pub type Refusal =
   // No parameter has this name.
   | unknown(Text)
@@ -315,7 +315,8 @@ export fn Monitor.feed(edit self, name: Str, sample: Sample) -> List<Change> fai
 }
 
 // Replaces both lists, which are checked as `load` checks them. If they're rejected, nothing
-// changes. A sensor that's a sensor in both keeps its sample, under its new maximum age.
+// changes. A sensor that's a sensor in both keeps its sample, under its new maximum age, and any
+// name that's in both keeps its mark.
 //
 // It returns the names that it added and removed, and the changes in three parts: those from aging
 // the samples under the old lists, the removed parameters going invalid, and then those of the
@@ -363,6 +364,23 @@ export fn Monitor.reload(edit self, raw_parameters: [RawParameter], formulas: [F
   Reload { added, removed, changes }
 }
 
+// Marks a sensor or a formula, in place of any mark that it has. Until that's lifted, it looks no
+// better than the mark, and nor does anything that's computed from it.
+//
+// It first ages all the samples. It returns the changes that this makes, and then the mark's.
+export fn Monitor.mark(edit self, name: Str, mark: Mark) -> List<Change> fails Refusal {
+  @set_mark(name, mark)
+}
+
+// Lifts a parameter's mark, if it has one.
+//
+// It first ages all the samples, so that nothing can turn fresh on a sample that has expired
+// unnoticed. It returns the changes that this makes, and then those of lifting the mark.
+export fn Monitor.lift(edit self, name: Str) -> List<Change> fails Refusal { @set_mark(name, none) }
+
+// Returns a parameter's own mark, or none if it has none, even if it's downstream of one.
+export fn Monitor.mark_of(self, name: Str) -> Mark? fails Refusal { @tracker.mark(@find(name)) }
+
 // Returns a parameter's status, as it was last reported.
 export fn Monitor.status(self, name: Str) -> Status fails Refusal {
   claim if @tracker.catalog.find(name) is some(id) {
@@ -407,6 +425,12 @@ fn Monitor.find_raw(self, name: Str) -> ParameterId fails Refusal {
   id = @find(name)
   if not @tracker.catalog.is_raw(id) { fail :not_raw(name) }
   id
+}
+
+fn Monitor.set_mark(edit self, name: Str, mark: Mark?) -> List<Change> fails Refusal {
+  id = @find(name)
+  expired = @catch_up(read_clocks())
+  expired + @tracker.set_mark(id, mark)
 }
 
 // Ages the samples by the time that has passed since they were last aged.

@@ -543,6 +543,114 @@ test "empty lists remove everything, after what has expired is reported" {
   expect monitor.statuses().is_empty()
 }
 
+// ## Marks
+// The changes of these parameters, in this order, which all take the same step.
+fn all_go(names: [Text], step: Str) -> List<Text> { names.map(name => "{name} {step}") }
+
+const from_volts: List<Text> = ["volts", "power", "margin"]
+const from_power: List<Text> = ["power", "margin"]
+
+test "a mark outlasts a new sample, which still counts, and doesn't put the timer off" {
+  start = Clock.monotonic()
+  var monitor = first_monitor()
+  pass(500ms)
+  expect steps_of(monitor.mark("volts", :invalid)) == all_go(from_volts, "fresh>invalid")
+  expect monitor.next_tick == start + 1s
+  pass(500ms)
+  expect monitor.feed("volts", live()).is_empty()
+  pass(1s)
+  expect steps_of(monitor.lift("volts")) == all_go(from_volts, "invalid>fresh")
+  expect monitor.age("volts") == 1s
+}
+
+test "a formula has one mark at most, which its inputs and what's downstream don't get" {
+  var monitor = first_monitor()
+  pass(1s)
+  expect steps_of(monitor.mark("power", :stale)) == all_go(from_power, "fresh>stale")
+  expect monitor.status("volts") == :fresh and monitor.status("amps") == :fresh
+  expect monitor.mark_of("power") == :stale and monitor.mark_of("margin") is none
+  expect monitor.mark("power", :stale).is_empty()
+  expect steps_of(monitor.mark("power", :invalid)) == all_go(from_power, "stale>invalid")
+  expect steps_of(monitor.lift("power")) == all_go(from_power, "invalid>fresh")
+}
+
+test "a sample that expired under a mark is stale once that's lifted" {
+  var monitor = first_monitor()
+  pass(1s)
+  _ = monitor.mark("volts", :invalid)
+  pass(2s)
+  if each(true, false) { expect monitor.tick().is_empty() }
+  expect steps_of(monitor.lift("volts")) == all_go(from_volts, "invalid>stale")
+  expect monitor.age("volts") == 3s
+}
+
+test "marking reports what has expired, and then its own changes" {
+  var monitor = first_monitor()
+  pass(3s)
+  expect steps_of(monitor.mark("margin", :invalid))
+    == all_go(from_volts, "fresh>stale") + ["margin stale>invalid"]
+}
+
+test "an unknown name ages nothing, but lifting a mark that isn't there does" {
+  var monitor = first_monitor()
+  pass(3s)
+  expect monitor.mark("temp", each(Mark.all)) fails :unknown("temp")
+  expect monitor.lift("temp") fails :unknown("temp")
+  expect monitor.mark_of("temp") fails :unknown("temp")
+  expect monitor.is_all_fresh() and monitor.age("volts") == 0s and monitor.age("amps") == 0s
+  expect steps_of(monitor.lift("amps")) == all_go(from_volts, "fresh>stale")
+}
+
+test "lifting one of two marks leaves a formula as bad as the other" {
+  var monitor = first_monitor()
+  pass(1s)
+  expect steps_of(monitor.mark("volts", :stale)) == all_go(from_volts, "fresh>stale")
+  expect steps_of(monitor.mark("amps", :invalid))
+    == ["amps fresh>invalid"] + all_go(from_power, "stale>invalid")
+  expect steps_of(monitor.lift("amps"))
+    == ["amps invalid>fresh"] + all_go(from_power, "invalid>stale")
+}
+
+test "new lists keep a mark wherever its name stands, and forget it with its name" {
+  var monitor = first_monitor()
+  pass(1s)
+  _ = monitor.mark("power", :invalid)
+  same = monitor.reload(first_sensors().reversed(), first_formulas().reversed())
+  expect same.has_same_names() and same.changes.is_empty()
+  expect monitor.mark_of("power") == :invalid
+
+  fewer = monitor.reload(first_sensors(), [])
+  expect fewer.removed.sorted() == ["margin", "power"] and fewer.changes.is_empty()
+
+  again = monitor.reload(first_sensors(), first_formulas())
+  expect again.added.sorted() == ["margin", "power"]
+  expect steps_of(again.changes) == all_go(from_power, "invalid>fresh")
+  expect monitor.mark_of("power") is none and monitor.mark_of("margin") is none
+}
+
+test "a name that goes from sensor to formula and back keeps its mark" {
+  var monitor = first_monitor()
+  _ = monitor.mark("volts", :stale)
+  swapped = monitor.reload([raw("amps", 5s)], first_formulas() + [formula("volts", ["amps"])])
+  expect swapped.changes.is_empty() and monitor.mark_of("volts") == :stale
+
+  again = monitor.reload(first_sensors(), first_formulas())
+  expect steps_of(again.changes) == all_go(from_volts, "stale>invalid")
+  expect steps_of(monitor.feed("volts", live())) == all_go(from_volts, "invalid>stale")
+}
+
+test "a stall while marking or lifting isn't lost or counted twice" with Clock = PreciseClock {} {
+  var monitor = first_monitor()
+  start = Clock.monotonic()
+  Clock.stall_after(each(1..=2), 3s)
+  _ = if each(true, false) { monitor.mark("amps", :stale) } else { monitor.lift("amps") }
+
+  // The wall clock mustn't be what makes up for the stall.
+  Clock.set_by(-1h)
+  _ = monitor.tick()
+  expect monitor.age("amps") == Clock.monotonic() - start
+}
+
 // ## The exported calls against the model
 // There are few lengths of time, so that ages often land on a maximum, or a microsecond from it.
 table Span  | time: Duration {
