@@ -2,7 +2,7 @@
 // latest sample, works each status out from nothing, and calls none of the library's code.
 
 import ./catalog { Formula, RawParameter }
-import ./tracker { Change, Sample, Status }
+import ./tracker { Change, Mark, Sample, Status }
 
 pub type Pick = Int where 0 <= it <= 11
 
@@ -16,6 +16,7 @@ pub type Model {
   pub readonly raw_parameters: List<RawParameter>,
   pub readonly formulas: List<Formula>,
   pub readonly allowance: Duration,
+  pub marks: Map<Text, Mark> = Map(),
   kept: List<Measurement> = [],
 }
 
@@ -45,11 +46,13 @@ fn swapped(name: Str, a: Str, b: Str) -> Text {
   if name == a { b } else if name == b { a } else { name }
 }
 
-// Takes the other model's lists, and keeps just the samples of the names that are sensors in them.
+// Takes the other model's lists, and keeps just the samples of the names that are sensors in them,
+// and the marks of the names that are in them at all.
 pub fn Model.reload(edit self, lists: Model) {
   @raw_parameters = lists.raw_parameters
   @formulas = lists.formulas
   @kept.retain(it => lists.raw_parameters.any(raw => raw.name == it.name))
+  @marks.retain((name, _) => lists.statuses().has(name))
 }
 
 // `time` has passed, and the wall clock now says `date`. Whichever makes a sample older counts.
@@ -84,25 +87,31 @@ pub fn Model.statuses(self) -> Map<Text, Status> {
   var statuses = Map<Text, Status>()
   for raw in @raw_parameters {
     is_valid = @newest(raw.name).all(it => it.sample.is_valid)
-    statuses[raw.name] = match @age(raw.name) {
+    by_sample: Status = match @age(raw.name) {
       some(age) if is_valid and age <= raw.max_age => :fresh
       some(_) if is_valid => :stale
       else => :invalid
     }
+
+    statuses[raw.name] = @worst_with_mark(raw.name, [by_sample])
   }
 
   for formula in @formulas.reversed() {
     inputs = formula.inputs.map(input => statuses[input])
-    statuses[formula.name] = if inputs.has(:invalid) {
-      :invalid
-    } else if inputs.has(:stale) {
-      :stale
-    } else {
-      :fresh
-    }
+    statuses[formula.name] = @worst_with_mark(formula.name, inputs)
   }
 
   statuses
+}
+
+fn Model.worst_with_mark(self, name: Str, statuses: [Status]) -> Status {
+  if statuses.has(:invalid) or @marks.get(name) is some(:invalid) {
+    :invalid
+  } else if statuses.has(:stale) or @marks.has(name) {
+    :stale
+  } else {
+    :fresh
+  }
 }
 
 // Returns the changes since the statuses were `before`, sorted by name. A name that's new

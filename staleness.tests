@@ -678,6 +678,11 @@ type Step =
   | reload(max_ages: [Span; 3], wiring: Wiring, swap: (Pick, Pick))
   // The lists get one more formula, and it has this fault.
   | reload_badly(Fault)
+  // The name may be a sensor's, a formula's or nobody's.
+  | mark(name: Pick, Mark)
+  | lift(name: Pick)
+  // A name that's picked blindly seldom has a mark to lift.
+  | lift_all
 
 type Fault = duplicate_name | no_inputs | unknown_input | cycle
 
@@ -751,6 +756,27 @@ fn Pair.feed(edit self, name: Str, ago: Duration, is_valid: Bool) {
   }
 }
 
+fn Pair.set_mark(edit self, name: Str, mark: Mark?) {
+  if not @model.statuses().has(name) {
+    expect @monitor.mark_or_lift(name, mark) fails :unknown(name)
+    expect @monitor.mark_of(name) fails :unknown(name)
+    return
+  }
+
+  changes = @monitor.mark_or_lift(name, mark)
+  by_aging = @age_model()
+  aged = @model.statuses()
+  if mark is some(it) { @model.marks[name] = it } else { _ = @model.marks.swap_remove(name) }
+  expect changes.size >= by_aging.size
+  @model.expect_changes(changes[..by_aging.size], by_aging)
+  @model.expect_changes(changes[by_aging.size..], @model.changes_since(aged))
+  @show(changes)
+}
+
+fn Monitor.mark_or_lift(edit self, name: Str, mark: Mark?) -> List<Change> {
+  if mark is some(it) { @mark(name, it) } else { @lift(name) }
+}
+
 fn Pair.reload(edit self, lists: Model) {
   reload = @monitor.reload(lists.raw_parameters, lists.formulas)
   by_aging = @age_model()
@@ -790,6 +816,7 @@ fn Pair.expect_to_agree(self) {
   expect listed.size == statuses.size and Map.of_pairs(listed) == statuses
   expect @model.is_in_order(listed.map(((name, _)) => name))
   for name, status in statuses { expect @monitor.status(name) == status }
+  for name, _ in statuses { expect @monitor.mark_of(name) == @model.marks.get(name) }
   for raw in @model.raw_parameters { expect @monitor.age(raw.name) == @model.age(raw.name) }
   for name, status in statuses { expect (@display.get(name) else :invalid) == status }
   for name, status in @display { expect statuses.has(name) or status == :invalid }
@@ -831,6 +858,9 @@ test "the exported calls agree with the model, to the microsecond, on both clock
         pair.reload(lists)
       }
       :reload_badly(fault) => pair.reload_badly(fault)
+      :mark(name, mark) => pair.set_mark("p{name}", mark)
+      :lift(name) => pair.set_mark("p{name}", none)
+      :lift_all => for name in pair.model.marks.keys() { pair.set_mark(name, none) }
     }
 
     pair.expect_to_agree()
