@@ -4,12 +4,14 @@ use std::future::poll_fn;
 use std::sync::mpsc::{self, TryRecvError};
 use std::sync::{Arc, Mutex};
 use std::task::{Poll, Waker};
-use stet_staleness::{Formula, RawParameter, Sample};
+use stet_staleness::{Formula, Mark, RawParameter, Sample};
 
-/// Samples and new lists share the channel, so that the loop gets them in the order they were sent.
+/// These all share one channel, so that the loop gets them in the order they were sent.
 pub enum Message {
     Sample(String, Sample),
     Lists(Vec<RawParameter>, Vec<Formula>),
+    Mark(String, Mark),
+    Lift(String),
 }
 
 pub struct Sender {
@@ -39,6 +41,14 @@ impl Sender {
 
     pub fn send_lists(&self, raw_parameters: Vec<RawParameter>, formulas: Vec<Formula>) {
         self.post(Message::Lists(raw_parameters, formulas));
+    }
+
+    pub fn send_mark(&self, name: &str, mark: Mark) {
+        self.post(Message::Mark(name.into(), mark));
+    }
+
+    pub fn send_lift(&self, name: &str) {
+        self.post(Message::Lift(name.into()));
     }
 
     fn post(&self, message: Message) {

@@ -1,12 +1,14 @@
-//! A ground station's main loop, which feeds in samples and new lists as they arrive, and runs the
-//! aging timer in between.
+//! A ground station's main loop, which feeds in samples, new lists, marks and lifts as they arrive,
+//! and runs the aging timer in between.
 pub mod downlink;
 
 use downlink::Message;
 use std::future::{poll_fn, Future};
 use std::{pin::pin, task::Poll};
 use stet_staleness::stet::{CallError, Error, ErrorKind};
-use stet_staleness::{Change, Formula, LoadError, Monitor, RawParameter, Reload, Sample, Status};
+use stet_staleness::{
+    Change, Formula, LoadError, Monitor, RawParameter, Refusal, Reload, Sample, Status,
+};
 
 /// What the loop passes on. A name is added before its first change, and removed after its last.
 #[derive(Debug)]
@@ -16,6 +18,8 @@ pub enum Event {
     Removed(String),
     /// New lists were rejected for this reason, and the old ones are still in force.
     Rejected(Error<LoadError>),
+    /// A mark or a lift was refused for this reason, and nothing changed.
+    Refused(Error<Refusal>),
 }
 
 /// Passes every event to `report`, until the downlink has closed and nothing is fresh. To stop
@@ -34,6 +38,10 @@ pub async fn watch(
             Either::Second(Some(Message::Lists(raw_parameters, formulas))) => {
                 reload(monitor, &raw_parameters, &formulas)?
             }
+            Either::Second(Some(Message::Mark(name, mark))) => {
+                events_of_marking(monitor.mark(&name, mark))?
+            }
+            Either::Second(Some(Message::Lift(name))) => events_of_marking(monitor.lift(&name))?,
         };
         events.into_iter().for_each(&mut report);
     }
@@ -73,12 +81,24 @@ fn reload(
             Ok(added.chain(events_of(changes)).chain(removed).collect())
         }
         // The call had begun to change the monitor, so there are no old lists to carry on with.
-        Err(Error::Call(error)) if error.handles_closed || error.kind == ErrorKind::AnswerLost => {
-            Err(error)
-        }
+        Err(Error::Call(error)) if has_begun(&error) => Err(error),
         // A negative maximum age, or lists that are too big, get a `CallError` and no `LoadError`.
         Err(error) => Ok(vec![Event::Rejected(error)]),
     }
+}
+
+fn events_of_marking(result: Result<Vec<Change>, Error<Refusal>>) -> Result<Vec<Event>, CallError> {
+    match result {
+        Ok(changes) => Ok(events_of(changes)),
+        // Changes may have been lost, so carrying on could leave a display wrong.
+        Err(Error::Call(error)) if has_begun(&error) => Err(error),
+        Err(error) => Ok(vec![Event::Refused(error)]),
+    }
+}
+
+/// Whether the call had begun to change the monitor when it went wrong.
+fn has_begun(error: &CallError) -> bool {
+    error.handles_closed || error.kind == ErrorKind::AnswerLost
 }
 
 enum Either<A, B> {

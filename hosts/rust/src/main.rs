@@ -50,6 +50,7 @@ fn describe(event: Event) -> String {
         Event::Added(name) => format!("{name:<15} added"),
         Event::Removed(name) => format!("{name:<15} removed"),
         Event::Rejected(error) => format!("rejected new lists: {error}"),
+        Event::Refused(error) => format!("refused a mark or a lift: {error}"),
     }
 }
 

@@ -9,7 +9,9 @@ use std::{
 };
 use stet_staleness::stet::{block_on, Error, ErrorKind, Micros};
 use stet_staleness::Status::{Fresh, Invalid, Stale};
-use stet_staleness::{Change, Formula, LoadError, Monitor, RawParameter, Refusal, Sample, Status};
+use stet_staleness::{
+    Change, Formula, LoadError, Mark, Monitor, RawParameter, Refusal, Sample, Status,
+};
 
 const HOUR: Micros = Micros::from_secs(3600);
 const PERIOD: Micros = Micros::from_millis(20);
@@ -180,6 +182,18 @@ fn one_sensor_taints_a_chain_of_100_000_formulas() {
         monitor.feed("p0", &bad()).unwrap().last(),
         Some(&change("p100000", Fresh, Invalid))
     );
+}
+
+#[test]
+fn one_mark_taints_a_chain_of_100_000_formulas() {
+    let link = |n: usize| formula(&format!("p{n}"), &[&format!("p{}", n - 1)]);
+    let chain: Vec<_> = (1..=100_000).rev().map(link).collect();
+    let mut monitor = load(&[raw("p0", HOUR)], &chain);
+    monitor.feed("p0", &live()).unwrap();
+
+    let all_go = |from, to| (1..=100_000).map(move |n| change(&format!("p{n}"), from, to));
+    assert!(monitor.mark("p1", Mark::Stale).unwrap().into_iter().eq(all_go(Fresh, Stale)));
+    assert!(monitor.lift("p1").unwrap().into_iter().eq(all_go(Stale, Fresh)));
 }
 
 #[test]

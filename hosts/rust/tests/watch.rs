@@ -5,7 +5,7 @@ use std::time::{Duration, SystemTime, UNIX_EPOCH};
 use std::{sync::mpsc, thread};
 use stet_staleness::stet::{block_on, CallError, Error, ErrorKind, Limits, Micros};
 use stet_staleness::Status::{Fresh, Invalid, Stale};
-use stet_staleness::{Change, Formula, LoadError, Monitor, RawParameter, Sample};
+use stet_staleness::{Change, Formula, LoadError, Mark, Monitor, RawParameter, Refusal, Sample};
 
 /// Returns a monitor with one formula, `total`, of all the sensors.
 fn monitor_of(sensors: &[&str], max_age: Micros) -> Monitor {
@@ -210,6 +210,7 @@ fn describe(events: &[Event]) -> Vec<String> {
         Event::Added(name) => format!("{name} added"),
         Event::Removed(name) => format!("{name} removed"),
         Event::Rejected(error) => error.to_string(),
+        Event::Refused(error) => error.to_string(),
     };
     events.iter().map(describe_one).collect()
 }
@@ -311,8 +312,118 @@ fn a_display_stays_true_while_new_lists_race_the_samples_and_the_timer() {
             Event::Added(name) => assert_eq!(display.insert(name, Invalid), None),
             Event::Removed(name) => assert_eq!(display.remove(&name), Some(Invalid)),
             Event::Rejected(error) => assert_eq!(error.to_string(), "two parameters are named a"),
+            Event::Refused(error) => panic!("nothing was marked, but the loop said {error}"),
         }
     }
     assert_eq!(display, BTreeMap::from_iter(monitor.statuses().unwrap()));
     assert!(display.keys().eq(["a", "c", "total"]));
+}
+
+#[test]
+fn the_loop_takes_marks_in_order_with_the_samples_and_survives_an_unknown_name() {
+    let seconds = Micros::from_secs;
+    let sensors = [raw("volts", seconds(2)), raw("amps", seconds(5))];
+    let formulas = [formula("power", &["volts", "amps"]), formula("margin", &["power"])];
+    let mut monitor =
+        Monitor::load(&sensors, &formulas, seconds(1), Micros::from_millis(50)).unwrap();
+    let first = live();
+    monitor.feed("volts", &first).unwrap();
+    monitor.feed("amps", &first).unwrap();
+
+    let (sender, receiver) = downlink::channel();
+    sender.send_mark("temp", Mark::Invalid);
+    sender.send_mark("volts", Mark::Invalid);
+    let measured_at = first.measured_at + Duration::from_millis(1);
+    sender.send("volts", Sample { measured_at, is_valid: true });
+    sender.send_lift("volts");
+    drop(sender);
+
+    let events = events_of(&mut monitor, receiver);
+    let all_go = |step| ["volts", "power", "margin"].map(|name| format!("{name} {step}"));
+    assert!(
+        matches!(&events[0], Event::Refused(Error::Failed(Refusal::Unknown(it))) if it == "temp")
+    );
+    assert_eq!(describe(&events[1..4]), all_go("Fresh>Invalid"));
+    assert_eq!(describe(&events[4..7]), all_go("Invalid>Fresh"));
+    assert_eq!(
+        sorted(describe(&events[7..])),
+        ["amps", "margin", "power", "volts"].map(|it| format!("{it} Fresh>Stale"))
+    );
+}
+
+#[test]
+fn no_mark_or_lift_overtakes_a_sample_or_new_lists() {
+    let hour = Micros::from_secs(3600);
+    let mut monitor = Monitor::load(&[], &[], Micros::from_millis(1), Micros(0)).unwrap();
+    let (sender, receiver) = downlink::channel();
+    sender.send_lift("volts");
+    sender.send_lists(vec![raw("volts", hour)], vec![]);
+    sender.send("volts", live());
+    sender.send_mark("volts", Mark::Stale);
+    sender.send("volts", Sample { is_valid: false, ..live() });
+    sender.send_lift("volts");
+    drop(sender);
+    assert_eq!(
+        describe(&events_of(&mut monitor, receiver)),
+        [
+            "no parameter is named volts",
+            "volts added",
+            "volts Invalid>Fresh",
+            "volts Fresh>Stale",
+            "volts Stale>Invalid"
+        ]
+    );
+    assert_eq!(monitor.mark_of("volts").unwrap(), None);
+}
+
+#[test]
+fn the_loop_survives_a_name_that_is_too_big_for_its_memory_limit() {
+    let mut monitor = monitor_of(&["volts"], Micros::from_millis(1));
+    let (sender, receiver) = downlink::channel();
+    sender.send_mark(&"x".repeat(4 << 20), Mark::Stale);
+    sender.send_mark("volts", Mark::Stale);
+    drop(sender);
+    let events = Limits::new().memory(3 << 20).run(|| events_of(&mut monitor, receiver));
+    assert!(matches!(&events[0], Event::Refused(Error::Call(e)) if e.kind == ErrorKind::TooLarge));
+    assert_eq!(monitor.mark_of("volts").unwrap(), Some(Mark::Stale));
+}
+
+#[test]
+fn a_display_stays_true_while_two_operators_race_the_samples_and_the_timer() {
+    let mut monitor = monitor_of(&["a", "b"], Micros(700));
+    let mut display = BTreeMap::from_iter(monitor.statuses().unwrap());
+    let (sender, receiver) = downlink::channel();
+    thread::spawn(move || {
+        let pause = |round: u64| thread::sleep(Duration::from_micros(round * 37 % 2000));
+        thread::scope(|scope| {
+            let sender = &sender;
+            for name in ["a", "b"] {
+                scope.spawn(move || {
+                    for round in 0..300 {
+                        sender.send(name, live());
+                        pause(round);
+                    }
+                });
+            }
+            for mark in [Mark::Stale, Mark::Invalid] {
+                scope.spawn(move || {
+                    for round in 0..100 {
+                        let name = ["a", "total"][round as usize % 2];
+                        sender.send_mark(name, mark);
+                        pause(round * 3);
+                        sender.send_lift(name);
+                        pause(round * 5);
+                    }
+                });
+            }
+        })
+    });
+    block_on(watch_changes(&mut monitor, receiver, |change| {
+        assert_eq!(display.insert(change.parameter, change.current), Some(change.previous));
+    }))
+    .unwrap();
+    assert_eq!(display, BTreeMap::from_iter(monitor.statuses().unwrap()));
+
+    // Each operator's last word was a lift.
+    assert!(display.values().all(|status| *status == Stale), "{display:?}");
 }
