@@ -7,6 +7,8 @@ Tells ground software, written in Rust, which telemetry parameters are fresh, st
 | stale | Its latest sample is valid, but older than that | An input is stale, and none is invalid |
 | invalid | It has no sample yet, or its latest isn't valid | An input is invalid |
 
+That's for a parameter with no mark. An operator's mark can make it worse, but never better.
+
 ## Using it
 Build the crate, and watch the demo's three-second pass:
 
@@ -43,7 +45,7 @@ fn main() -> Result<(), Box<dyn std::error::Error>> {
 }
 ```
 
-- `feed`, `tick` and `reload` each return the changes that they made. `status`, `statuses` and `age` give the state as of the last of those calls, so keep the timer running.
+- `feed`, `tick`, `reload`, `mark` and `lift` each return the changes that they made. `status`, `statuses` and `age` give the state as of the last of those calls, so keep the timer running.
 - `tick` is async, and runs on any executor. It borrows the monitor while it sleeps, so don't run it under a lock that your feeders need. Race it against your next sample, as with `select!`. Dropping it loses no change, and doesn't put the tick off. `watch` in hosts/rust/src/lib.rs is such a loop. When its downlink closes, it keeps the timer running until nothing is fresh.
 - Carry on after a bad sample, as `watch` does. `feed` refuses most with a `Refusal`, but a stamp that's over about 18,000 years from 1970 gets a `CallError` of kind `InvalidArgument`. Neither changes the monitor.
 - Each `feed` or `tick` visits every parameter. With 500 sensors and 500 formulas, that took about 5 µs, or 16 µs if a status changed. A `reload` of that size took about 1 ms.
@@ -62,9 +64,31 @@ for change in reload.changes {
 ```
 
 - The lists are checked as on loading, with the same errors. If they're rejected, nothing changes.
-- A sensor that's a sensor in both lists keeps its sample, and its new maximum age applies at once. Any other sensor is invalid until it reports. A name that's left out is forgotten.
+- A sensor that's a sensor in both lists keeps its sample, and its new maximum age applies at once. Any other sensor is invalid until it reports. Any name that's in both keeps its mark, even if it changes from sensor to formula, or back. A name that's left out is forgotten, along with its mark.
 - The changes come in three parts: what expired under the old lists, the removed parameters going invalid, and what differs under the new lists. So one call can report a parameter going stale and then fresh again.
 - While `watch` has the monitor, call `send_lists` on the sender that takes your samples, as the demo does when its gyro fails. The loop takes both in order, and passes on each added name, change and removed name as an `Event`. If the lists are rejected, it passes on why, and carries on with the old ones.
+
+## Marking a parameter
+A stuck sensor keeps sending valid samples, and a formula can have a bad calibration. An operator who knows better can mark any sensor or formula: `Mark::Stale` if it's in doubt, or `Mark::Invalid` if it's known to be wrong. In the first example, this would taint `volts` and `margin`, and then let them recover:
+
+```rust
+use stet_staleness::Mark;
+
+for change in monitor.mark("volts", Mark::Invalid)? {
+    println!("{change:?}");
+}
+assert_eq!(monitor.mark_of("volts")?, Some(Mark::Invalid));
+assert_eq!(monitor.mark_of("margin")?, None); // It's only downstream of one.
+
+for change in monitor.lift("volts")? {
+    println!("{change:?}");
+}
+```
+
+- A marked parameter's status is the worse of its mark and what the table gives it, so one that's invalid stays invalid under a stale mark. The formulas downstream follow as usual.
+- A parameter has one mark at most, and another replaces it. It lasts until it's lifted, whatever samples arrive. Those are still taken in and aged, so a lift shows the sensor as it is by then.
+- `mark` and `lift` first age all the samples, and return the changes from that ahead of their own. Lifting a mark that isn't there is no error. An unknown name is refused, and nothing changes.
+- While `watch` has the monitor, call `send_mark` or `send_lift` on the sender that takes your samples. The loop takes them all in order, and passes on the changes. If it refuses one, it passes on why, as `Event::Refused`, and carries on.
 
 ## When the clocks disagree
 The allowance is how far ahead of this machine's wall clock a stamp may be. A sample that's ahead by that much or less ages as if it had been stamped on arrival, and one that's further ahead is refused.
