@@ -47,6 +47,8 @@ pub type Monitor {
   // No method, including any that's added later, can lose a sample or any of its age. Only `reload`
   // can change the catalog, and it says for itself what it keeps.
   claim every method except [reload] { keeps_its_samples(old self, self) }
+  // Only an operator's calls can change a mark. New lists say for themselves which they keep.
+  claim every method except [mark, lift, set_mark, reload] { @tracker.has_same_marks(old @tracker) }
   // No method can change the timer's period or the allowance.
   claim every method { @period == old @period and @allowance == old @allowance }
 
@@ -121,6 +123,29 @@ spec fn trusts_no_old_sample(tracker: Tracker) -> Bool {
   }
 }
 
+// The samples were aged up to the clock's time, and then the name got this mark, or none. `changes`
+// has every change that aging made, and then every change that the mark made.
+spec fn has_set_mark(
+  before: Monitor,
+  after: Monitor,
+  name: Str,
+  mark: Mark?,
+  changes: [Change],
+) -> Bool {
+  has_read_clock(after.aged_at)
+    and after.tracker.catalog.find(name) is some(id)
+    and any split in 0..=changes.size {
+      any aged: Tracker {
+        (any Clock.now returned date {
+          aged.has_aged(before.tracker, after.aged_at - before.aged_at, date)
+        })
+          and aged.has_reported(changes[..split], before.tracker)
+          and after.tracker.has_marked(aged, id, mark)
+          and after.tracker.has_reported(changes[split..], aged)
+      }
+    }
+}
+
 // A sample starts out as old as the wall clock says, or at 0 if it's stamped ahead.
 spec fn on_arrival(sample: Sample, date: Moment) -> Latest {
   age = if sample.measured_at > date { 0s } else { date - sample.measured_at }
@@ -150,7 +175,9 @@ export fn Monitor.load(
   claim if fails error { is_fault_of(error, raw_parameters, formulas) }
   claim if succeeds {
     every id in result.tracker.catalog.order {
-      result.tracker.status(id) is :invalid and result.tracker.latest(id) is none
+      result.tracker.status(id) is :invalid
+        and result.tracker.latest(id) is none
+        and result.tracker.mark(id) is none
     }
   }
 
@@ -245,8 +272,8 @@ export fn Monitor.feed(edit self, name: Str, sample: Sample) -> List<Change> fai
   claim @next_tick == old @next_tick
 
   // The result has every change that aging made, and then every change that the sample made.
-  // `aged` leaves no room for made-up changes, since its samples are fixed, and so are its statuses
-  // (`same_samples_same_statuses`).
+  // `aged` leaves no room for made-up changes, since its samples and marks are fixed, and so are
+  // its statuses (`same_samples_same_statuses`).
   claim if succeeds {
     @tracker.catalog.find(name) is some(id)
       and last Clock.now returned arrival
@@ -333,6 +360,9 @@ export fn Monitor.reload(edit self, raw_parameters: [RawParameter], formulas: [F
   // No sensor that it keeps loses its sample or any of its age, and no other has a sample.
   claim fails or any Clock.now returned date { has_carried_samples(old self, self, date) }
 
+  // No name that it keeps loses its mark, and no other has one.
+  claim if succeeds { @tracker.has_kept_marks(old @tracker) }
+
   claim if succeeds {
     @tracker.catalog.has_only_here(result.added, old @tracker.catalog)
       and (old @tracker.catalog).has_only_here(result.removed, @tracker.catalog)
@@ -369,6 +399,12 @@ export fn Monitor.reload(edit self, raw_parameters: [RawParameter], formulas: [F
 //
 // It first ages all the samples. It returns the changes that this makes, and then the mark's.
 export fn Monitor.mark(edit self, name: Str, mark: Mark) -> List<Change> fails Refusal {
+  claim if @tracker.catalog.find(name) is none { fails :unknown(name) } else { succeeds }
+  claim if fails { identical(self, old self) }
+  claim if succeeds { has_set_mark(old self, self, name, mark, result) }
+  claim if succeeds { trusts_no_old_sample(@tracker) }
+  claim @next_tick == old @next_tick
+
   @set_mark(name, mark)
 }
 
@@ -376,10 +412,26 @@ export fn Monitor.mark(edit self, name: Str, mark: Mark) -> List<Change> fails R
 //
 // It first ages all the samples, so that nothing can turn fresh on a sample that has expired
 // unnoticed. It returns the changes that this makes, and then those of lifting the mark.
-export fn Monitor.lift(edit self, name: Str) -> List<Change> fails Refusal { @set_mark(name, none) }
+export fn Monitor.lift(edit self, name: Str) -> List<Change> fails Refusal {
+  claim if @tracker.catalog.find(name) is none { fails :unknown(name) } else { succeeds }
+  claim if fails { identical(self, old self) }
+  claim if succeeds { has_set_mark(old self, self, name, none, result) }
+  claim if succeeds { trusts_no_old_sample(@tracker) }
+  claim @next_tick == old @next_tick
+
+  @set_mark(name, none)
+}
 
 // Returns a parameter's own mark, or none if it has none, even if it's downstream of one.
-export fn Monitor.mark_of(self, name: Str) -> Mark? fails Refusal { @tracker.mark(@find(name)) }
+export fn Monitor.mark_of(self, name: Str) -> Mark? fails Refusal {
+  claim if @tracker.catalog.find(name) is some(id) {
+    succeeds and result == @tracker.mark(id)
+  } else {
+    fails :unknown(name)
+  }
+
+  @tracker.mark(@find(name))
+}
 
 // Returns a parameter's status, as it was last reported.
 export fn Monitor.status(self, name: Str) -> Status fails Refusal {
@@ -428,9 +480,20 @@ fn Monitor.find_raw(self, name: Str) -> ParameterId fails Refusal {
 }
 
 fn Monitor.set_mark(edit self, name: Str, mark: Mark?) -> List<Change> fails Refusal {
+  claim if @tracker.catalog.find(name) is none { fails :unknown(name) } else { succeeds }
+  claim if succeeds { has_set_mark(old self, self, name, mark, result) }
+
   id = @find(name)
   expired = @catch_up(read_clocks())
-  expired + @tracker.set_mark(id, mark)
+  spec aged = @tracker
+  spec by_aging = expired
+  marked = @tracker.set_mark(id, mark)
+  spec by_mark = marked
+  changes = expired + marked
+  prove changes[..by_aging.size] == by_aging and changes[by_aging.size..] == by_mark
+  prove aged.has_reported(changes[..by_aging.size], old @tracker)
+    and @tracker.has_reported(changes[by_aging.size..], aged)
+  changes
 }
 
 // Ages the samples by the time that has passed since they were last aged.

@@ -149,10 +149,14 @@ pub spec fn Tracker.has_reported(self, changes: [Change], before: Tracker) -> Bo
     and lists_inputs_first(changes, @catalog)
 }
 
-// It has just the samples that `before` had, and each is older by exactly `elapsed`, unless the
-// wall clock's `date` makes it older still.
+pub spec fn Tracker.has_same_marks(self, before: Tracker) -> Bool {
+  identical(@catalog, before.catalog) and @marks == before.marks
+}
+
+// It has just the marks and samples that `before` had, and each sample is older by exactly
+// `elapsed`, unless the wall clock's `date` makes it older still.
 pub spec fn Tracker.has_aged(self, before: Tracker, elapsed: Duration, date: Moment) -> Bool {
-  identical(@catalog, before.catalog)
+  @has_same_marks(before)
     and elapsed >= 0s
     and every id in @catalog.order { is_aged(@latest(id), before.latest(id), elapsed, date) }
 }
@@ -190,7 +194,7 @@ pub spec fn is_newer(
 }
 
 // A first or a newer sample is kept, and no other changes the age or makes the sample valid. No
-// other parameter's sample is affected.
+// other parameter's sample is affected, and nor is any mark.
 pub spec fn Tracker.has_recorded(
   self,
   before: Tracker,
@@ -199,7 +203,7 @@ pub spec fn Tracker.has_recorded(
   allowance: Allowance,
 ) -> Bool {
   sample = arrived.sample
-  identical(@catalog, before.catalog)
+  @has_same_marks(before)
     and @catalog.has(id)
     and @latest(id) is some(latest)
     and (if before.latest(id) is some(held)
@@ -225,6 +229,27 @@ pub spec fn Tracker.has_kept_samples(self, before: Tracker) -> Bool {
       @latest(id) == before.latest(old_id)
     } else {
       @latest(id) is none
+    }
+  }
+}
+
+// The parameter has this mark, or none. No other parameter's mark is affected, and nor is any
+// sample.
+pub spec fn Tracker.has_marked(self, before: Tracker, id: ParameterId, mark: Mark?) -> Bool {
+  identical(@catalog, before.catalog)
+    and @catalog.has(id)
+    and @mark(id) == mark
+    and (every other in @catalog.order { other == id or @mark(other) == before.mark(other) })
+    and @samples == before.samples
+}
+
+// Each name that was in `before` has just the mark that it had, and no other has one.
+pub spec fn Tracker.has_kept_marks(self, before: Tracker) -> Bool {
+  every id in @catalog.order {
+    if before.catalog.find(@catalog.parameter(id).name) is some(old_id) {
+      @mark(id) == before.mark(old_id)
+    } else {
+      @mark(id) is none
     }
   }
 }
@@ -283,6 +308,7 @@ pub spec fn Tracker.has_reported_reload(
 pub fn Tracker.new(take catalog: Catalog) -> Tracker {
   claim identical(result.catalog, catalog)
   claim every id in catalog.order { result.status(id) is :invalid and result.latest(id) is none }
+  claim every id in catalog.order { result.mark(id) is none }
 
   size = catalog.size()
   Tracker {
@@ -353,6 +379,8 @@ pub fn Tracker.record(
 // Replaces a parameter's mark, or lifts it if `mark` is none.
 pub fn Tracker.set_mark(edit self, id: ParameterId, mark: Mark?) -> List<Change> {
   require @catalog.has(id)
+  claim @has_reported(result, old self)
+  claim @has_marked(old self, id, mark)
 
   @marks[@catalog.position_of(id)] = mark
   settle(@catalog, @samples, @marks, edit @statuses, has_new_mark: true)
@@ -385,6 +413,7 @@ pub fn Tracker.advance(edit self, elapsed: Age, date: Moment) -> List<Change> {
 // and then those of its own.
 pub fn Tracker.reload(edit self, take catalog: Catalog) -> Reload {
   claim identical(@catalog, catalog) and @has_kept_samples(old self)
+  claim @has_kept_marks(old self)
   claim @catalog.has_only_here(result.added, old @catalog)
   claim (old @catalog).has_only_here(result.removed, @catalog)
   claim @has_reported_reload(result.changes, result.removed, old self)
@@ -407,6 +436,7 @@ pub fn Tracker.reload(edit self, take catalog: Catalog) -> Reload {
 // names have here. An id means nothing outside its own catalog, so only names are compared.
 fn Tracker.carried_over(self, take catalog: Catalog) -> Tracker {
   claim identical(result.catalog, catalog) and result.has_kept_samples(self)
+  claim result.has_kept_marks(self)
 
   var samples: List<Latest?> = List.filled(catalog.size(), none)
   var marks: List<Mark?> = List.filled(catalog.size(), none)
@@ -418,6 +448,10 @@ fn Tracker.carried_over(self, take catalog: Catalog) -> Tracker {
         } else {
           none
         }
+    }
+
+    invariant every other in catalog.order[..at] {
+      marks[catalog.position_of(other)] == @mark_of(catalog.parameter(other).name)
     }
 
     marks[catalog.position_of(id)] = @mark_of(catalog.parameter(id).name)
@@ -562,15 +596,18 @@ fn worst_input(catalog: Catalog, statuses: [Status], formula: ParameterId) -> St
   worst
 }
 
-// The other claims are in terms of `status` and `latest`, so this holds those to the rules too.
+// The other claims are in terms of `status`, `latest` and `mark`, so this holds those to the rules
+// too. A parameter with no mark has no trace of any that it had.
 pub proof fn getters_follow_the_rules(tracker: Tracker, id: ParameterId) {
   require tracker.catalog.has(id)
-  claim match tracker.catalog.parameter(id).source {
+  claim tracker.mark(id) is not none or match tracker.catalog.parameter(id).source {
     :sensor(max_age) => follows_sample(tracker.status(id), tracker.latest(id), max_age)
     :formula => follows_inputs(tracker.status(id), tracker.catalog, tracker.statuses, id)
   }
 
   claim tracker.status(id) == tracker.statuses[tracker.catalog.position_of(id)]
+  claim tracker.latest(id) == tracker.samples[tracker.catalog.position_of(id)]
+  claim tracker.mark(id) == tracker.marks[tracker.catalog.position_of(id)]
 }
 
 // However long the chain of formulas, the first never looks better than the parameter at its end.
@@ -579,12 +616,23 @@ pub proof fn taint_reaches_all_downstream(tracker: Tracker, chain: [ParameterId]
   require every i in 1..chain.size { tracker.catalog.links.has(chain[i - 1], chain[i]) }
   claim is_no_better(tracker.status(chain[0]), tracker.status(chain[chain.size - 1]))
 
-  if chain.size > 1 { taint_reaches_all_downstream(tracker, chain[1..]) }
+  // So if that one is marked, the first isn't fresh. They may be the same parameter.
+  claim tracker.mark(chain[chain.size - 1]) is none or tracker.status(chain[0]) is not :fresh
+
+  if chain.size > 1 {
+    // Taking the first link by itself saves a long search.
+    prove is_no_better(tracker.status(chain[0]), tracker.status(chain[1])) by {
+      getters_follow_the_rules(tracker, chain[0])
+    }
+
+    taint_reaches_all_downstream(tracker, chain[1..])
+  }
 }
 
-// The samples leave no choice of statuses.
+// The samples and marks leave no choice of statuses. So once no mark is left, the samples alone do.
 pub proof fn same_samples_same_statuses(a: Tracker, b: Tracker) {
   require identical(a.catalog, b.catalog)
+  require every id in a.catalog.order { a.mark(id) == b.mark(id) }
   require every id in a.catalog.order { a.latest(id) == b.latest(id) }
   claim every id in a.catalog.order { a.status(id) == b.status(id) }
 
@@ -604,7 +652,8 @@ proof fn nothing_heals_alone(
 ) {
   require identical(catalog, before.catalog), count <= catalog.order.size
   require samples.size == catalog.size(), statuses.size == catalog.size()
-  require marks == before.marks
+  require marks.size == catalog.size()
+  require every id in catalog.order { marks[catalog.position_of(id)] == before.mark(id) }
   require every id in catalog.order { is_settled(catalog, samples, marks, statuses, id) }
   require every id in catalog.order {
     if catalog.is_raw(id) {
