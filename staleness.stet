@@ -69,6 +69,19 @@ spec fn keeps_its_samples(before: Monitor, after: Monitor) -> Bool {
     }
 }
 
+// No sample has come or gone, and each has aged by at least the time that has passed.
+spec fn has_same_samples(before: Monitor, after: Monitor) -> Bool {
+  identical(after.tracker.catalog, before.tracker.catalog)
+    and every id in after.tracker.catalog.order {
+      match before.tracker.latest(id) {
+        some(held) => after.tracker.latest(id) is some(latest)
+          and latest.sample == held.sample
+          and latest.age >= held.age + (after.aged_at - before.aged_at)
+        none => after.tracker.latest(id) is none
+      }
+    }
+}
+
 // The sample arrived during the call, and was newer than `held`, once that had aged.
 spec fn arrived_newer(
   sample: Sample,
@@ -201,6 +214,7 @@ export fn Monitor.load(
 export fn Monitor.tick(edit self) waits -> List<Change> {
   claim was_cut_short() or trusts_no_old_sample(@tracker)
   claim @tracker.has_reported(result, old @tracker)
+  claim has_same_samples(old self, self)
   claim was_cut_short()
     or any Clock.now returned date {
       every id in @tracker.catalog.order { has_only_aged(old self, self, id, date) }
@@ -402,6 +416,7 @@ export fn Monitor.mark(edit self, name: Str, mark: Mark) -> List<Change> fails R
   claim if @tracker.catalog.find(name) is none { fails :unknown(name) } else { succeeds }
   claim if fails { identical(self, old self) }
   claim if succeeds { has_set_mark(old self, self, name, mark, result) }
+  claim has_same_samples(old self, self)
   claim if succeeds { trusts_no_old_sample(@tracker) }
   claim @next_tick == old @next_tick
 
@@ -416,6 +431,7 @@ export fn Monitor.lift(edit self, name: Str) -> List<Change> fails Refusal {
   claim if @tracker.catalog.find(name) is none { fails :unknown(name) } else { succeeds }
   claim if fails { identical(self, old self) }
   claim if succeeds { has_set_mark(old self, self, name, none, result) }
+  claim has_same_samples(old self, self)
   claim if succeeds { trusts_no_old_sample(@tracker) }
   claim @next_tick == old @next_tick
 
@@ -482,6 +498,7 @@ fn Monitor.find_raw(self, name: Str) -> ParameterId fails Refusal {
 fn Monitor.set_mark(edit self, name: Str, mark: Mark?) -> List<Change> fails Refusal {
   claim if @tracker.catalog.find(name) is none { fails :unknown(name) } else { succeeds }
   claim if succeeds { has_set_mark(old self, self, name, mark, result) }
+  claim has_same_samples(old self, self)
 
   id = @find(name)
   expired = @catch_up(read_clocks())

@@ -53,7 +53,7 @@ fn call_with_display(edit monitor: Monitor, name: Str, call: Call) -> List<Chang
     :tick => monitor.tick()
     :feed(sensor, sample) => {
       changes = monitor.feed(sensor, sample) catch _ { return [] }
-      proof feed_leads(changes, name, before, monitor.tracker)
+      proof two_reports_lead(changes, name, before, monitor.tracker)
       changes
     }
     :reload(raw_parameters, formulas) => {
@@ -61,10 +61,20 @@ fn call_with_display(edit monitor: Monitor, name: Str, call: Call) -> List<Chang
       proof reload_leads(reload.changes, reload.removed, name, before, monitor.tracker)
       reload.changes
     }
+    :mark(marked, mark) => {
+      changes = monitor.mark(marked, mark) catch _ { return [] }
+      proof two_reports_lead(changes, name, before, monitor.tracker)
+      changes
+    }
+    :lift(marked) => {
+      changes = monitor.lift(marked) catch _ { return [] }
+      proof two_reports_lead(changes, name, before, monitor.tracker)
+      changes
+    }
   }
 }
 
-proof fn feed_leads(changes: [Change], name: Str, before: Tracker, after: Tracker) {
+proof fn two_reports_lead(changes: [Change], name: Str, before: Tracker, after: Tracker) {
   require any split in 0..=changes.size {
     any aged: Tracker {
       aged.has_reported(changes[..split], before) and after.has_reported(changes[split..], aged)

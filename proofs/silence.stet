@@ -6,6 +6,8 @@ pub type Call =
   | tick
   | feed(name: Text, sample: Sample)
   | reload(raw_parameters: List<RawParameter>, formulas: List<Formula>)
+  | mark(name: Text, Mark)
+  | lift(name: Text)
 
 // Makes the calls, apart from any that would feed the silent sensor. Only the prover uses this.
 pub fn run_in_silence(edit monitor: Monitor, silent: Str, calls: [Call]) {
@@ -43,7 +45,7 @@ fn call_in_silence(edit monitor: Monitor, silent: Str, call: Call) {
       _ = monitor.tick()
 
       // Proving it for each kind of call saves a long search.
-      prove has_lost_no_time(old monitor, monitor, silent)
+      proof aging_loses_no_time(old monitor, monitor, silent)
     }
     :feed(name, sample) => if name != silent {
       _ = monitor.feed(name, sample) catch _ { return }
@@ -66,5 +68,20 @@ fn call_in_silence(edit monitor: Monitor, silent: Str, call: Call) {
       // Any sample that it has was carried over by its name.
       prove has_lost_no_time(old monitor, monitor, silent)
     }
+    :mark(name, mark) => {
+      _ = monitor.mark(name, mark) catch _ { return }
+      proof aging_loses_no_time(old monitor, monitor, silent)
+    }
+    :lift(name) => {
+      _ = monitor.lift(name) catch _ { return }
+      proof aging_loses_no_time(old monitor, monitor, silent)
+    }
   }
+}
+
+proof fn aging_loses_no_time(before: Monitor, after: Monitor, silent: Str) {
+  require has_same_samples(before, after)
+  claim has_lost_no_time(before, after, silent)
+
+  prove if after.tracker.catalog.find(silent) is some(id) { after.tracker.catalog.order.has(id) }
 }
