@@ -48,7 +48,7 @@ fn main() -> Result<(), Box<dyn std::error::Error>> {
 - `feed`, `tick`, `reload`, `mark` and `lift` each return the changes that they made. `status`, `statuses` and `age` give the state as of the last of those calls, so keep the timer running.
 - `tick` is async, and runs on any executor. It borrows the monitor while it sleeps, so don't run it under a lock that your feeders need. Race it against your next sample, as with `select!`. Dropping it loses no change, and doesn't put the tick off. `watch` in hosts/rust/src/lib.rs is such a loop. When its downlink closes, it keeps the timer running until nothing is fresh.
 - Carry on after a bad sample, as `watch` does. `feed` refuses most with a `Refusal`, but a stamp that's over about 18,000 years from 1970 gets a `CallError` of kind `InvalidArgument`. Neither changes the monitor.
-- Each `feed` or `tick` visits every parameter. With 500 sensors and 500 formulas, that took about 5 µs, or 16 µs if a status changed. A `reload` of that size took about 1 ms.
+- Each `feed` or `tick` visits every parameter. With 500 sensors and 500 formulas, that took about 5 µs, or 16 µs if a status changed. A `mark` or `lift` visits them all too, and took about 20 µs, or up to 90 µs if 500 statuses changed. A `reload` of that size took about 1 ms.
 
 ## Changing the lists
 `reload` gives a running monitor new lists, whole, in the form that `load` takes. The period, the allowance and the time of the next tick stay. In the example above, this would move `margin` to a spare sensor:
@@ -103,16 +103,16 @@ The library can't tell whether a clock that was set back is now right or wrong, 
 All of this holds after a `reload` too, with the lists that are then in force.
 
 **Statuses**
-- A formula's status is exactly the worst of its inputs', so it's never better than anything upstream of it.
-- A raw parameter's status follows from its latest sample and that sample's age, as in the table. Everything starts out invalid.
-- `status`, `statuses` and `age` give just that state, and `statuses` lists each parameter once, after its inputs.
+- A formula's status is exactly the worst of its inputs' and any mark of its own, so it's never better than anything upstream of it.
+- A raw parameter's status follows from its latest sample and that sample's age, as in the table, unless its mark is worse. Everything starts out invalid, with no mark.
+- `status`, `statuses`, `age` and `mark_of` give just that state, and `statuses` lists each parameter once, after its inputs.
 
 **Ages**
-- Each `feed` or `reload` that succeeds, and each `tick` that isn't cut short, ages every sample that it keeps by exactly the monotonic clock's time since they were last aged, or up to the age that the wall clock gives it, if that's more. A tick reads the clocks after any sleep.
+- Each `feed`, `reload`, `mark` or `lift` that succeeds, and each `tick` that isn't cut short, ages every sample that it keeps by exactly the monotonic clock's time since they were last aged, or up to the age that the wall clock gives it, if that's more. A tick reads the clocks after any sleep.
 - So over any run of calls, however close together and however often they change the lists, a sensor that gets no sample isn't fresh once they've spanned more than the maximum age that it then has (proofs/silence.stet).
 - After any of those calls, no sensor is fresh on a sample that the wall clock shows was stamped, or arrived, more than its maximum age ago. That holds whatever the allowance, and even if the machine was suspended.
 - A sample's age never decreases while it's kept, and only a newer sample replaces it.
-- A tick asks to sleep for just the time until it's due, and the next is due a period later. No `feed`, `reload` or tick that's cut short puts it off.
+- A tick asks to sleep for just the time until it's due, and the next is due a period later. No other call puts it off, and nor does a tick that's cut short.
 
 **Samples**
 - A sample is refused exactly if its name is unknown, it's for a formula, or it's stamped further ahead of the wall clock than the allowance. The error says which, and nothing changes.
@@ -120,8 +120,14 @@ All of this holds after a `reload` too, with the lists that are then in force.
 - So a sample that isn't refused, and is younger than the latest, is never ignored on account of a stamp that's more than the allowance ahead.
 - A sample never improves another raw parameter, and a tick never improves any parameter. Those keep the samples that they had, and only get older.
 
+**Marks**
+- A marked parameter is never fresh, and nor is anything that's computed from it, however far downstream.
+- Once no mark is left, every status follows from the samples alone, as in the table.
+- `mark` leaves its parameter with just that mark, and `lift` leaves it with none. Neither touches another mark, or does more to a sample than age it. Each is refused exactly if the name is unknown, and then nothing changes.
+- No `feed` or `tick` changes a mark. What's proved about samples and ages holds for a marked sensor too.
+
 **Changes**
-- `tick` returns each change that it made, once, and no others, with each formula after its inputs. `feed` returns such a list for its aging, and then one for its sample.
+- `tick` returns each change that it made, once, and no others, with each formula after its inputs. `feed` returns such a list for its aging, and then one for its sample. `mark` and `lift` return one for their aging, and then one for the mark.
 - `reload` returns such a list for its aging, one for the removed parameters going invalid, each after its old inputs, and one for the parameters of the new lists.
 - So over any run of calls, someone who starts with every name invalid, and follows only the changes, has every parameter's true status after each call, and has every removed name as invalid. Each change starts from the status that they had (proofs/display.stet).
 
@@ -129,7 +135,7 @@ All of this holds after a `reload` too, with the lists that are then in force.
 - Lists that load have no cycle and no unknown input, and what's loaded has just the parameters, maximum ages and inputs that they give.
 - If lists are rejected for a duplicate name, an unknown input or a formula with no inputs, they really have the fault that's named.
 - A `reload` that's rejected with a `LoadError` changes nothing.
-- Otherwise each sensor that's a sensor in both lists keeps its sample, with its stamp and validity, and no other parameter has one.
+- Otherwise each sensor that's a sensor in both lists keeps its sample, with its stamp and validity, and no other parameter has one. Each name that's in both keeps its mark, and no other has one.
 - `reload` returns just the names that it added and those that it removed, each once.
 
 No index or sum in the library's own code can go out of range.
@@ -143,6 +149,6 @@ No index or sum in the library's own code can go out of range.
 ## What's only tested, or checked as it runs
 - Tested: that a name that's used twice is always rejected, that lists are only rejected for a cycle if they have one, which formulas that error names, and the errors' wording.
 - Tested: that a tick really sleeps for the time that it asks, and is only cut short if it's canceled, and that a stall between clock readings isn't counted twice, and doesn't let an older sample in.
-- Tested in Rust: the built crate, dropping a tick's future, feeding from several threads, that new lists with a negative maximum age change nothing, and the ground station's loop, with new lists racing its samples.
-- The exported calls are also compared with a plain model (model.tests), on generated formulas, allowances, samples, ticks, new lists and wall clock settings, with times down to a microsecond. That covers the statuses, ages, refusals, tick times, the names added and removed, and the changes and their order.
+- Tested in Rust: the built crate, dropping a tick's future, feeding from several threads, that new lists with a negative maximum age change nothing, and the ground station's loop, with new lists, marks and lifts racing its samples.
+- The exported calls are also compared with a plain model (model.tests), on generated formulas, allowances, samples, ticks, new lists, marks, lifts and wall clock settings, with times down to a microsecond. That covers the statuses, ages, marks, refusals, tick times, the names added and removed, and the changes and their order.
 - Checked as it runs, and returned as an error: that neither a maximum age nor the allowance is negative, that the period is at least 1 ms, that the monotonic clock never goes back, that there are at most 2^30 parameters and 2^30 links, and two lookups while loading.
