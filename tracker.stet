@@ -621,9 +621,7 @@ pub proof fn taint_reaches_all_downstream(tracker: Tracker, chain: [ParameterId]
 
   if chain.size > 1 {
     // Taking the first link by itself saves a long search.
-    prove is_no_better(tracker.status(chain[0]), tracker.status(chain[1])) by {
-      getters_follow_the_rules(tracker, chain[0])
-    }
+    prove is_no_better(tracker.status(chain[0]), tracker.status(chain[1]))
 
     taint_reaches_all_downstream(tracker, chain[1..])
   }

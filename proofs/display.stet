@@ -63,11 +63,15 @@ fn call_with_display(edit monitor: Monitor, name: Str, call: Call) -> List<Chang
     }
     :mark(marked, mark) => {
       changes = monitor.mark(marked, mark) catch _ { return [] }
+
+      // There's one report for the aging, and one for the mark.
       proof two_reports_lead(changes, name, before, monitor.tracker)
       changes
     }
     :lift(marked) => {
       changes = monitor.lift(marked) catch _ { return [] }
+
+      // There's one report for the aging, and one for the lift.
       proof two_reports_lead(changes, name, before, monitor.tracker)
       changes
     }

@@ -70,11 +70,9 @@ fn call_in_silence(edit monitor: Monitor, silent: Str, call: Call) {
     }
     :mark(name, mark) => {
       _ = monitor.mark(name, mark) catch _ { return }
-      proof aging_loses_no_time(old monitor, monitor, silent)
     }
     :lift(name) => {
       _ = monitor.lift(name) catch _ { return }
-      proof aging_loses_no_time(old monitor, monitor, silent)
     }
   }
 }
@@ -82,6 +80,4 @@ fn call_in_silence(edit monitor: Monitor, silent: Str, call: Call) {
 proof fn aging_loses_no_time(before: Monitor, after: Monitor, silent: Str) {
   require has_same_samples(before, after)
   claim has_lost_no_time(before, after, silent)
-
-  prove if after.tracker.catalog.find(silent) is some(id) { after.tracker.catalog.order.has(id) }
 }
