@@ -105,20 +105,21 @@ All of this holds after a `reload` too, with the lists that are then in force.
 **Statuses**
 - A formula's status is exactly the worst of its inputs' and any mark of its own, so it's never better than anything upstream of it.
 - A raw parameter's status follows from its latest sample and that sample's age, as in the table, unless its mark is worse. Everything starts out invalid, with no mark.
-- `status`, `statuses`, `age` and `mark_of` give just that state, and `statuses` lists each parameter once, after its inputs.
+- `status`, `statuses`, `age` and `mark_of` return just what the monitor holds. `statuses` lists each parameter once, after its inputs.
 
 **Ages**
-- Each `feed`, `reload`, `mark` or `lift` that succeeds, and each `tick` that isn't cut short, ages every sample that it keeps by exactly the monotonic clock's time since they were last aged, or up to the age that the wall clock gives it, if that's more. A tick reads the clocks after any sleep.
-- So over any run of calls, however close together and however often they change the lists, a sensor that gets no sample isn't fresh once they've spanned more than the maximum age that it then has (proofs/silence.stet).
+- These calls age the samples: a `feed`, `reload`, `mark` or `lift` that succeeds, and a `tick` that finishes its sleep. A call that's refused or rejected ages nothing, and nor does a tick whose sleep is cut short.
+- Each of them adds exactly the time that has passed on the monotonic clock to every sample that it keeps. If the wall clock says that a sample is older still, it gets that age. A tick reads the clocks after its sleep.
+- So a sensor that has been silent for longer than its current maximum age isn't fresh after the next of those calls. That holds however close together the calls are, and however often the lists change (proofs/silence.stet).
 - After any of those calls, no sensor is fresh on a sample that the wall clock shows was stamped, or arrived, more than its maximum age ago. That holds whatever the allowance, and even if the machine was suspended.
-- A sample's age never decreases while it's kept, and only a newer sample replaces it.
-- A tick asks to sleep for just the time until it's due, and the next is due a period later. No other call puts it off, and nor does a tick that's cut short.
+- A sample's age never decreases while it's kept, and only a newer sample replaces it. A second copy, with the same stamp, doesn't renew it, but makes it invalid if the copy isn't valid.
+- A tick asks to sleep for just the time until it's due, and the next is due a period after it ends. No other call puts it off, and nor does a tick whose sleep is cut short.
 
 **Samples**
 - A sample is refused exactly if its name is unknown, it's for a formula, or it's stamped further ahead of the wall clock than the allowance. The error says which, and nothing changes.
 - Any other sample is kept if it's the first, or is newer than the latest. It starts out as old as the wall clock says, or at 0 if it's stamped ahead.
-- So a sample that isn't refused, and is younger than the latest, is never ignored on account of a stamp that's more than the allowance ahead.
-- A sample never improves another raw parameter, and a tick never improves any parameter. Those keep the samples that they had, and only get older.
+- So if the wall clock is set back, and leaves the latest sample's stamp more than the allowance ahead, that stamp can't shut out a younger sample.
+- A sample never improves another raw parameter, or does more to its sample than age it. A tick never improves any parameter, and only ages the samples.
 
 **Marks**
 - A marked parameter is never fresh, and nor is anything that's computed from it, however far downstream.
@@ -127,13 +128,13 @@ All of this holds after a `reload` too, with the lists that are then in force.
 - No `feed` or `tick` changes a mark. What's proved about samples and ages holds for a marked sensor too.
 
 **Changes**
-- `tick` returns each change that it made, once, and no others, with each formula after its inputs. `feed` returns such a list for its aging, and then one for its sample. `mark` and `lift` return one for their aging, and then one for the mark.
-- `reload` returns such a list for its aging, one for the removed parameters going invalid, each after its old inputs, and one for the parameters of the new lists.
+- A call returns each change that it made, once, and no others. The changes from aging come first, and then those from its sample, mark, lift or new lists. In each part, a formula comes after its inputs.
+- With new lists, the removed parameters go invalid first, each after its old inputs. Then come the changes to the parameters of the new lists.
 - So over any run of calls, someone who starts with every name invalid, and follows only the changes, has every parameter's true status after each call, and has every removed name as invalid. Each change starts from the status that they had (proofs/display.stet).
 
 **Loading, and new lists**
 - Lists that load have no cycle and no unknown input, and what's loaded has just the parameters, maximum ages and inputs that they give.
-- If lists are rejected for a duplicate name, an unknown input or a formula with no inputs, they really have the fault that's named.
+- If lists are rejected for a duplicate name, an unknown input or a formula with no inputs, they really have the fault that's named. That good lists always load is only tested, since nothing proves that a cycle that's reported is real.
 - A `reload` that's rejected with a `LoadError` changes nothing.
 - Otherwise each sensor that's a sensor in both lists keeps its sample, with its stamp and validity, and no other parameter has one. Each name that's in both keeps its mark, and no other has one.
 - `reload` returns just the names that it added and those that it removed, each once.
@@ -141,7 +142,8 @@ All of this holds after a `reload` too, with the lists that are then in force.
 No index or sum in the library's own code can go out of range.
 
 ## Where the proofs stop
-- They're about the Stet calls that return, and not the Rust around them. They take the clocks' readings as true. A wall clock that's wrong has the limits above.
+- They're about the Stet calls that return, and not the Rust around them. If you set a memory limit, a call that reaches it partway, such as a big `reload`, can close the monitor. Its samples and marks are then lost, and its `CallError` has `handles_closed` set.
+- They take the clocks' readings as true. A wall clock that's wrong has the limits above. Only the wall clock shows a suspend, so setting it back before the next call hides that much of the suspend.
 - The two clocks can't be read at one instant. If `feed` is held up between them, its sample may look older by that long. Where ages decide which is newer, that can get the one sample ignored.
 - Nothing ages between calls, so it's up to the caller to keep the timer running, and to pass each change on.
 - They rely on the claims of Stet's standard library and its graph package.
