@@ -1,4 +1,7 @@
 //! Runs the ground station's loop, with samples arriving from other threads.
+mod common;
+
+use common::{describe, events_of, formula, live, raw};
 use ground_station::{downlink, watch, Event};
 use std::collections::BTreeMap;
 use std::time::{Duration, SystemTime, UNIX_EPOCH};
@@ -14,10 +17,6 @@ fn monitor_of(sensors: &[&str], max_age: Micros) -> Monitor {
         inputs.iter().map(|name| RawParameter { name: name.into(), max_age }).collect();
     let total = Formula { name: "total".into(), inputs };
     Monitor::load(&raw, &[total], Micros::from_millis(1), Micros(0)).unwrap()
-}
-
-fn live() -> Sample {
-    Sample { measured_at: SystemTime::now(), is_valid: true }
 }
 
 /// Runs the loop for a pass in which the lists don't change.
@@ -187,32 +186,6 @@ fn samples_get_in_even_if_a_tick_takes_longer_than_the_period() {
             .unwrap()
     });
     assert_eq!(reports.recv_timeout(Duration::from_secs(30)).unwrap().parameter, "p7");
-}
-
-fn raw(name: &str, max_age: Micros) -> RawParameter {
-    RawParameter { name: name.into(), max_age }
-}
-
-fn formula(name: &str, inputs: &[&str]) -> Formula {
-    Formula { name: name.into(), inputs: inputs.iter().map(|&input| input.into()).collect() }
-}
-
-/// Runs the loop to its end, and returns all that it passed on.
-fn events_of(monitor: &mut Monitor, downlink: downlink::Receiver) -> Vec<Event> {
-    let mut events = Vec::new();
-    block_on(watch(monitor, downlink, |event| events.push(event))).unwrap();
-    events
-}
-
-fn describe(events: &[Event]) -> Vec<String> {
-    let describe_one = |event: &Event| match event {
-        Event::Changed(it) => format!("{} {:?}>{:?}", it.parameter, it.previous, it.current),
-        Event::Added(name) => format!("{name} added"),
-        Event::Removed(name) => format!("{name} removed"),
-        Event::Rejected(error) => error.to_string(),
-        Event::Refused(error) => error.to_string(),
-    };
-    events.iter().map(describe_one).collect()
 }
 
 fn sorted(mut lines: Vec<String>) -> Vec<String> {

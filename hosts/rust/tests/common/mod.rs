@@ -1,0 +1,83 @@
+//! What the tests of the ground station's loop share.
+#![allow(dead_code)] // No file of tests uses all of it.
+
+use ground_station::{downlink, watch, Event};
+use std::process::{Command, Stdio};
+use std::time::{Duration, Instant, SystemTime};
+use std::{env, thread};
+use stet_staleness::stet::{block_on, Micros};
+use stet_staleness::{Formula, Monitor, RawParameter, Sample};
+
+pub const PERIOD: Micros = Micros::from_millis(100);
+pub const ALLOWANCE: Micros = Micros::from_millis(50);
+
+pub fn live() -> Sample {
+    Sample { measured_at: SystemTime::now(), is_valid: true }
+}
+
+pub fn raw(name: &str, max_age: Micros) -> RawParameter {
+    RawParameter { name: name.into(), max_age }
+}
+
+pub fn formula(name: &str, inputs: &[&str]) -> Formula {
+    Formula { name: name.into(), inputs: inputs.iter().map(|&input| input.into()).collect() }
+}
+
+/// Runs the loop to its end, and returns all that it passed on.
+pub fn events_of(monitor: &mut Monitor, downlink: downlink::Receiver) -> Vec<Event> {
+    let mut events = Vec::new();
+    block_on(watch(monitor, downlink, |event| events.push(event))).unwrap();
+    events
+}
+
+pub fn describe(events: &[Event]) -> Vec<String> {
+    let describe_one = |event: &Event| match event {
+        Event::Changed(it) => format!("{} {:?}>{:?}", it.parameter, it.previous, it.current),
+        Event::Added(name) => format!("{name} added"),
+        Event::Removed(name) => format!("{name} removed"),
+        Event::Rejected(error) => error.to_string(),
+        Event::Refused(error) => error.to_string(),
+    };
+    events.iter().map(describe_one).collect()
+}
+
+/// Returns a monitor in which `volts`, `amps` and `power` are fresh for another 1.9 s.
+pub fn power_monitor() -> Monitor {
+    let sensors = ["volts", "amps"].map(|name| raw(name, Micros::from_secs(2)));
+    let formulas = [formula("power", &["volts", "amps"])];
+    let mut monitor = Monitor::load(&sensors, &formulas, PERIOD, ALLOWANCE).unwrap();
+    let measured_at = SystemTime::now() - Duration::from_millis(100);
+    for sensor in sensors {
+        monitor.feed(&sensor.name, &Sample { measured_at, is_valid: true }).unwrap();
+    }
+    monitor
+}
+
+/// Runs `body` in a new process with this standard error, and returns whatever was left in its
+/// pipe, which isn't read until the end. `test` is the name of the test that calls this.
+pub fn in_a_process(test: &str, stderr: Stdio, body: impl FnOnce()) -> String {
+    if env::var_os("IS_CHILD_OF_TEST").is_some() {
+        body();
+        return String::new();
+    }
+
+    let mut child = Command::new(env::current_exe().unwrap())
+        .args(["--exact", test, "--nocapture"])
+        .env("IS_CHILD_OF_TEST", "1")
+        .stdout(Stdio::piped())
+        .stderr(stderr)
+        .spawn()
+        .unwrap();
+    let start = Instant::now();
+    while child.try_wait().unwrap().is_none() {
+        if start.elapsed() > Duration::from_secs(60) {
+            child.kill().unwrap();
+            panic!("the process hung");
+        }
+        thread::sleep(Duration::from_millis(10));
+    }
+    let output = child.wait_with_output().unwrap();
+    let [stdout, stderr] = [output.stdout, output.stderr].map(|it| String::from_utf8(it).unwrap());
+    assert!(stdout.contains("ok. 1 passed"), "the process failed: {stdout}{stderr}");
+    stderr
+}
