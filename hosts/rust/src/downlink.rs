@@ -7,6 +7,7 @@ use std::task::{Poll, Waker};
 use stet_staleness::{Formula, Mark, RawParameter, Sample};
 
 /// These all share one channel, so that the loop gets them in the order they were sent.
+#[derive(Clone, Debug)]
 pub enum Message {
     Sample(String, Sample),
     Lists(Vec<RawParameter>, Vec<Formula>),

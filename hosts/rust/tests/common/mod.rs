@@ -2,7 +2,12 @@
 #![allow(dead_code)] // No file of tests uses all of it.
 
 use ground_station::{downlink, watch, Event};
+use std::future::Future;
+use std::pin::{pin, Pin};
 use std::process::{Command, Stdio};
+use std::sync::atomic::{AtomicBool, Ordering::SeqCst};
+use std::sync::Arc;
+use std::task::{Context, Wake, Waker};
 use std::time::{Duration, Instant, SystemTime};
 use std::{env, thread};
 use stet_staleness::stet::{block_on, Micros};
@@ -80,4 +85,30 @@ pub fn in_a_process(test: &str, stderr: Stdio, body: impl FnOnce()) -> String {
     let [stdout, stderr] = [output.stdout, output.stderr].map(|it| String::from_utf8(it).unwrap());
     assert!(stdout.contains("ok. 1 passed"), "the process failed: {stdout}{stderr}");
     stderr
+}
+
+/// Remembers that a future has asked to be polled again.
+struct Alarm(AtomicBool);
+
+impl Wake for Alarm {
+    fn wake(self: Arc<Self>) {
+        self.0.store(true, SeqCst);
+    }
+}
+
+/// Polls the loop once, and returns whether it asked for another turn.
+pub fn take_turn(station: Pin<&mut impl Future>) -> bool {
+    let alarm = Arc::new(Alarm(AtomicBool::new(false)));
+    let waker = Waker::from(alarm.clone());
+    station.poll(&mut Context::from_waker(&waker)).is_pending() && alarm.0.load(SeqCst)
+}
+
+/// Runs the loop until it waits for a message or a tick, stops it, and returns what it passed on.
+pub fn events_until_idle(monitor: &mut Monitor, downlink: downlink::Receiver) -> Vec<Event> {
+    let mut events = Vec::new();
+    {
+        let mut station = pin!(watch(monitor, downlink, |event| events.push(event)));
+        while take_turn(station.as_mut()) {}
+    }
+    events
 }

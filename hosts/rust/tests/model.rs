@@ -1,0 +1,117 @@
+//! Compares the ground station's loop, on drawn messages, with a plain model that makes one call
+//! for each. Stamps are whole hours apart, so it doesn't matter how long a test takes.
+mod common;
+
+use common::{describe, events_until_idle, formula, in_a_process, raw, ALLOWANCE};
+use ground_station::downlink::{self, Message};
+use ground_station::Event;
+use std::process::Stdio;
+use std::time::{Duration, SystemTime, UNIX_EPOCH};
+use stet_staleness::stet::Micros;
+use stet_staleness::{Change, Formula, Mark, Monitor, RawParameter, Sample};
+
+const HOUR: Duration = Duration::from_secs(3600);
+const NAMES: [&str; 4] = ["volts", "amps", "power", "temp"];
+
+struct Dice(u64);
+
+impl Dice {
+    fn below(&mut self, limit: usize) -> usize {
+        self.0 = self.0.wrapping_mul(6364136223846793005).wrapping_add(1442695040888963407);
+        (self.0 >> 33) as usize % limit
+    }
+}
+
+/// Returns two sensors and a formula of both. The lists are bad if a name is used twice.
+fn lists(sensors: [&str; 2], total: &str) -> (Vec<RawParameter>, Vec<Formula>) {
+    let max_age = Micros::from(HOUR * 7 / 2);
+    (sensors.map(|name| raw(name, max_age)).into(), vec![formula(total, &sensors)])
+}
+
+fn new_monitor() -> Monitor {
+    let (sensors, formulas) = lists(["volts", "amps"], "power");
+    Monitor::load(&sensors, &formulas, Micros::from_millis(1), ALLOWANCE).unwrap()
+}
+
+fn draw_message(dice: &mut Dice, now: SystemTime) -> Message {
+    // Most of the names are `volts`, so that its samples often follow each other.
+    let name = NAMES[dice.below(2) * dice.below(4)].to_string();
+    match dice.below(20) {
+        0 => Message::Mark(name, [Mark::Stale, Mark::Invalid][dice.below(2)]),
+        1 => Message::Lift(name),
+        2 => {
+            let (sensors, formulas) = lists([&name, NAMES[dice.below(4)]], NAMES[dice.below(4)]);
+            Message::Lists(sensors, formulas)
+        }
+        _ => {
+            let out_of_range = Duration::from_secs(1 << 50);
+            let measured_at = match dice.below(16) {
+                0 => now + HOUR,
+                1 => UNIX_EPOCH + out_of_range,
+                2 => UNIX_EPOCH - out_of_range,
+                _ => now - HOUR * dice.below(8) as u32,
+            };
+            Message::Sample(name, Sample { measured_at, is_valid: dice.below(4) > 0 })
+        }
+    }
+}
+
+fn draw_messages(dice: &mut Dice) -> Vec<Message> {
+    let now = SystemTime::now();
+    (0..dice.below(25)).map(|_| draw_message(dice, now)).collect()
+}
+
+fn send(sender: &downlink::Sender, message: &Message) {
+    match message.clone() {
+        Message::Sample(name, sample) => sender.send(&name, sample),
+        Message::Lists(sensors, formulas) => sender.send_lists(sensors, formulas),
+        Message::Mark(name, mark) => sender.send_mark(&name, mark),
+        Message::Lift(name) => sender.send_lift(&name),
+    }
+}
+
+/// Makes the call that a message asks for, and describes what a display should hear.
+fn call(monitor: &mut Monitor, message: &Message) -> Vec<String> {
+    let lines =
+        |changes: Vec<Change>| describe(&Vec::from_iter(changes.into_iter().map(Event::Changed)));
+    let result = match message {
+        Message::Sample(name, sample) => {
+            monitor.feed(name, sample).map(lines).map_err(|why| format!("sample of {name}: {why}"))
+        }
+        Message::Lists(sensors, formulas) => match monitor.reload(sensors, formulas) {
+            Ok(reload) => {
+                let added = reload.added.iter().map(|name| format!("{name} added"));
+                let removed = reload.removed.iter().map(|name| format!("{name} removed"));
+                Ok(added.chain(lines(reload.changes)).chain(removed).collect())
+            }
+            Err(why) => Err(why.to_string()),
+        },
+        Message::Mark(name, mark) => {
+            monitor.mark(name, *mark).map(lines).map_err(|why| why.to_string())
+        }
+        Message::Lift(name) => monitor.lift(name).map(lines).map_err(|why| why.to_string()),
+    };
+    result.unwrap_or_else(|why| vec![why])
+}
+
+/// Checks what the loop passed on, once it has taken all of these messages.
+fn check(messages: &[Message], events: &[Event]) {
+    let mut model = new_monitor();
+    let expected: Vec<_> = messages.iter().flat_map(|message| call(&mut model, message)).collect();
+    assert_eq!(describe(events), expected, "{messages:?}");
+}
+
+#[test]
+fn the_loop_passes_on_every_answer_and_writes_no_log() {
+    let log =
+        in_a_process("the_loop_passes_on_every_answer_and_writes_no_log", Stdio::piped(), || {
+            let mut dice = Dice(1);
+            for _ in 0..2000 {
+                let messages = draw_messages(&mut dice);
+                let (sender, receiver) = downlink::channel();
+                messages.iter().for_each(|message| send(&sender, message));
+                check(&messages, &events_until_idle(&mut new_monitor(), receiver));
+            }
+        });
+    assert_eq!(log, "");
+}
