@@ -47,7 +47,7 @@ fn main() -> Result<(), Box<dyn std::error::Error>> {
 
 - `feed`, `tick`, `reload`, `mark` and `lift` each return the changes that they made. `status`, `statuses` and `age` give the state as of the last of those calls, so keep the timer running.
 - `tick` is async, and runs on any executor. It borrows the monitor while it sleeps, so don't run it under a lock that your feeders need. Race it against your next sample, as with `select!`. Dropping it loses no change, and doesn't put the tick off. `watch` in hosts/rust/src/lib.rs is such a loop. When its downlink closes, it keeps the timer running until nothing is fresh.
-- Carry on after a bad sample, as `watch` does. `feed` refuses most with a `Refusal`, but a stamp that's over about 18,000 years from 1970 gets a `CallError` of kind `InvalidArgument`. Neither changes the monitor.
+- Carry on after a bad sample, as `watch` does. `feed` refuses most with a `Refusal`, but a stamp that's over about 18,000 years from 1970 gets a `CallError` of kind `InvalidArgument`. Neither changes the monitor. `watch` writes no log, and passes on each refused sample's name and why, as `Event::SampleRefused`.
 - Each `feed` or `tick` visits every parameter. With 500 sensors and 500 formulas, that took about 5 µs, or 16 µs if a status changed. A `mark` or `lift` visits them all too, and took about 20 µs, or up to 90 µs if 500 statuses changed. A `reload` of that size took about 1 ms.
 
 ## Changing the lists

@@ -20,6 +20,8 @@ pub enum Event {
     Rejected(Error<LoadError>),
     /// A mark or a lift was refused for this reason, and nothing changed.
     Refused(Error<Refusal>),
+    /// A sample with this name was refused for this reason, and nothing changed.
+    SampleRefused(String, Error<Refusal>),
 }
 
 /// Passes every event to `report`, until the downlink has closed and nothing is fresh. To stop
@@ -34,7 +36,7 @@ pub async fn watch(
         let events = match select(monitor.tick(), downlink.receive()).await {
             Either::First(changes) => events_of(changes?),
             Either::Second(None) => break,
-            Either::Second(Some(Message::Sample(name, sample))) => feed(monitor, &name, &sample)?,
+            Either::Second(Some(Message::Sample(name, sample))) => feed(monitor, name, &sample)?,
             Either::Second(Some(Message::Lists(raw_parameters, formulas))) => {
                 reload(monitor, &raw_parameters, &formulas)?
             }
@@ -57,15 +59,12 @@ fn events_of(changes: Vec<Change>) -> Vec<Event> {
     changes.into_iter().map(Event::Changed).collect()
 }
 
-fn feed(monitor: &mut Monitor, name: &str, sample: &Sample) -> Result<Vec<Event>, CallError> {
-    match monitor.feed(name, sample) {
+fn feed(monitor: &mut Monitor, name: String, sample: &Sample) -> Result<Vec<Event>, CallError> {
+    match monitor.feed(&name, sample) {
         Ok(changes) => Ok(events_of(changes)),
-        // A stamp that's out of Stet's range is an invalid argument, and not a `Refusal`.
-        Err(Error::Call(error)) if error.kind != ErrorKind::InvalidArgument => Err(error),
-        Err(error) => {
-            eprintln!("dropped a sample of {name:?}: {error}");
-            Ok(Vec::new())
-        }
+        Err(Error::Call(error)) if has_begun(&error) => Err(error),
+        // A stamp that's out of Stet's range gets a `CallError` and no `Refusal`.
+        Err(error) => Ok(vec![Event::SampleRefused(name, error)]),
     }
 }
 

@@ -51,6 +51,7 @@ fn describe(event: Event) -> String {
         Event::Removed(name) => format!("{name:<15} removed"),
         Event::Rejected(error) => format!("rejected new lists: {error}"),
         Event::Refused(error) => format!("refused a mark or a lift: {error}"),
+        Event::SampleRefused(name, error) => format!("refused a sample of {name}: {error}"),
     }
 }
 

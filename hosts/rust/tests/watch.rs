@@ -1,7 +1,7 @@
 //! Runs the ground station's loop, with samples arriving from other threads.
 mod common;
 
-use common::{describe, events_of, formula, live, raw};
+use common::{describe, events_of, events_until_idle, formula, live, power_monitor, raw};
 use ground_station::{downlink, watch, Event};
 use std::collections::BTreeMap;
 use std::time::{Duration, SystemTime, UNIX_EPOCH};
@@ -19,7 +19,7 @@ fn monitor_of(sensors: &[&str], max_age: Micros) -> Monitor {
     Monitor::load(&raw, &[total], Micros::from_millis(1), Micros(0)).unwrap()
 }
 
-/// Runs the loop for a pass in which the lists don't change.
+/// Runs the loop for a pass in which the lists don't change, and no sample is refused.
 async fn watch_changes(
     monitor: &mut Monitor,
     downlink: downlink::Receiver,
@@ -27,7 +27,7 @@ async fn watch_changes(
 ) -> Result<(), CallError> {
     watch(monitor, downlink, |event| match event {
         Event::Changed(change) => report(change),
-        other => panic!("no lists were sent, but the loop said {other:?}"),
+        other => panic!("only good samples were sent, but the loop said {other:?}"),
     })
     .await
 }
@@ -38,13 +38,14 @@ fn the_loop_survives_a_refused_sample_and_notices_a_silent_link() {
     let (sender, receiver) = downlink::channel();
     let (report, reports) = mpsc::channel();
     thread::spawn(move || {
-        block_on(watch_changes(&mut monitor, receiver, |change| report.send(change).unwrap()))
-            .unwrap()
+        block_on(watch(&mut monitor, receiver, |event| report.send(event).unwrap())).unwrap()
     });
     sender.send("watts", live());
     sender.send("volts", live());
+    let next = || reports.recv_timeout(Duration::from_secs(30)).unwrap();
+    assert_eq!(describe(&[next()]), ["sample of watts: no parameter is named watts"]);
     loop {
-        let change = reports.recv_timeout(Duration::from_secs(30)).unwrap();
+        let Event::Changed(change) = next() else { panic!("only one sample was bad") };
         if change.parameter == "total" && change.current == Stale {
             break;
         }
@@ -59,8 +60,30 @@ fn the_loop_survives_a_stamp_whose_milliseconds_were_taken_for_seconds() {
     sender.send("volts", Sample { measured_at, is_valid: true });
     sender.send("volts", live());
     drop(sender);
-    block_on(watch_changes(&mut monitor, receiver, |_| {})).unwrap();
+    let events = events_of(&mut monitor, receiver);
+    assert!(
+        matches!(&events[0], Event::SampleRefused(name, Error::Call(e)) if name == "volts" && e.kind == ErrorKind::InvalidArgument)
+    );
+    assert!(events[1..].iter().all(|event| matches!(event, Event::Changed(_))));
     assert_eq!(monitor.status("total").unwrap(), Stale);
+}
+
+#[test]
+fn the_loop_says_which_samples_it_refused_and_why() {
+    let mut monitor = power_monitor();
+    let (sender, receiver) = downlink::channel();
+    let measured_at = SystemTime::now() + Duration::from_secs(60);
+    sender.send("volts", Sample { measured_at, is_valid: false });
+    sender.send("power", live());
+    sender.send_mark("temp", Mark::Stale);
+    assert_eq!(
+        describe(&events_until_idle(&mut monitor, receiver)),
+        [
+            "sample of volts: a sample of volts is stamped with a time in the future",
+            "sample of power: power is a formula, so it has no samples",
+            "no parameter is named temp"
+        ]
+    );
 }
 
 #[test]
@@ -76,7 +99,9 @@ fn no_sample_can_stop_the_loop_or_shut_out_the_next() {
         }
         sender.send("volts", live());
         drop(sender);
-        let end = block_on(watch_changes(&mut monitor, receiver, |_| {}));
+        let end = block_on(watch(&mut monitor, receiver, |event| {
+            assert!(matches!(event, Event::Changed(_) | Event::SampleRefused(..)), "{event:?}")
+        }));
         assert!(end.is_ok(), "{measured_at:?} ended the loop: {end:?}");
         assert_eq!(monitor.status("total").unwrap(), Stale, "after {measured_at:?}");
     }
@@ -97,11 +122,13 @@ fn samples_that_are_refused_cannot_hold_the_timer_off() {
     sender.send("volts", Sample { measured_at: SystemTime::now() + delay, is_valid: false });
     drop(sender);
     let mut totals = Vec::new();
-    block_on(watch_changes(&mut monitor, receiver, |change| {
-        if change.parameter == "total" {
+    block_on(watch(&mut monitor, receiver, |event| match event {
+        Event::Changed(change) if change.parameter == "total" => {
             totals.push(change.current);
             thread::sleep(delay);
         }
+        Event::Changed(_) => {}
+        other => assert_eq!(describe(&[other]), ["sample of watts: no parameter is named watts"]),
     }))
     .unwrap();
     assert_eq!(totals, [Stale, Invalid]);
@@ -222,13 +249,14 @@ fn the_loop_takes_lists_in_order_with_the_samples_and_survives_bad_ones() {
     let events = events_of(&mut monitor, receiver);
     assert!(matches!(&events[0], Event::Rejected(Error::Failed(LoadError::Cycle(_)))));
     assert!(describe(&events)[1].contains("an age can't be negative"), "{:?}", events[1]);
+    assert_eq!(describe(&events)[2], "sample of temp: no parameter is named temp");
 
     // Had the first sample of temp been kept, margin would have stayed fresh.
-    assert_eq!(sorted(describe(&events[2..4])), ["draw added", "temp added"]);
-    assert_eq!(sorted(describe(&events[4..6])), ["draw Invalid>Fresh", "margin Fresh>Invalid"]);
-    assert_eq!(describe(&events[6..8]), ["temp Invalid>Fresh", "margin Invalid>Fresh"]);
+    assert_eq!(sorted(describe(&events[3..5])), ["draw added", "temp added"]);
+    assert_eq!(sorted(describe(&events[5..7])), ["draw Invalid>Fresh", "margin Fresh>Invalid"]);
+    assert_eq!(describe(&events[7..9]), ["temp Invalid>Fresh", "margin Invalid>Fresh"]);
     assert_eq!(
-        sorted(describe(&events[8..])),
+        sorted(describe(&events[9..])),
         ["amps", "draw", "margin", "power", "temp", "volts"].map(|it| format!("{it} Fresh>Stale"))
     );
 }
@@ -286,6 +314,9 @@ fn a_display_stays_true_while_new_lists_race_the_samples_and_the_timer() {
             Event::Removed(name) => assert_eq!(display.remove(&name), Some(Invalid)),
             Event::Rejected(error) => assert_eq!(error.to_string(), "two parameters are named a"),
             Event::Refused(error) => panic!("nothing was marked, but the loop said {error}"),
+            Event::SampleRefused(name, error) => {
+                assert!(!display.contains_key(&name), "{name} was refused: {error}")
+            }
         }
     }
     assert_eq!(display, BTreeMap::from_iter(monitor.statuses().unwrap()));
@@ -354,10 +385,14 @@ fn the_loop_survives_a_name_that_is_too_big_for_its_memory_limit() {
     let mut monitor = monitor_of(&["volts"], Micros::from_millis(1));
     let (sender, receiver) = downlink::channel();
     sender.send_mark(&"x".repeat(4 << 20), Mark::Stale);
+    sender.send(&"x".repeat(4 << 20), live());
     sender.send_mark("volts", Mark::Stale);
     drop(sender);
     let events = Limits::new().memory(3 << 20).run(|| events_of(&mut monitor, receiver));
     assert!(matches!(&events[0], Event::Refused(Error::Call(e)) if e.kind == ErrorKind::TooLarge));
+    assert!(
+        matches!(&events[1], Event::SampleRefused(_, Error::Call(e)) if e.kind == ErrorKind::TooLarge)
+    );
     assert_eq!(monitor.mark_of("volts").unwrap(), Some(Mark::Stale));
 }
 

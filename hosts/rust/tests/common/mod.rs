@@ -42,6 +42,7 @@ pub fn describe(events: &[Event]) -> Vec<String> {
         Event::Removed(name) => format!("{name} removed"),
         Event::Rejected(error) => error.to_string(),
         Event::Refused(error) => error.to_string(),
+        Event::SampleRefused(name, error) => format!("sample of {name}: {error}"),
     };
     events.iter().map(describe_one).collect()
 }
