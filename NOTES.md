@@ -49,3 +49,4 @@ None.
 - New lists keep the mark of each name that they keep, even if it changes from sensor to formula, or back. A removed name's mark is forgotten.
 - The ground station's loop takes marks and lifts in order with the samples and new lists, and passes on their changes. If it refuses one, it passes on why, and carries on.
 - The loop writes no log. It passes on each sample that's refused, for whatever reason, with its name and why, in order with the other events, and carries on. That's a different event from a refused mark or lift.
+- Once the downlink's receiver has been dropped, sending a sample, lists, a mark or a lift returns an error.

@@ -4,6 +4,7 @@ use std::future::poll_fn;
 use std::sync::mpsc::{self, TryRecvError};
 use std::sync::{Arc, Mutex};
 use std::task::{Poll, Waker};
+use std::{error::Error, fmt};
 use stet_staleness::{Formula, Mark, RawParameter, Sample};
 
 /// These all share one channel, so that the loop gets them in the order they were sent.
@@ -14,6 +15,18 @@ pub enum Message {
     Mark(String, Mark),
     Lift(String),
 }
+
+/// The receiver has been dropped, so no loop can ever take the message.
+#[derive(Debug, PartialEq)]
+pub struct Closed;
+
+impl fmt::Display for Closed {
+    fn fmt(&self, formatter: &mut fmt::Formatter) -> fmt::Result {
+        formatter.write_str("the downlink's receiving end is gone for good")
+    }
+}
+
+impl Error for Closed {}
 
 pub struct Sender {
     // The fields are dropped in this order, so the receiver wakes to find the channel closed.
@@ -36,25 +49,30 @@ pub fn channel() -> (Sender, Receiver) {
 }
 
 impl Sender {
-    pub fn send(&self, name: &str, sample: Sample) {
-        self.post(Message::Sample(name.into(), sample));
+    pub fn send(&self, name: &str, sample: Sample) -> Result<(), Closed> {
+        self.post(Message::Sample(name.into(), sample))
     }
 
-    pub fn send_lists(&self, raw_parameters: Vec<RawParameter>, formulas: Vec<Formula>) {
-        self.post(Message::Lists(raw_parameters, formulas));
+    pub fn send_lists(
+        &self,
+        raw_parameters: Vec<RawParameter>,
+        formulas: Vec<Formula>,
+    ) -> Result<(), Closed> {
+        self.post(Message::Lists(raw_parameters, formulas))
     }
 
-    pub fn send_mark(&self, name: &str, mark: Mark) {
-        self.post(Message::Mark(name.into(), mark));
+    pub fn send_mark(&self, name: &str, mark: Mark) -> Result<(), Closed> {
+        self.post(Message::Mark(name.into(), mark))
     }
 
-    pub fn send_lift(&self, name: &str) {
-        self.post(Message::Lift(name.into()));
+    pub fn send_lift(&self, name: &str) -> Result<(), Closed> {
+        self.post(Message::Lift(name.into()))
     }
 
-    fn post(&self, message: Message) {
-        self.messages.send(message).expect("the ground station has stopped");
+    fn post(&self, message: Message) -> Result<(), Closed> {
+        self.messages.send(message).map_err(|_| Closed)?;
         self.doorbell.ring();
+        Ok(())
     }
 }
 

@@ -19,14 +19,14 @@ fn lists(gyro: &str) -> (Vec<RawParameter>, Vec<Formula>) {
     (sensors.into(), formulas.into())
 }
 
-fn fly_pass(downlink: downlink::Sender) {
+fn fly_pass(downlink: downlink::Sender) -> Result<(), downlink::Closed> {
     let mut gyro = "gyro";
     for frame in 0..30 {
         // The operators have seen the gyro fail, and move to the spare.
         if frame == 26 {
             gyro = "spare_gyro";
             let (sensors, formulas) = lists(gyro);
-            downlink.send_lists(sensors, formulas);
+            downlink.send_lists(sensors, formulas)?;
         }
 
         // The spacecraft's clock is a little ahead of this machine's.
@@ -35,11 +35,12 @@ fn fly_pass(downlink: downlink::Sender) {
             let is_silent = name == "star_tracker" && (5..15).contains(&frame);
             let is_faulty = (name == "bus_amps" && frame == 20) || (name == "gyro" && frame >= 23);
             if !is_silent {
-                downlink.send(name, Sample { measured_at, is_valid: !is_faulty });
+                downlink.send(name, Sample { measured_at, is_valid: !is_faulty })?;
             }
         }
         thread::sleep(Duration::from_millis(100));
     }
+    Ok(())
 }
 
 fn describe(event: Event) -> String {

@@ -10,7 +10,7 @@ fn refuse_and_then_go_stale(count: usize) {
     let start = Instant::now();
     let mut monitor = power_monitor();
     let (sender, receiver) = downlink::channel();
-    (0..count).for_each(|_| sender.send("temp", live()));
+    (0..count).for_each(|_| sender.send("temp", live()).unwrap());
     drop(sender);
 
     let mut expected = vec!["sample of temp: no parameter is named temp"; count];

@@ -3,10 +3,10 @@
 mod common;
 
 use common::{describe, events_until_idle, formula, in_a_process, raw, ALLOWANCE};
-use ground_station::downlink::{self, Message};
+use ground_station::downlink::{self, Closed, Message};
 use ground_station::Event;
 use std::time::{Duration, SystemTime, UNIX_EPOCH};
-use std::{fmt::Debug, process::Stdio, sync::Mutex, thread};
+use std::{process::Stdio, sync::Mutex, thread};
 use stet_staleness::stet::Micros;
 use stet_staleness::{Change, Formula, Mark, Monitor, RawParameter, Sample};
 
@@ -61,7 +61,7 @@ fn draw_messages(dice: &mut Dice) -> Vec<Message> {
     (0..dice.below(25)).map(|_| draw_message(dice, now)).collect()
 }
 
-fn send(sender: &downlink::Sender, message: &Message) -> impl Debug {
+fn send(sender: &downlink::Sender, message: &Message) -> Result<(), Closed> {
     match message.clone() {
         Message::Sample(name, sample) => sender.send(&name, sample),
         Message::Lists(sensors, formulas) => sender.send_lists(sensors, formulas),
@@ -109,7 +109,7 @@ fn the_loop_passes_on_every_answer_and_writes_no_log() {
             for _ in 0..2000 {
                 let messages = draw_messages(&mut dice);
                 let (sender, receiver) = downlink::channel();
-                messages.iter().for_each(|message| _ = send(&sender, message));
+                messages.iter().for_each(|message| send(&sender, message).unwrap());
                 check(&messages, &events_until_idle(&mut new_monitor(), receiver));
             }
         });
@@ -128,11 +128,11 @@ fn a_send_succeeds_just_if_the_receiver_is_there_however_threads_race_its_end() 
                 scope.spawn(move || loop {
                     let message = draw_message(&mut dice, SystemTime::now());
                     let was_there = is_there();
-                    let answer = format!("{:?}", send(sender, &message));
+                    let answer = send(sender, &message);
                     if !was_there {
-                        break assert_eq!(answer, "Err(Closed)");
+                        break assert_eq!(answer, Err(Closed));
                     }
-                    assert!(answer == "Ok(())" || !is_there(), "{answer}");
+                    assert!(answer.is_ok() || !is_there());
                 });
             }
             thread::sleep(Duration::from_micros(seed * 5));

@@ -2,7 +2,7 @@
 mod common;
 
 use common::{events_until_idle, live, power_monitor};
-use ground_station::downlink;
+use ground_station::downlink::{self, Closed};
 use stet_staleness::Mark;
 
 #[test]
@@ -15,5 +15,5 @@ fn sending_returns_an_error_once_the_receiver_is_gone() {
         sender.send_mark("volts", Mark::Invalid),
         sender.send_lift("volts"),
     ];
-    assert_eq!(answers.map(|answer| format!("{answer:?}")), ["Err(Closed)"; 4]);
+    assert_eq!(answers, [const { Err(Closed) }; 4]);
 }

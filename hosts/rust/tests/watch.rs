@@ -40,8 +40,8 @@ fn the_loop_survives_a_refused_sample_and_notices_a_silent_link() {
     thread::spawn(move || {
         block_on(watch(&mut monitor, receiver, |event| report.send(event).unwrap())).unwrap()
     });
-    sender.send("watts", live());
-    sender.send("volts", live());
+    sender.send("watts", live()).unwrap();
+    sender.send("volts", live()).unwrap();
     let next = || reports.recv_timeout(Duration::from_secs(30)).unwrap();
     assert_eq!(describe(&[next()]), ["sample of watts: no parameter is named watts"]);
     loop {
@@ -57,8 +57,8 @@ fn the_loop_survives_a_stamp_whose_milliseconds_were_taken_for_seconds() {
     let mut monitor = monitor_of(&["volts"], Micros::from_millis(20));
     let (sender, receiver) = downlink::channel();
     let measured_at = UNIX_EPOCH + Duration::from_secs(1_800_000_000_000);
-    sender.send("volts", Sample { measured_at, is_valid: true });
-    sender.send("volts", live());
+    sender.send("volts", Sample { measured_at, is_valid: true }).unwrap();
+    sender.send("volts", live()).unwrap();
     drop(sender);
     let events = events_of(&mut monitor, receiver);
     assert!(
@@ -73,9 +73,9 @@ fn the_loop_says_which_samples_it_refused_and_why() {
     let mut monitor = power_monitor();
     let (sender, receiver) = downlink::channel();
     let measured_at = SystemTime::now() + Duration::from_secs(60);
-    sender.send("volts", Sample { measured_at, is_valid: false });
-    sender.send("power", live());
-    sender.send_mark("temp", Mark::Stale);
+    sender.send("volts", Sample { measured_at, is_valid: false }).unwrap();
+    sender.send("power", live()).unwrap();
+    sender.send_mark("temp", Mark::Stale).unwrap();
     assert_eq!(
         describe(&events_until_idle(&mut monitor, receiver)),
         [
@@ -95,9 +95,9 @@ fn no_sample_can_stop_the_loop_or_shut_out_the_next() {
         let mut monitor = monitor_of(&["volts"], Micros::from_millis(1));
         let (sender, receiver) = downlink::channel();
         for name in ["volts", "total", "watts", "", "\0"] {
-            sender.send(name, Sample { measured_at, is_valid: false });
+            sender.send(name, Sample { measured_at, is_valid: false }).unwrap();
         }
-        sender.send("volts", live());
+        sender.send("volts", live()).unwrap();
         drop(sender);
         let end = block_on(watch(&mut monitor, receiver, |event| {
             assert!(matches!(event, Event::Changed(_) | Event::SampleRefused(..)), "{event:?}")
@@ -115,11 +115,13 @@ fn samples_that_are_refused_cannot_hold_the_timer_off() {
 
     // The downlink is always ready, and a sample that's refused ages nothing.
     let (sender, receiver) = downlink::channel();
-    (0..3).for_each(|_| sender.send("watts", live()));
+    (0..3).for_each(|_| sender.send("watts", live()).unwrap());
 
     // This one is refused too, as from the future, unless the timer's report comes ahead of it.
     let delay = Duration::from_millis(100);
-    sender.send("volts", Sample { measured_at: SystemTime::now() + delay, is_valid: false });
+    sender
+        .send("volts", Sample { measured_at: SystemTime::now() + delay, is_valid: false })
+        .unwrap();
     drop(sender);
     let mut totals = Vec::new();
     block_on(watch(&mut monitor, receiver, |event| match event {
@@ -138,7 +140,7 @@ fn samples_that_are_refused_cannot_hold_the_timer_off() {
 fn figures_go_stale_after_the_downlink_closes() {
     let mut monitor = monitor_of(&["volts"], Micros::from_millis(200));
     let (sender, receiver) = downlink::channel();
-    sender.send("volts", live());
+    sender.send("volts", live()).unwrap();
     drop(sender);
     block_on(watch_changes(&mut monitor, receiver, |_| {})).unwrap();
     assert_eq!(monitor.status("total").unwrap(), Stale);
@@ -159,7 +161,7 @@ fn however_a_pass_ends_nothing_is_left_looking_fresh() {
         let (sender, receiver) = downlink::channel();
         for (sensor, digit) in sensors.iter().zip([ending % 3, ending / 3 % 3, ending / 9]) {
             if digit > 0 {
-                sender.send(&sensor.name, Sample { is_valid: digit == 1, ..live() });
+                sender.send(&sensor.name, Sample { is_valid: digit == 1, ..live() }).unwrap();
             }
         }
         drop(sender);
@@ -183,7 +185,7 @@ fn no_change_is_lost_while_samples_race_the_timer() {
                 let sender = &sender;
                 scope.spawn(move || {
                     for round in 0..1000 {
-                        sender.send(name, live());
+                        sender.send(name, live()).unwrap();
                         thread::sleep(Duration::from_micros(round * 37 % 2000));
                     }
                 });
@@ -205,7 +207,7 @@ fn samples_get_in_even_if_a_tick_takes_longer_than_the_period() {
     let mut monitor = monitor_of(&sensors, Micros::from_secs(3600));
     let (sender, receiver) = downlink::channel();
     let (report, reports) = mpsc::channel();
-    sender.send("p7", live());
+    sender.send("p7", live()).unwrap();
     drop(sender);
     thread::spawn(move || {
         thread::sleep(Duration::from_millis(2));
@@ -232,18 +234,20 @@ fn the_loop_takes_lists_in_order_with_the_samples_and_survives_bad_ones() {
 
     let (sender, receiver) = downlink::channel();
     let cycle = vec![formula("power", &["volts", "amps", "margin"]), formula("margin", &["power"])];
-    sender.send_lists(sensors.clone(), cycle);
-    sender.send_lists(vec![raw("volts", seconds(2)), raw("amps", Micros(-1))], formulas);
-    sender.send("temp", live());
-    sender.send_lists(
-        [sensors, vec![raw("temp", seconds(2))]].concat(),
-        vec![
-            formula("power", &["volts", "amps"]),
-            formula("margin", &["power", "temp"]),
-            formula("draw", &["amps"]),
-        ],
-    );
-    sender.send("temp", live());
+    sender.send_lists(sensors.clone(), cycle).unwrap();
+    sender.send_lists(vec![raw("volts", seconds(2)), raw("amps", Micros(-1))], formulas).unwrap();
+    sender.send("temp", live()).unwrap();
+    sender
+        .send_lists(
+            [sensors, vec![raw("temp", seconds(2))]].concat(),
+            vec![
+                formula("power", &["volts", "amps"]),
+                formula("margin", &["power", "temp"]),
+                formula("draw", &["amps"]),
+            ],
+        )
+        .unwrap();
+    sender.send("temp", live()).unwrap();
     drop(sender);
 
     let events = events_of(&mut monitor, receiver);
@@ -268,9 +272,9 @@ fn the_loop_survives_lists_that_are_too_big_for_its_memory_limit() {
 
     // The limit has room to copy these in, as the early fault shows, but not to check them all.
     let sensors: Vec<_> = (0..20_000).map(|n| raw(&format!("p{n}"), Micros(0))).collect();
-    sender.send_lists([&sensors[..1], &sensors].concat(), vec![]);
-    sender.send_lists(sensors, vec![]);
-    sender.send("volts", live());
+    sender.send_lists([&sensors[..1], &sensors].concat(), vec![]).unwrap();
+    sender.send_lists(sensors, vec![]).unwrap();
+    sender.send("volts", live()).unwrap();
     drop(sender);
     let events = Limits::new().memory(3 << 20).run(|| events_of(&mut monitor, receiver));
     assert_eq!(describe(&events)[0], "two parameters are named p0");
@@ -290,7 +294,7 @@ fn a_display_stays_true_while_new_lists_race_the_samples_and_the_timer() {
                 let sender = &sender;
                 scope.spawn(move || {
                     for round in 0..300 {
-                        sender.send(name, live());
+                        sender.send(name, live()).unwrap();
                         pause(round);
                     }
                 });
@@ -300,7 +304,7 @@ fn a_display_stays_true_while_new_lists_race_the_samples_and_the_timer() {
             for round in 0..200 {
                 let other = ["b", "c", "a"][round as usize % 3];
                 let sensors = vec![raw(other, Micros(700)), raw("a", Micros(round as i64 * 10))];
-                sender.send_lists(sensors, vec![formula("total", &["a", other])]);
+                sender.send_lists(sensors, vec![formula("total", &["a", other])]).unwrap();
                 pause(round * 3);
             }
         })
@@ -335,11 +339,11 @@ fn the_loop_takes_marks_in_order_with_the_samples_and_survives_an_unknown_name()
     monitor.feed("amps", &first).unwrap();
 
     let (sender, receiver) = downlink::channel();
-    sender.send_mark("temp", Mark::Invalid);
-    sender.send_mark("volts", Mark::Invalid);
+    sender.send_mark("temp", Mark::Invalid).unwrap();
+    sender.send_mark("volts", Mark::Invalid).unwrap();
     let measured_at = first.measured_at + Duration::from_millis(1);
-    sender.send("volts", Sample { measured_at, is_valid: true });
-    sender.send_lift("volts");
+    sender.send("volts", Sample { measured_at, is_valid: true }).unwrap();
+    sender.send_lift("volts").unwrap();
     drop(sender);
 
     let events = events_of(&mut monitor, receiver);
@@ -360,12 +364,12 @@ fn no_mark_or_lift_overtakes_a_sample_or_new_lists() {
     let hour = Micros::from_secs(3600);
     let mut monitor = Monitor::load(&[], &[], Micros::from_millis(1), Micros(0)).unwrap();
     let (sender, receiver) = downlink::channel();
-    sender.send_lift("volts");
-    sender.send_lists(vec![raw("volts", hour)], vec![]);
-    sender.send("volts", live());
-    sender.send_mark("volts", Mark::Stale);
-    sender.send("volts", Sample { is_valid: false, ..live() });
-    sender.send_lift("volts");
+    sender.send_lift("volts").unwrap();
+    sender.send_lists(vec![raw("volts", hour)], vec![]).unwrap();
+    sender.send("volts", live()).unwrap();
+    sender.send_mark("volts", Mark::Stale).unwrap();
+    sender.send("volts", Sample { is_valid: false, ..live() }).unwrap();
+    sender.send_lift("volts").unwrap();
     drop(sender);
     assert_eq!(
         describe(&events_of(&mut monitor, receiver)),
@@ -384,9 +388,9 @@ fn no_mark_or_lift_overtakes_a_sample_or_new_lists() {
 fn the_loop_survives_a_name_that_is_too_big_for_its_memory_limit() {
     let mut monitor = monitor_of(&["volts"], Micros::from_millis(1));
     let (sender, receiver) = downlink::channel();
-    sender.send_mark(&"x".repeat(4 << 20), Mark::Stale);
-    sender.send(&"x".repeat(4 << 20), live());
-    sender.send_mark("volts", Mark::Stale);
+    sender.send_mark(&"x".repeat(4 << 20), Mark::Stale).unwrap();
+    sender.send(&"x".repeat(4 << 20), live()).unwrap();
+    sender.send_mark("volts", Mark::Stale).unwrap();
     drop(sender);
     let events = Limits::new().memory(3 << 20).run(|| events_of(&mut monitor, receiver));
     assert!(matches!(&events[0], Event::Refused(Error::Call(e)) if e.kind == ErrorKind::TooLarge));
@@ -408,7 +412,7 @@ fn a_display_stays_true_while_two_operators_race_the_samples_and_the_timer() {
             for name in ["a", "b"] {
                 scope.spawn(move || {
                     for round in 0..300 {
-                        sender.send(name, live());
+                        sender.send(name, live()).unwrap();
                         pause(round);
                     }
                 });
@@ -417,9 +421,9 @@ fn a_display_stays_true_while_two_operators_race_the_samples_and_the_timer() {
                 scope.spawn(move || {
                     for round in 0..100 {
                         let name = ["a", "total"][round as usize % 2];
-                        sender.send_mark(name, mark);
+                        sender.send_mark(name, mark).unwrap();
                         pause(round * 3);
-                        sender.send_lift(name);
+                        sender.send_lift(name).unwrap();
                         pause(round * 5);
                     }
                 });
