@@ -113,3 +113,8 @@ pub fn events_until_idle(monitor: &mut Monitor, downlink: downlink::Receiver) ->
     }
     events
 }
+
+/// Gives a loop the receiver. `watch` never gives it back, so this leaves a closed one behind.
+pub fn lend(receiver: &mut downlink::Receiver) -> downlink::Receiver {
+    std::mem::replace(receiver, downlink::channel().1)
+}
