@@ -2,9 +2,10 @@
 //! for each. Stamps are whole hours apart, so it doesn't matter how long a test takes.
 mod common;
 
-use common::{describe, events_until_idle, formula, in_a_process, raw, ALLOWANCE};
+use common::{describe, events_until_idle, formula, in_a_process, lend, raw, take_turn, ALLOWANCE};
 use ground_station::downlink::{self, Closed, Message};
-use ground_station::Event;
+use ground_station::{watch, Event};
+use std::pin::pin;
 use std::time::{Duration, SystemTime, UNIX_EPOCH};
 use std::{process::Stdio, sync::Mutex, thread};
 use stet_staleness::stet::Micros;
@@ -138,5 +139,31 @@ fn a_send_succeeds_just_if_the_receiver_is_there_however_threads_race_its_end() 
             thread::sleep(Duration::from_micros(seed * 5));
             *receiver.lock().unwrap() = None;
         });
+    }
+}
+
+#[test]
+fn no_message_or_event_is_lost_or_repeated_wherever_the_loop_is_stopped() {
+    let (mut dice, mut pauses) = (Dice(2), Dice(3));
+    for _ in 0..500 {
+        let messages = draw_messages(&mut dice);
+        let (mut monitor, mut events) = (new_monitor(), Vec::new());
+        let (sender, mut receiver) = downlink::channel();
+        let mut unsent = messages.iter();
+        while unsent.len() > 0 {
+            // A display that's sometimes slow lets a tick fall due in the middle of the messages.
+            let mut station = pin!(watch(&mut monitor, lend(&mut receiver), |event| {
+                events.push(event);
+                if pauses.below(4) == 0 {
+                    thread::sleep(Duration::from_millis(1));
+                }
+            }));
+            for _ in 0..dice.below(4) {
+                take_turn(station.as_mut());
+                unsent.by_ref().take(dice.below(10)).for_each(|it| send(&sender, it).unwrap());
+            }
+        }
+        events.extend(events_until_idle(&mut monitor, lend(&mut receiver)));
+        check(&messages, &events);
     }
 }
