@@ -15,6 +15,7 @@ None.
 9. A marked parameter is never fresh, and nor is anything that's computed from it.
 10. Once no mark is left, every status follows from the samples alone.
 11. While the ground station's loop runs, a silent sensor stops looking fresh, whatever samples are refused and whatever becomes of the log.
+12. Stopping the loop and starting it again loses no message or event, and repeats none.
 
 ## Other rules
 - Names are compared exactly, and raw parameters and formulas share them. A name that's used twice is rejected, but a formula may name an input twice.
@@ -49,4 +50,5 @@ None.
 - New lists keep the mark of each name that they keep, even if it changes from sensor to formula, or back. A removed name's mark is forgotten.
 - The ground station's loop takes marks and lifts in order with the samples and new lists, and passes on their changes. If it refuses one, it passes on why, and carries on.
 - The loop writes no log. It passes on each sample that's refused, for whatever reason, with its name and why, in order with the other events, and carries on. That's a different event from a refused mark or lift.
+- What a stopped loop hadn't taken stays waiting, in order, along with whatever is sent while it's stopped. A loop that's started on the same monitor and downlink goes on from there.
 - Once the downlink's receiver has been dropped, sending a sample, lists, a mark or a lift returns an error.

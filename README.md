@@ -90,6 +90,24 @@ for change in monitor.lift("volts")? {
 - `mark` and `lift` first age all the samples, and return the changes from that ahead of their own. Lifting a mark that isn't there is no error. An unknown name is refused, and nothing changes.
 - While `watch` has the monitor, call `send_mark` or `send_lift` on the sender that takes your samples. The loop takes them all in order, and passes on the changes. If it refuses one, it passes on why, as `Event::Refused`, and carries on.
 
+## Stopping the loop, and starting it again
+`watch` only borrows the monitor and the downlink's receiver. To stop it, drop its future, and to start it again, call it with the same two. With tokio, for example:
+
+```rust
+let (sender, mut receiver) = downlink::channel();
+
+tokio::select! {
+    end = watch(&mut monitor, &mut receiver, &mut report) => end?,
+    _ = stop_requested => {}
+}
+sender.send_mark("volts", Mark::Invalid)?; // This waits for the next loop.
+watch(&mut monitor, &mut receiver, &mut report).await?;
+```
+
+- What the loop hadn't taken stays waiting, in order, along with whatever is sent while it's stopped. No message or event is lost or repeated.
+- While it's stopped, nothing ages and nothing limits how much can wait.
+- To shut down for good, drop the receiver, which discards what's waiting. Every send then returns `Err(Closed)`.
+
 ## When the clocks disagree
 The allowance is how far ahead of this machine's wall clock a stamp may be. A sample that's ahead by that much or less ages as if it had been stamped on arrival, and one that's further ahead is refused.
 

@@ -24,11 +24,13 @@ pub enum Event {
     SampleRefused(String, Error<Refusal>),
 }
 
-/// Passes every event to `report`, until the downlink has closed and nothing is fresh. To stop
-/// sooner, drop the future.
+/// Passes every event to `report`, until the downlink has closed and nothing is fresh.
+///
+/// To stop sooner, drop the future. What it hadn't taken stays waiting in `downlink`, and a loop
+/// that's started on the same monitor and downlink goes on from there.
 pub async fn watch(
     monitor: &mut Monitor,
-    mut downlink: downlink::Receiver,
+    downlink: &mut downlink::Receiver,
     mut report: impl FnMut(Event),
 ) -> Result<(), CallError> {
     loop {
@@ -45,6 +47,7 @@ pub async fn watch(
             }
             Either::Second(Some(Message::Lift(name))) => events_of_marking(monitor.lift(&name))?,
         };
+        // Nothing is awaited between taking a message and this, so a stop can't lose its events.
         events.into_iter().for_each(&mut report);
     }
 

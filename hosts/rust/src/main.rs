@@ -61,10 +61,10 @@ fn main() -> Result<(), Box<dyn Error>> {
     let (period, allowance) = (Micros::from_millis(20), Micros::from_millis(50));
     let mut monitor = Monitor::load(&sensors, &formulas, period, allowance)?;
 
-    let (sender, receiver) = downlink::channel();
+    let (sender, mut receiver) = downlink::channel();
     thread::spawn(|| fly_pass(sender));
     let start = Instant::now();
-    block_on(watch(&mut monitor, receiver, |event| {
+    block_on(watch(&mut monitor, &mut receiver, |event| {
         let seconds = start.elapsed().as_secs_f64();
         println!("{seconds:.1}s  {}", describe(event));
     }))?;

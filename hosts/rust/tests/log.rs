@@ -9,13 +9,13 @@ use std::{fs::File, process::Stdio};
 fn refuse_and_then_go_stale(count: usize) {
     let start = Instant::now();
     let mut monitor = power_monitor();
-    let (sender, receiver) = downlink::channel();
+    let (sender, mut receiver) = downlink::channel();
     (0..count).for_each(|_| sender.send("temp", live()).unwrap());
     drop(sender);
 
     let mut expected = vec!["sample of temp: no parameter is named temp"; count];
     expected.extend(["volts Fresh>Stale", "amps Fresh>Stale", "power Fresh>Stale"]);
-    assert_eq!(describe(&events_of(&mut monitor, receiver)), expected);
+    assert_eq!(describe(&events_of(&mut monitor, &mut receiver)), expected);
     assert!(start.elapsed() >= Duration::from_millis(1900));
 }
 

@@ -2,7 +2,7 @@
 //! for each. Stamps are whole hours apart, so it doesn't matter how long a test takes.
 mod common;
 
-use common::{describe, events_until_idle, formula, in_a_process, lend, raw, take_turn, ALLOWANCE};
+use common::{describe, events_until_idle, formula, in_a_process, raw, take_turn, ALLOWANCE};
 use ground_station::downlink::{self, Closed, Message};
 use ground_station::{watch, Event};
 use std::pin::pin;
@@ -109,9 +109,9 @@ fn the_loop_passes_on_every_answer_and_writes_no_log() {
             let mut dice = Dice(1);
             for _ in 0..2000 {
                 let messages = draw_messages(&mut dice);
-                let (sender, receiver) = downlink::channel();
+                let (sender, mut receiver) = downlink::channel();
                 messages.iter().for_each(|message| send(&sender, message).unwrap());
-                check(&messages, &events_until_idle(&mut new_monitor(), receiver));
+                check(&messages, &events_until_idle(&mut new_monitor(), &mut receiver));
             }
         });
     assert_eq!(log, "");
@@ -152,7 +152,7 @@ fn no_message_or_event_is_lost_or_repeated_wherever_the_loop_is_stopped() {
         let mut unsent = messages.iter();
         while unsent.len() > 0 {
             // A display that's sometimes slow lets a tick fall due in the middle of the messages.
-            let mut station = pin!(watch(&mut monitor, lend(&mut receiver), |event| {
+            let mut station = pin!(watch(&mut monitor, &mut receiver, |event| {
                 events.push(event);
                 if pauses.below(4) == 0 {
                     thread::sleep(Duration::from_millis(1));
@@ -163,7 +163,7 @@ fn no_message_or_event_is_lost_or_repeated_wherever_the_loop_is_stopped() {
                 unsent.by_ref().take(dice.below(10)).for_each(|it| send(&sender, it).unwrap());
             }
         }
-        events.extend(events_until_idle(&mut monitor, lend(&mut receiver)));
+        events.extend(events_until_idle(&mut monitor, &mut receiver));
         check(&messages, &events);
     }
 }

@@ -1,7 +1,7 @@
 //! Stops the ground station's loop, for a while or for good.
 mod common;
 
-use common::{describe, events_until_idle, formula, lend, live, power_monitor, raw, take_turn};
+use common::{describe, events_until_idle, formula, live, power_monitor, raw, take_turn};
 use ground_station::downlink::{self, Closed};
 use ground_station::{watch, Event};
 use std::{collections::BTreeMap, pin::pin, thread, time::Duration};
@@ -10,8 +10,9 @@ use stet_staleness::{Mark, Monitor, Status};
 
 #[test]
 fn sending_returns_an_error_once_the_receiver_is_gone() {
-    let (sender, receiver) = downlink::channel();
-    events_until_idle(&mut power_monitor(), receiver);
+    let (sender, mut receiver) = downlink::channel();
+    events_until_idle(&mut power_monitor(), &mut receiver);
+    drop(receiver);
     let answers = [
         sender.send("volts", live()),
         sender.send_lists(vec![], vec![]),
@@ -26,13 +27,13 @@ fn a_mark_that_a_stopped_loop_had_not_taken_waits_for_the_next() {
     let mut monitor = power_monitor();
     let (sender, mut receiver) = downlink::channel();
     {
-        let mut station = pin!(watch(&mut monitor, lend(&mut receiver), |it| panic!("{it:?}")));
+        let mut station = pin!(watch(&mut monitor, &mut receiver, |it| panic!("{it:?}")));
         while take_turn(station.as_mut()) {}
         sender.send_mark("volts", Mark::Invalid).unwrap();
     }
     let answers = [sender.send_lift("volts"), sender.send_mark("amps", Mark::Stale)];
     assert_eq!(
-        describe(&events_until_idle(&mut monitor, lend(&mut receiver))),
+        describe(&events_until_idle(&mut monitor, &mut receiver)),
         [
             "volts Fresh>Invalid",
             "power Fresh>Invalid",
@@ -66,7 +67,7 @@ fn a_display_stays_true_while_stops_race_the_samples_and_the_timer() {
         round += 1;
         rounds_left -= u32::from(downlink.is_finished());
         {
-            let mut station = pin!(watch(&mut monitor, lend(&mut receiver), |event| {
+            let mut station = pin!(watch(&mut monitor, &mut receiver, |event| {
                 let Event::Changed(it) = event else { panic!("{event:?}") };
                 assert_eq!(display.insert(it.parameter, it.current), Some(it.previous));
             }));

@@ -22,7 +22,7 @@ fn monitor_of(sensors: &[&str], max_age: Micros) -> Monitor {
 /// Runs the loop for a pass in which the lists don't change, and no sample is refused.
 async fn watch_changes(
     monitor: &mut Monitor,
-    downlink: downlink::Receiver,
+    downlink: &mut downlink::Receiver,
     mut report: impl FnMut(Change),
 ) -> Result<(), CallError> {
     watch(monitor, downlink, |event| match event {
@@ -35,10 +35,10 @@ async fn watch_changes(
 #[test]
 fn the_loop_survives_a_refused_sample_and_notices_a_silent_link() {
     let mut monitor = monitor_of(&["volts"], Micros::from_millis(50));
-    let (sender, receiver) = downlink::channel();
+    let (sender, mut receiver) = downlink::channel();
     let (report, reports) = mpsc::channel();
     thread::spawn(move || {
-        block_on(watch(&mut monitor, receiver, |event| report.send(event).unwrap())).unwrap()
+        block_on(watch(&mut monitor, &mut receiver, |event| report.send(event).unwrap())).unwrap()
     });
     sender.send("watts", live()).unwrap();
     sender.send("volts", live()).unwrap();
@@ -55,12 +55,12 @@ fn the_loop_survives_a_refused_sample_and_notices_a_silent_link() {
 #[test]
 fn the_loop_survives_a_stamp_whose_milliseconds_were_taken_for_seconds() {
     let mut monitor = monitor_of(&["volts"], Micros::from_millis(20));
-    let (sender, receiver) = downlink::channel();
+    let (sender, mut receiver) = downlink::channel();
     let measured_at = UNIX_EPOCH + Duration::from_secs(1_800_000_000_000);
     sender.send("volts", Sample { measured_at, is_valid: true }).unwrap();
     sender.send("volts", live()).unwrap();
     drop(sender);
-    let events = events_of(&mut monitor, receiver);
+    let events = events_of(&mut monitor, &mut receiver);
     assert!(
         matches!(&events[0], Event::SampleRefused(name, Error::Call(e)) if name == "volts" && e.kind == ErrorKind::InvalidArgument)
     );
@@ -71,13 +71,13 @@ fn the_loop_survives_a_stamp_whose_milliseconds_were_taken_for_seconds() {
 #[test]
 fn the_loop_says_which_samples_it_refused_and_why() {
     let mut monitor = power_monitor();
-    let (sender, receiver) = downlink::channel();
+    let (sender, mut receiver) = downlink::channel();
     let measured_at = SystemTime::now() + Duration::from_secs(60);
     sender.send("volts", Sample { measured_at, is_valid: false }).unwrap();
     sender.send("power", live()).unwrap();
     sender.send_mark("temp", Mark::Stale).unwrap();
     assert_eq!(
-        describe(&events_until_idle(&mut monitor, receiver)),
+        describe(&events_until_idle(&mut monitor, &mut receiver)),
         [
             "sample of volts: a sample of volts is stamped with a time in the future",
             "sample of power: power is a formula, so it has no samples",
@@ -93,13 +93,13 @@ fn no_sample_can_stop_the_loop_or_shut_out_the_next() {
     let stamps = spans.flat_map(|span| [UNIX_EPOCH + span, UNIX_EPOCH - span]);
     for measured_at in stamps {
         let mut monitor = monitor_of(&["volts"], Micros::from_millis(1));
-        let (sender, receiver) = downlink::channel();
+        let (sender, mut receiver) = downlink::channel();
         for name in ["volts", "total", "watts", "", "\0"] {
             sender.send(name, Sample { measured_at, is_valid: false }).unwrap();
         }
         sender.send("volts", live()).unwrap();
         drop(sender);
-        let end = block_on(watch(&mut monitor, receiver, |event| {
+        let end = block_on(watch(&mut monitor, &mut receiver, |event| {
             assert!(matches!(event, Event::Changed(_) | Event::SampleRefused(..)), "{event:?}")
         }));
         assert!(end.is_ok(), "{measured_at:?} ended the loop: {end:?}");
@@ -114,7 +114,7 @@ fn samples_that_are_refused_cannot_hold_the_timer_off() {
     thread::sleep(Duration::from_millis(21));
 
     // The downlink is always ready, and a sample that's refused ages nothing.
-    let (sender, receiver) = downlink::channel();
+    let (sender, mut receiver) = downlink::channel();
     (0..3).for_each(|_| sender.send("watts", live()).unwrap());
 
     // This one is refused too, as from the future, unless the timer's report comes ahead of it.
@@ -124,7 +124,7 @@ fn samples_that_are_refused_cannot_hold_the_timer_off() {
         .unwrap();
     drop(sender);
     let mut totals = Vec::new();
-    block_on(watch(&mut monitor, receiver, |event| match event {
+    block_on(watch(&mut monitor, &mut receiver, |event| match event {
         Event::Changed(change) if change.parameter == "total" => {
             totals.push(change.current);
             thread::sleep(delay);
@@ -139,10 +139,10 @@ fn samples_that_are_refused_cannot_hold_the_timer_off() {
 #[test]
 fn figures_go_stale_after_the_downlink_closes() {
     let mut monitor = monitor_of(&["volts"], Micros::from_millis(200));
-    let (sender, receiver) = downlink::channel();
+    let (sender, mut receiver) = downlink::channel();
     sender.send("volts", live()).unwrap();
     drop(sender);
-    block_on(watch_changes(&mut monitor, receiver, |_| {})).unwrap();
+    block_on(watch_changes(&mut monitor, &mut receiver, |_| {})).unwrap();
     assert_eq!(monitor.status("total").unwrap(), Stale);
 }
 
@@ -158,14 +158,14 @@ fn however_a_pass_ends_nothing_is_left_looking_fresh() {
         let mut monitor =
             Monitor::load(&sensors, &formulas, Micros::from_millis(1), Micros(0)).unwrap();
         let mut display = BTreeMap::from_iter(monitor.statuses().unwrap());
-        let (sender, receiver) = downlink::channel();
+        let (sender, mut receiver) = downlink::channel();
         for (sensor, digit) in sensors.iter().zip([ending % 3, ending / 3 % 3, ending / 9]) {
             if digit > 0 {
                 sender.send(&sensor.name, Sample { is_valid: digit == 1, ..live() }).unwrap();
             }
         }
         drop(sender);
-        block_on(watch_changes(&mut monitor, receiver, |change| {
+        block_on(watch_changes(&mut monitor, &mut receiver, |change| {
             display.insert(change.parameter, change.current);
         }))
         .unwrap();
@@ -177,7 +177,7 @@ fn however_a_pass_ends_nothing_is_left_looking_fresh() {
 fn no_change_is_lost_while_samples_race_the_timer() {
     let sensors = ["a", "b", "c"];
     let mut monitor = monitor_of(&sensors, Micros(700));
-    let (sender, receiver) = downlink::channel();
+    let (sender, mut receiver) = downlink::channel();
     let mut display = BTreeMap::from_iter(monitor.statuses().unwrap());
     thread::spawn(move || {
         thread::scope(|scope| {
@@ -192,7 +192,7 @@ fn no_change_is_lost_while_samples_race_the_timer() {
             }
         })
     });
-    block_on(watch_changes(&mut monitor, receiver, |change| {
+    block_on(watch_changes(&mut monitor, &mut receiver, |change| {
         assert_eq!(display.insert(change.parameter, change.current), Some(change.previous));
     }))
     .unwrap();
@@ -205,13 +205,13 @@ fn samples_get_in_even_if_a_tick_takes_longer_than_the_period() {
     let names: Vec<_> = (0..1_000_000).map(|n| format!("p{n}")).collect();
     let sensors: Vec<_> = names.iter().map(String::as_str).collect();
     let mut monitor = monitor_of(&sensors, Micros::from_secs(3600));
-    let (sender, receiver) = downlink::channel();
+    let (sender, mut receiver) = downlink::channel();
     let (report, reports) = mpsc::channel();
     sender.send("p7", live()).unwrap();
     drop(sender);
     thread::spawn(move || {
         thread::sleep(Duration::from_millis(2));
-        block_on(watch_changes(&mut monitor, receiver, |change| report.send(change).unwrap()))
+        block_on(watch_changes(&mut monitor, &mut receiver, |change| report.send(change).unwrap()))
             .unwrap()
     });
     assert_eq!(reports.recv_timeout(Duration::from_secs(30)).unwrap().parameter, "p7");
@@ -232,7 +232,7 @@ fn the_loop_takes_lists_in_order_with_the_samples_and_survives_bad_ones() {
     monitor.feed("volts", &live()).unwrap();
     monitor.feed("amps", &live()).unwrap();
 
-    let (sender, receiver) = downlink::channel();
+    let (sender, mut receiver) = downlink::channel();
     let cycle = vec![formula("power", &["volts", "amps", "margin"]), formula("margin", &["power"])];
     sender.send_lists(sensors.clone(), cycle).unwrap();
     sender.send_lists(vec![raw("volts", seconds(2)), raw("amps", Micros(-1))], formulas).unwrap();
@@ -250,7 +250,7 @@ fn the_loop_takes_lists_in_order_with_the_samples_and_survives_bad_ones() {
     sender.send("temp", live()).unwrap();
     drop(sender);
 
-    let events = events_of(&mut monitor, receiver);
+    let events = events_of(&mut monitor, &mut receiver);
     assert!(matches!(&events[0], Event::Rejected(Error::Failed(LoadError::Cycle(_)))));
     assert!(describe(&events)[1].contains("an age can't be negative"), "{:?}", events[1]);
     assert_eq!(describe(&events)[2], "sample of temp: no parameter is named temp");
@@ -268,7 +268,7 @@ fn the_loop_takes_lists_in_order_with_the_samples_and_survives_bad_ones() {
 #[test]
 fn the_loop_survives_lists_that_are_too_big_for_its_memory_limit() {
     let mut monitor = monitor_of(&["volts"], Micros::from_millis(1));
-    let (sender, receiver) = downlink::channel();
+    let (sender, mut receiver) = downlink::channel();
 
     // The limit has room to copy these in, as the early fault shows, but not to check them all.
     let sensors: Vec<_> = (0..20_000).map(|n| raw(&format!("p{n}"), Micros(0))).collect();
@@ -276,7 +276,7 @@ fn the_loop_survives_lists_that_are_too_big_for_its_memory_limit() {
     sender.send_lists(sensors, vec![]).unwrap();
     sender.send("volts", live()).unwrap();
     drop(sender);
-    let events = Limits::new().memory(3 << 20).run(|| events_of(&mut monitor, receiver));
+    let events = Limits::new().memory(3 << 20).run(|| events_of(&mut monitor, &mut receiver));
     assert_eq!(describe(&events)[0], "two parameters are named p0");
     assert!(matches!(&events[1], Event::Rejected(Error::Call(e)) if e.kind == ErrorKind::TooLarge));
     assert_eq!(monitor.status("total").unwrap(), Stale);
@@ -286,7 +286,7 @@ fn the_loop_survives_lists_that_are_too_big_for_its_memory_limit() {
 fn a_display_stays_true_while_new_lists_race_the_samples_and_the_timer() {
     let mut monitor = monitor_of(&["a", "b"], Micros(700));
     let mut display = BTreeMap::from_iter(monitor.statuses().unwrap());
-    let (sender, receiver) = downlink::channel();
+    let (sender, mut receiver) = downlink::channel();
     thread::spawn(move || {
         let pause = |round: u64| thread::sleep(Duration::from_micros(round * 37 % 2000));
         thread::scope(|scope| {
@@ -309,7 +309,7 @@ fn a_display_stays_true_while_new_lists_race_the_samples_and_the_timer() {
             }
         })
     });
-    for event in events_of(&mut monitor, receiver) {
+    for event in events_of(&mut monitor, &mut receiver) {
         match event {
             Event::Changed(Change { parameter, previous, current }) => {
                 assert_eq!(display.insert(parameter, current), Some(previous))
@@ -338,7 +338,7 @@ fn the_loop_takes_marks_in_order_with_the_samples_and_survives_an_unknown_name()
     monitor.feed("volts", &first).unwrap();
     monitor.feed("amps", &first).unwrap();
 
-    let (sender, receiver) = downlink::channel();
+    let (sender, mut receiver) = downlink::channel();
     sender.send_mark("temp", Mark::Invalid).unwrap();
     sender.send_mark("volts", Mark::Invalid).unwrap();
     let measured_at = first.measured_at + Duration::from_millis(1);
@@ -346,7 +346,7 @@ fn the_loop_takes_marks_in_order_with_the_samples_and_survives_an_unknown_name()
     sender.send_lift("volts").unwrap();
     drop(sender);
 
-    let events = events_of(&mut monitor, receiver);
+    let events = events_of(&mut monitor, &mut receiver);
     let all_go = |step| ["volts", "power", "margin"].map(|name| format!("{name} {step}"));
     assert!(
         matches!(&events[0], Event::Refused(Error::Failed(Refusal::Unknown(it))) if it == "temp")
@@ -363,7 +363,7 @@ fn the_loop_takes_marks_in_order_with_the_samples_and_survives_an_unknown_name()
 fn no_mark_or_lift_overtakes_a_sample_or_new_lists() {
     let hour = Micros::from_secs(3600);
     let mut monitor = Monitor::load(&[], &[], Micros::from_millis(1), Micros(0)).unwrap();
-    let (sender, receiver) = downlink::channel();
+    let (sender, mut receiver) = downlink::channel();
     sender.send_lift("volts").unwrap();
     sender.send_lists(vec![raw("volts", hour)], vec![]).unwrap();
     sender.send("volts", live()).unwrap();
@@ -372,7 +372,7 @@ fn no_mark_or_lift_overtakes_a_sample_or_new_lists() {
     sender.send_lift("volts").unwrap();
     drop(sender);
     assert_eq!(
-        describe(&events_of(&mut monitor, receiver)),
+        describe(&events_of(&mut monitor, &mut receiver)),
         [
             "no parameter is named volts",
             "volts added",
@@ -387,12 +387,12 @@ fn no_mark_or_lift_overtakes_a_sample_or_new_lists() {
 #[test]
 fn the_loop_survives_a_name_that_is_too_big_for_its_memory_limit() {
     let mut monitor = monitor_of(&["volts"], Micros::from_millis(1));
-    let (sender, receiver) = downlink::channel();
+    let (sender, mut receiver) = downlink::channel();
     sender.send_mark(&"x".repeat(4 << 20), Mark::Stale).unwrap();
     sender.send(&"x".repeat(4 << 20), live()).unwrap();
     sender.send_mark("volts", Mark::Stale).unwrap();
     drop(sender);
-    let events = Limits::new().memory(3 << 20).run(|| events_of(&mut monitor, receiver));
+    let events = Limits::new().memory(3 << 20).run(|| events_of(&mut monitor, &mut receiver));
     assert!(matches!(&events[0], Event::Refused(Error::Call(e)) if e.kind == ErrorKind::TooLarge));
     assert!(
         matches!(&events[1], Event::SampleRefused(_, Error::Call(e)) if e.kind == ErrorKind::TooLarge)
@@ -404,7 +404,7 @@ fn the_loop_survives_a_name_that_is_too_big_for_its_memory_limit() {
 fn a_display_stays_true_while_two_operators_race_the_samples_and_the_timer() {
     let mut monitor = monitor_of(&["a", "b"], Micros(700));
     let mut display = BTreeMap::from_iter(monitor.statuses().unwrap());
-    let (sender, receiver) = downlink::channel();
+    let (sender, mut receiver) = downlink::channel();
     thread::spawn(move || {
         let pause = |round: u64| thread::sleep(Duration::from_micros(round * 37 % 2000));
         thread::scope(|scope| {
@@ -430,7 +430,7 @@ fn a_display_stays_true_while_two_operators_race_the_samples_and_the_timer() {
             }
         })
     });
-    block_on(watch_changes(&mut monitor, receiver, |change| {
+    block_on(watch_changes(&mut monitor, &mut receiver, |change| {
         assert_eq!(display.insert(change.parameter, change.current), Some(change.previous));
     }))
     .unwrap();

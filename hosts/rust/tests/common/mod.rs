@@ -29,7 +29,7 @@ pub fn formula(name: &str, inputs: &[&str]) -> Formula {
 }
 
 /// Runs the loop to its end, and returns all that it passed on.
-pub fn events_of(monitor: &mut Monitor, downlink: downlink::Receiver) -> Vec<Event> {
+pub fn events_of(monitor: &mut Monitor, downlink: &mut downlink::Receiver) -> Vec<Event> {
     let mut events = Vec::new();
     block_on(watch(monitor, downlink, |event| events.push(event))).unwrap();
     events
@@ -105,16 +105,11 @@ pub fn take_turn(station: Pin<&mut impl Future>) -> bool {
 }
 
 /// Runs the loop until it waits for a message or a tick, stops it, and returns what it passed on.
-pub fn events_until_idle(monitor: &mut Monitor, downlink: downlink::Receiver) -> Vec<Event> {
+pub fn events_until_idle(monitor: &mut Monitor, downlink: &mut downlink::Receiver) -> Vec<Event> {
     let mut events = Vec::new();
     {
         let mut station = pin!(watch(monitor, downlink, |event| events.push(event)));
         while take_turn(station.as_mut()) {}
     }
     events
-}
-
-/// Gives a loop the receiver. `watch` never gives it back, so this leaves a closed one behind.
-pub fn lend(receiver: &mut downlink::Receiver) -> downlink::Receiver {
-    std::mem::replace(receiver, downlink::channel().1)
 }
