@@ -4,6 +4,7 @@ set -e
 
 stet build --lib rust staleness.stet -o dist/rust
 cargo test --offline --quiet --manifest-path hosts/rust/Cargo.toml
+cargo test --offline --quiet --manifest-path hosts/rust/Cargo.toml --release --test load
 
 # The demo's pass ends in silence, so the timer has to be what taints the last figure.
 cargo run --offline --quiet --manifest-path hosts/rust/Cargo.toml > dist/demo.txt

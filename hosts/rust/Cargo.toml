@@ -5,3 +5,8 @@ edition = "2021"
 
 [dependencies]
 stet_staleness = { path = "../../dist/rust" }
+
+# These are for an optimized build: cargo test --release --test load
+[[test]]
+name = "load"
+test = false
