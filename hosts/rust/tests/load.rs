@@ -1,12 +1,12 @@
 //! Runs the ground station's loop with 500 sensors, 500 formulas and a backlog.
 mod common;
 
-use common::{formula, raw, take_turn, ALLOWANCE, PERIOD};
+use common::{formula, live, raw, take_turn, ALLOWANCE, PERIOD};
 use ground_station::{downlink, watch, Event};
 use std::pin::pin;
 use std::time::{Duration, SystemTime};
 use stet_staleness::stet::Micros;
-use stet_staleness::{Formula, Monitor, RawParameter, Sample};
+use stet_staleness::{Formula, Mark, Monitor, RawParameter, Sample, Status};
 
 const LONGEST_TURN: Duration = Duration::from_millis(50);
 
@@ -75,4 +75,50 @@ fn the_loop_gives_way_and_can_be_stopped_with_a_million_samples_waiting() {
     assert!(!has_taken_all(&monitor));
     take_short_turns(usize::MAX, &mut monitor, &mut receiver, |event| panic!("{event:?}"));
     assert!(has_taken_all(&monitor));
+}
+
+#[test]
+fn the_loop_gives_way_whatever_is_waiting() {
+    type Send = fn(&downlink::Sender, u64) -> Result<(), downlink::Closed>;
+    let kinds: [(u64, Send); 6] = [
+        (500_000, |sender, n| {
+            let measured_at = SystemTime::UNIX_EPOCH + Duration::from_secs(n);
+            sender.send("s0", Sample { measured_at, is_valid: true })
+        }),
+        (500_000, |sender, n| sender.send(&format!("unknown{n}"), live())),
+        (10_000, |sender, _| sender.send_mark("s0", Mark::Stale)),
+        (10_000, |sender, _| sender.send_lift("s0")),
+        (200, |sender, _| sender.send_lists(big_lists().0, big_lists().1)),
+        (500, |sender, _| sender.send_lists(big_lists().0, vec![formula("f", &["f"])])),
+    ];
+    for (count, send) in kinds {
+        let (sender, mut receiver) = downlink::channel();
+        (0..count).for_each(|n| send(&sender, n).unwrap());
+        take_short_turns(usize::MAX, &mut big_monitor(), &mut receiver, |_| {});
+    }
+}
+
+#[test]
+fn the_loop_gives_way_when_it_is_the_display_that_is_slow() {
+    let (sender, mut receiver) = downlink::channel();
+    (0..10).for_each(|_| sender.send("temp", live()).unwrap());
+    let mut events = 0;
+    take_short_turns(usize::MAX, &mut big_monitor(), &mut receiver, |_| {
+        events += 1;
+        let start = thread_time();
+        while thread_time() - start < Duration::from_millis(30) {}
+    });
+    assert_eq!(events, 10);
+}
+
+#[test]
+fn the_loop_gives_way_after_the_downlink_closes_even_if_a_tick_is_always_due() {
+    // Looking through this many statuses takes longer than the period.
+    let sensors = Vec::from_iter((0..50_000).map(|n| raw(&format!("s{n}"), Micros(300_000))));
+    let mut monitor = Monitor::load(&sensors, &[], Micros::from_millis(1), ALLOWANCE).unwrap();
+    monitor.feed("s0", &live()).unwrap();
+    let (_, mut receiver) = downlink::channel();
+    while monitor.status("s0").unwrap() == Status::Fresh {
+        take_short_turns(usize::MAX, &mut monitor, &mut receiver, |_| {});
+    }
 }
