@@ -52,3 +52,4 @@ None.
 - The loop writes no log. It passes on each sample that's refused, for whatever reason, with its name and why, in order with the other events, and carries on. That's a different event from a refused mark or lift.
 - What a stopped loop hadn't taken stays waiting, in order, along with whatever is sent while it's stopped. A loop that's started on the same monitor and downlink goes on from there.
 - Once the downlink's receiver has been dropped, sending a sample, lists, a mark or a lift returns an error.
+- However much is waiting, the loop gives way to its thread's other tasks within 50 ms, unless one message or tick, with the passing on of its events, takes longer. It then carries on without needing a new message.

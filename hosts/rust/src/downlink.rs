@@ -35,6 +35,7 @@ pub struct Sender {
 }
 
 pub struct Receiver {
+    first: Option<Message>,
     messages: mpsc::Receiver<Message>,
     waker: Arc<Mutex<Option<Waker>>>,
 }
@@ -45,7 +46,7 @@ pub fn channel() -> (Sender, Receiver) {
     let (sender, receiver) = mpsc::channel();
     let waker = Arc::new(Mutex::new(None));
     let doorbell = Doorbell(waker.clone());
-    (Sender { messages: sender, doorbell }, Receiver { messages: receiver, waker })
+    (Sender { messages: sender, doorbell }, Receiver { first: None, messages: receiver, waker })
 }
 
 impl Sender {
@@ -77,17 +78,24 @@ impl Sender {
 }
 
 impl Receiver {
-    /// Waits for the next message, or returns `None` once the sender has gone.
-    pub async fn receive(&mut self) -> Option<Message> {
+    /// Returns true when a message is waiting, or false once none is and the sender has gone.
+    pub(crate) async fn wait(&mut self) -> bool {
         poll_fn(|context| {
             *self.waker.lock().unwrap() = Some(context.waker().clone());
-            match self.messages.try_recv() {
-                Ok(message) => Poll::Ready(Some(message)),
-                Err(TryRecvError::Disconnected) => Poll::Ready(None),
-                Err(TryRecvError::Empty) => Poll::Pending,
+            if self.first.is_none() {
+                match self.messages.try_recv() {
+                    Ok(message) => self.first = Some(message),
+                    Err(TryRecvError::Disconnected) => return Poll::Ready(false),
+                    Err(TryRecvError::Empty) => return Poll::Pending,
+                }
             }
+            Poll::Ready(true)
         })
         .await
+    }
+
+    pub(crate) fn take(&mut self) -> Option<Message> {
+        self.first.take().or_else(|| self.messages.try_recv().ok())
     }
 }
 

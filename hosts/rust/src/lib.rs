@@ -4,11 +4,16 @@ pub mod downlink;
 
 use downlink::Message;
 use std::future::{poll_fn, Future};
-use std::{pin::pin, task::Poll};
+use std::time::{Duration, Instant};
+use std::{mem, pin::pin, task::Poll};
 use stet_staleness::stet::{CallError, Error, ErrorKind};
 use stet_staleness::{
     Change, Formula, LoadError, Monitor, RawParameter, Refusal, Reload, Sample, Status,
 };
+
+/// After taking messages for this long, the loop gives way. It's far below the 50 ms that's
+/// promised, since the message that's in hand has to be finished first.
+const TURN: Duration = Duration::from_millis(1);
 
 /// What the loop passes on. A name is added before its first change, and removed after its last.
 #[derive(Debug)]
@@ -35,27 +40,43 @@ pub async fn watch(
 ) -> Result<(), CallError> {
     loop {
         // The timer goes first, so that a flood of messages that are refused can't hold it off.
-        let events = match select(monitor.tick(), downlink.receive()).await {
-            Either::First(changes) => events_of(changes?),
-            Either::Second(None) => break,
-            Either::Second(Some(Message::Sample(name, sample))) => feed(monitor, name, &sample)?,
-            Either::Second(Some(Message::Lists(raw_parameters, formulas))) => {
-                reload(monitor, &raw_parameters, &formulas)?
+        match select(monitor.tick(), downlink.wait()).await {
+            Either::First(changes) => {
+                events_of(changes?).into_iter().for_each(&mut report);
+                give_way().await;
             }
-            Either::Second(Some(Message::Mark(name, mark))) => {
-                events_of_marking(monitor.mark(&name, mark))?
+            Either::Second(true) => {}
+            Either::Second(false) => break,
+        }
+
+        // Messages get a turn after every tick, since the next may be due by the time that other
+        // tasks have had theirs.
+        let start = Instant::now();
+        while let Some(message) = downlink.take() {
+            // Nothing is awaited until its events are passed on, so a stop can't lose them.
+            apply(monitor, message)?.into_iter().for_each(&mut report);
+            if start.elapsed() >= TURN {
+                break;
             }
-            Either::Second(Some(Message::Lift(name))) => events_of_marking(monitor.lift(&name))?,
-        };
-        // Nothing is awaited between taking a message and this, so a stop can't lose its events.
-        events.into_iter().for_each(&mut report);
+        }
+        give_way().await;
     }
 
     // Every sensor has now stopped reporting, and only the timer can tell the operators.
     while monitor.statuses()?.iter().any(|(_, status)| *status == Status::Fresh) {
         events_of(monitor.tick().await?).into_iter().for_each(&mut report);
+        give_way().await;
     }
     Ok(())
+}
+
+fn apply(monitor: &mut Monitor, message: Message) -> Result<Vec<Event>, CallError> {
+    match message {
+        Message::Sample(name, sample) => feed(monitor, name, &sample),
+        Message::Lists(raw_parameters, formulas) => reload(monitor, &raw_parameters, &formulas),
+        Message::Mark(name, mark) => events_of_marking(monitor.mark(&name, mark)),
+        Message::Lift(name) => events_of_marking(monitor.lift(&name)),
+    }
 }
 
 fn events_of(changes: Vec<Change>) -> Vec<Event> {
@@ -114,6 +135,19 @@ async fn select<A: Future, B: Future>(first: A, second: B) -> Either<A::Output, 
     poll_fn(|context| match first.as_mut().poll(context) {
         Poll::Ready(output) => Poll::Ready(Either::First(output)),
         Poll::Pending => second.as_mut().poll(context).map(Either::Second),
+    })
+    .await
+}
+
+/// Lets the thread's other tasks run, and then carries on, as tokio's `yield_now` does.
+async fn give_way() {
+    let mut has_given_way = false;
+    poll_fn(|context| {
+        if mem::replace(&mut has_given_way, true) {
+            return Poll::Ready(());
+        }
+        context.waker().wake_by_ref();
+        Poll::Pending
     })
     .await
 }

@@ -1,11 +1,13 @@
 //! Runs the ground station's loop, with samples arriving from other threads.
 mod common;
 
-use common::{describe, events_of, events_until_idle, formula, live, power_monitor, raw};
+use common::{
+    describe, events_of, events_until_idle, formula, live, power_monitor, raw, take_turn,
+};
 use ground_station::{downlink, watch, Event};
 use std::collections::BTreeMap;
 use std::time::{Duration, SystemTime, UNIX_EPOCH};
-use std::{sync::mpsc, thread};
+use std::{pin::pin, sync::mpsc, thread};
 use stet_staleness::stet::{block_on, CallError, Error, ErrorKind, Limits, Micros};
 use stet_staleness::Status::{Fresh, Invalid, Stale};
 use stet_staleness::{Change, Formula, LoadError, Mark, Monitor, RawParameter, Refusal, Sample};
@@ -220,6 +222,21 @@ fn samples_get_in_even_if_a_tick_takes_longer_than_the_period() {
 fn sorted(mut lines: Vec<String>) -> Vec<String> {
     lines.sort();
     lines
+}
+
+#[test]
+fn samples_get_in_even_if_other_tasks_take_longer_than_the_period() {
+    let mut monitor = monitor_of(&["volts"], Micros::from_secs(3600));
+    let (sender, mut receiver) = downlink::channel();
+    sender.send("volts", live()).unwrap();
+    {
+        let mut station = pin!(watch(&mut monitor, &mut receiver, |_| {}));
+        for _ in 0..5 {
+            thread::sleep(Duration::from_millis(2));
+            take_turn(station.as_mut());
+        }
+    }
+    assert_eq!(monitor.status("total").unwrap(), Fresh);
 }
 
 #[test]
