@@ -3,9 +3,10 @@ mod common;
 
 use common::{formula, live, raw, take_turn, ALLOWANCE, PERIOD};
 use ground_station::{downlink, watch, Event};
-use std::pin::pin;
-use std::time::{Duration, SystemTime};
-use stet_staleness::stet::Micros;
+use std::future::{poll_fn, Future};
+use std::time::{Duration, Instant, SystemTime};
+use std::{pin::pin, thread};
+use stet_staleness::stet::{block_on, Micros};
 use stet_staleness::{Formula, Mark, Monitor, RawParameter, Sample, Status};
 
 const LONGEST_TURN: Duration = Duration::from_millis(50);
@@ -121,4 +122,74 @@ fn the_loop_gives_way_after_the_downlink_closes_even_if_a_tick_is_always_due() {
     while monitor.status("s0").unwrap() == Status::Fresh {
         take_short_turns(usize::MAX, &mut monitor, &mut receiver, |_| {});
     }
+}
+
+/// A pass in which no sensor misses a frame. Its times are in milliseconds.
+#[derive(Clone, Copy, Debug)]
+struct Pass {
+    frames_a_second: u32,
+    /// How long the display takes over each event.
+    display: Duration,
+    /// When the loop's thread is held up, and for how long.
+    hold_up: (u64, u64),
+    /// Everything has to be fresh by this time, and stay so until the frames stop.
+    settled_by: u64,
+    length: u64,
+}
+
+fn expect_to_settle(pass: Pass) {
+    let ms = Duration::from_millis;
+    let mut monitor = big_monitor();
+    let (sender, mut receiver) = downlink::channel();
+    let start = Instant::now();
+    thread::spawn(move || {
+        let times = (0..).map(|frame| ms(1000) * frame / pass.frames_a_second);
+        for time in times.take_while(|time| *time <= ms(pass.length)) {
+            thread::sleep(time.saturating_sub(start.elapsed()));
+            send_frame(&sender, live());
+        }
+    });
+
+    let (mut fresh, mut late_changes) = (0, 0);
+    {
+        let mut station = pin!(watch(&mut monitor, &mut receiver, |event| {
+            let Event::Changed(change) = event else { panic!("{event:?}") };
+            if start.elapsed() <= ms(pass.settled_by) {
+                fresh += i32::from(change.current == Status::Fresh);
+                fresh -= i32::from(change.previous == Status::Fresh);
+                thread::sleep(pass.display);
+            } else if start.elapsed() <= ms(pass.length) {
+                late_changes += 1;
+            }
+        }));
+        let mut hold_up = Some(pass.hold_up);
+        block_on(poll_fn(|context| {
+            if let Some((_, time)) = hold_up.take_if(|(at, _)| start.elapsed() >= ms(*at)) {
+                thread::sleep(ms(time));
+            }
+            station.as_mut().poll(context)
+        }))
+        .unwrap();
+    }
+    assert_eq!((fresh, late_changes), (1000, 0), "{pass:?}");
+}
+
+fn held_up_for(time: u64) -> Pass {
+    Pass {
+        frames_a_second: 100,
+        display: Duration::ZERO,
+        hold_up: (2000, time),
+        settled_by: 2000 + time + 2000,
+        length: 10_000,
+    }
+}
+
+#[test]
+fn the_statuses_settle_after_a_hold_up_of_2_s() {
+    expect_to_settle(held_up_for(2000));
+}
+
+#[test]
+fn the_statuses_settle_after_a_hold_up_of_600_ms() {
+    expect_to_settle(held_up_for(600));
 }
