@@ -193,3 +193,17 @@ fn the_statuses_settle_after_a_hold_up_of_2_s() {
 fn the_statuses_settle_after_a_hold_up_of_600_ms() {
     expect_to_settle(held_up_for(600));
 }
+
+#[test]
+fn the_statuses_settle_at_any_rate_and_with_a_slow_display() {
+    // A millisecond for each event makes 1,000 changes take longer than the maximum age, and 300
+    // frames a second are more than the loop could feed in one by one.
+    let passes = [(10, 1000), (50, 1000), (100, 100), (300, 0)];
+    thread::scope(|scope| {
+        for (frames_a_second, micros) in passes {
+            let display = Duration::from_micros(micros);
+            let pass = Pass { frames_a_second, display, settled_by: 8000, ..held_up_for(700) };
+            scope.spawn(move || expect_to_settle(pass));
+        }
+    });
+}
