@@ -3,13 +3,13 @@
 // A panic would cost the ground software its monitor, so every index has to be proved.
 must only panic explicitly
 
-part proofs/display, proofs/silence
+part proofs/display, proofs/passing, proofs/silence
 
 import tasks
 import ./catalog { Age, Catalog, Formula, LoadError, ParameterId, RawParameter, is_fault_of }
 import ./tracker {
   Allowance, Change, Latest, Mark, Reload, Sample, Status, Tracker, age_after, is_aged, is_newer,
-  is_no_better,
+  is_no_better, same_samples_same_statuses,
 }
 
 // The time between the timer's ticks. A library can't sleep for less than a millisecond.
@@ -353,6 +353,31 @@ export fn Monitor.feed(edit self, name: Str, sample: Sample) -> List<Change> fai
   prove aged.has_reported(changes[..by_aging.size], old @tracker)
     and @tracker.has_reported(changes[by_aging.size..], aged)
   changes
+}
+
+// Whether a caller that's behind can leave `sample` out, and feed in just `next`, which is the same
+// sensor's next one. Both have to be valid, `next` has to be newer, and `feed` would refuse
+// neither. It's false while the sensor's latest stamp is more than the allowance ahead of the wall
+// clock.
+export fn Monitor.can_pass_over(self, name: Str, sample: Sample, next: Sample) -> Bool {
+  claim match @tracker.catalog.find(name) {
+    none => not result
+    some(id) => last Clock.now returned date
+      and result == @tracker.can_pass_over(id, sample, next, date, @allowance)
+  }
+
+  // No fault is left out, and nor is a sample that would be refused.
+  claim if result {
+    sample.is_valid
+      and @tracker.catalog.find(name) is some(id)
+      and @tracker.catalog.is_raw(id)
+      and last Clock.now returned date
+      and sample.measured_at - date <= @allowance
+      and next.measured_at - date <= @allowance
+  }
+
+  id = @tracker.catalog.find(name) else return false
+  @tracker.can_pass_over(id, sample, next, Clock.now(), @allowance)
 }
 
 // Replaces both lists, which are checked as `load` checks them. If they're rejected, nothing

@@ -388,6 +388,35 @@ test "after the wall clock is set back, a stall doesn't let an older sample in"
   expect describe(monitor.feed("volts", live())) == "volts fresh, margin fresh"
 }
 
+// ## Passing over a sample
+test "only a valid sample can be passed over, for a valid one that's newer and isn't refused"
+    with Clock = PreciseClock {} {
+  Clock.set_by(until("12:00:00"))
+  monitor = margin_monitor()
+  first = stamped("11:59:59")
+  expect monitor.can_pass_over("volts", first, stamped(each("11:59:59.000001", "12:00:00.050")))
+  for time in ["11:59:58", "11:59:59", "12:00:00.050001"] {
+    expect not monitor.can_pass_over("volts", first, stamped(time))
+  }
+
+  expect not monitor.can_pass_over("volts", stamped("11:59:59", is_valid: false), live())
+  expect not monitor.can_pass_over("volts", first, measured(0s, is_valid: false))
+  expect not monitor.can_pass_over("margin", first, live())
+  expect not monitor.can_pass_over("watts", first, live())
+}
+
+test "after the wall clock is set back, nothing is passed over until the latest is replaced"
+    with Clock = PreciseClock {} {
+  var monitor = fresh_margin_monitor()
+  Clock.skip(1s)
+  Clock.set_by(-1s - 50ms)
+  expect monitor.can_pass_over("volts", measured(20ms), measured(10ms))
+  Clock.set_by(-1us)
+  expect not monitor.can_pass_over("volts", measured(20ms), measured(10ms))
+  _ = monitor.feed("volts", measured(20ms))
+  expect monitor.can_pass_over("volts", measured(10ms), live())
+}
+
 // ## Changing the lists
 fn raw(name: Str, max_age: Age) -> RawParameter { RawParameter { name, max_age } }
 

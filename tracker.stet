@@ -376,6 +376,27 @@ pub fn Tracker.record(
   settle(@catalog, @samples, @marks, edit @statuses)
 }
 
+// Whether a sample that arrives at `date` needn't be recorded, so long as `next` is.
+pub fn Tracker.can_pass_over(
+  self,
+  id: ParameterId,
+  sample: Sample,
+  next: Sample,
+  date: Moment,
+  allowance: Allowance,
+) -> Bool {
+  require @catalog.has(id)
+
+  // While the held stamp isn't believed, `sample` may replace it, and later `next` may fail to.
+  if @latest(id) is some(held) and held.sample.measured_at - date > allowance { return false }
+
+  @catalog.is_raw(id)
+    and sample.is_valid
+    and next.is_valid
+    and next.measured_at > sample.measured_at
+    and next.measured_at - date <= allowance
+}
+
 // Replaces a parameter's mark, or lifts it if `mark` is none.
 pub fn Tracker.set_mark(edit self, id: ParameterId, mark: Mark?) -> List<Change> {
   require @catalog.has(id)
