@@ -16,6 +16,7 @@ None.
 10. Once no mark is left, every status follows from the samples alone.
 11. While the ground station's loop runs, a silent sensor stops looking fresh, whatever samples are refused and whatever becomes of the log.
 12. Stopping the loop and starting it again loses no message or event, and repeats none.
+13. Passing over a sample never hides a fault, and never changes which sample a sensor ends up with.
 
 ## Other rules
 - Names are compared exactly, and raw parameters and formulas share them. A name that's used twice is rejected, but a formula may name an input twice.
@@ -53,3 +54,4 @@ None.
 - What a stopped loop hadn't taken stays waiting, in order, along with whatever is sent while it's stopped. A loop that's started on the same monitor and downlink goes on from there.
 - Once the downlink's receiver has been dropped, sending a sample, lists, a mark or a lift returns an error.
 - However much is waiting, the loop gives way to its thread's other tasks within 50 ms, unless one message or tick, with the passing on of its events, takes longer. It then carries on without needing a new message.
+- At a rate that it otherwise keeps up with, the loop catches up after a hold-up, and the statuses settle. It may pass over a waiting valid sample if that sensor's next one is also waiting, is valid and newer, and isn't refused, with no mark, lift or lists between them. It passes over nothing else, and no refusal goes unreported.

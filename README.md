@@ -109,6 +109,12 @@ watch(&mut monitor, &mut receiver, &mut report).await?;
 - While it's stopped, nothing ages and nothing limits how much can wait.
 - To shut down for good, drop the receiver, which discards what's waiting. Every send then returns `Err(Closed)`.
 
+## When the loop falls behind
+To catch up, `watch` may pass over a waiting valid sample if the same sensor's next one is also waiting, is valid and newer, and isn't refused, with no mark, lift or lists between them. It passes over nothing else, so every fault and every refusal is still heard, and each sensor ends up with the same sample. A loop of your own can ask `can_pass_over` about two samples.
+
+- It works in rounds, and takes each sensor's last sample of a round even if a newer one has come since. So staying behind doesn't silence a sensor. A round ends early if such samples cost 10 ms in changes, so that a slow display can't keep the statuses from settling.
+- A backlog of what can't be passed over, such as samples that aren't valid, is taken one by one, and a mark waits behind it.
+
 ## When the clocks disagree
 The allowance is how far ahead of this machine's wall clock a stamp may be. A sample that's ahead by that much or less ages as if it had been stamped on arrival, and one that's further ahead is refused.
 

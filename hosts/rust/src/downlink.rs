@@ -1,10 +1,10 @@
-//! A channel from the threads that receive telemetry to the async loop. It stands in for an async
-//! runtime's own, such as tokio's mpsc, so that this caller needs no other crate.
+//! A channel from the threads that receive telemetry to the async loop. Unlike an async
+//! runtime's own, it lets the loop see whether a sensor's next sample is waiting.
+use crate::backlog::{Backlog, Next};
 use std::future::poll_fn;
-use std::sync::mpsc::{self, TryRecvError};
-use std::sync::{Arc, Mutex};
+use std::sync::{Arc, Mutex, MutexGuard};
 use std::task::{Poll, Waker};
-use std::{error::Error, fmt};
+use std::{error::Error, fmt, mem, time::Duration};
 use stet_staleness::{Formula, Mark, RawParameter, Sample};
 
 /// These all share one channel, so that the loop gets them in the order they were sent.
@@ -28,25 +28,23 @@ impl fmt::Display for Closed {
 
 impl Error for Closed {}
 
-pub struct Sender {
-    // The fields are dropped in this order, so the receiver wakes to find the channel closed.
-    messages: mpsc::Sender<Message>,
-    doorbell: Doorbell,
-}
+pub struct Sender(Arc<Mutex<Shared>>);
 
 pub struct Receiver {
-    first: Option<Message>,
-    messages: mpsc::Receiver<Message>,
-    waker: Arc<Mutex<Option<Waker>>>,
+    shared: Arc<Mutex<Shared>>,
 }
 
-struct Doorbell(Arc<Mutex<Option<Waker>>>);
+#[derive(Default)]
+struct Shared {
+    backlog: Backlog,
+    waker: Option<Waker>,
+    /// The other end has been dropped.
+    is_closed: bool,
+}
 
 pub fn channel() -> (Sender, Receiver) {
-    let (sender, receiver) = mpsc::channel();
-    let waker = Arc::new(Mutex::new(None));
-    let doorbell = Doorbell(waker.clone());
-    (Sender { messages: sender, doorbell }, Receiver { first: None, messages: receiver, waker })
+    let shared = Arc::<Mutex<Shared>>::default();
+    (Sender(shared.clone()), Receiver { shared })
 }
 
 impl Sender {
@@ -71,9 +69,30 @@ impl Sender {
     }
 
     fn post(&self, message: Message) -> Result<(), Closed> {
-        self.messages.send(message).map_err(|_| Closed)?;
-        self.doorbell.ring();
+        let mut shared = self.0.lock().unwrap();
+        if shared.is_closed {
+            return Err(Closed);
+        }
+        shared.backlog.push(message);
+        wake(shared);
         Ok(())
+    }
+}
+
+impl Drop for Sender {
+    fn drop(&mut self) {
+        let mut shared = self.0.lock().unwrap();
+        shared.is_closed = true;
+        wake(shared);
+    }
+}
+
+/// Releases the lock, and then wakes the loop if it's waiting.
+fn wake(mut shared: MutexGuard<Shared>) {
+    let waker = shared.waker.take();
+    drop(shared);
+    if let Some(waker) = waker {
+        waker.wake();
     }
 }
 
@@ -81,34 +100,32 @@ impl Receiver {
     /// Returns true when a message is waiting, or false once none is and the sender has gone.
     pub(crate) async fn wait(&mut self) -> bool {
         poll_fn(|context| {
-            *self.waker.lock().unwrap() = Some(context.waker().clone());
-            if self.first.is_none() {
-                match self.messages.try_recv() {
-                    Ok(message) => self.first = Some(message),
-                    Err(TryRecvError::Disconnected) => return Poll::Ready(false),
-                    Err(TryRecvError::Empty) => return Poll::Pending,
-                }
+            let mut shared = self.shared.lock().unwrap();
+            if !shared.backlog.is_empty() {
+                Poll::Ready(true)
+            } else if shared.is_closed {
+                Poll::Ready(false)
+            } else {
+                shared.waker = Some(context.waker().clone());
+                Poll::Pending
             }
-            Poll::Ready(true)
         })
         .await
     }
 
-    pub(crate) fn take(&mut self) -> Option<Message> {
-        self.first.take().or_else(|| self.messages.try_recv().ok())
+    pub(crate) fn take(&mut self) -> Option<(Message, Option<Next>)> {
+        self.shared.lock().unwrap().backlog.pop()
+    }
+
+    pub(crate) fn count_delay(&mut self, time: Duration) {
+        self.shared.lock().unwrap().backlog.count_delay(time);
     }
 }
 
-impl Doorbell {
-    fn ring(&self) {
-        if let Some(waker) = self.0.lock().unwrap().take() {
-            waker.wake();
-        }
-    }
-}
-
-impl Drop for Doorbell {
+impl Drop for Receiver {
     fn drop(&mut self) {
-        self.ring();
+        // What was waiting is freed after the lock is released, so that no sender waits for that.
+        let closed = Shared { is_closed: true, ..Shared::default() };
+        let _discarded = mem::replace(&mut *self.shared.lock().unwrap(), closed);
     }
 }

@@ -1,7 +1,9 @@
 //! A ground station's main loop, which feeds in samples, new lists, marks and lifts as they arrive,
 //! and runs the aging timer in between.
+mod backlog;
 pub mod downlink;
 
+use backlog::Next;
 use downlink::Message;
 use std::future::{poll_fn, Future};
 use std::time::{Duration, Instant};
@@ -52,9 +54,8 @@ pub async fn watch(
         // Messages get a turn after every tick, since the next may be due by the time that other
         // tasks have had theirs.
         let start = Instant::now();
-        while let Some(message) = downlink.take() {
-            // Nothing is awaited until its events are passed on, so a stop can't lose them.
-            apply(monitor, message)?.into_iter().for_each(&mut report);
+        while let Some((message, next)) = downlink.take() {
+            handle(monitor, downlink, message, next, &mut report)?;
             if start.elapsed() >= TURN {
                 break;
             }
@@ -66,6 +67,35 @@ pub async fn watch(
     while monitor.statuses()?.iter().any(|(_, status)| *status == Status::Fresh) {
         events_of(monitor.tick().await?).into_iter().for_each(&mut report);
         give_way().await;
+    }
+    Ok(())
+}
+
+/// Passes over a message, or else passes on its events. It isn't async, so a stop can't lose them.
+fn handle(
+    monitor: &mut Monitor,
+    downlink: &mut downlink::Receiver,
+    message: Message,
+    next: Option<Next>,
+    report: impl FnMut(Event),
+) -> Result<(), CallError> {
+    let stand_in = next.filter(|next| match &message {
+        // If the monitor can't be asked, as when a stamp is out of range, `feed` will say why.
+        Message::Sample(name, sample) => {
+            monitor.can_pass_over(name, sample, &next.sample).unwrap_or(false)
+        }
+        _ => false,
+    });
+    if stand_in.as_ref().is_some_and(|next| next.is_in_round) {
+        return Ok(());
+    }
+
+    let start = Instant::now();
+    let events = apply(monitor, message)?;
+    let has_events = !events.is_empty();
+    events.into_iter().for_each(report);
+    if stand_in.is_some() && has_events {
+        downlink.count_delay(start.elapsed());
     }
     Ok(())
 }

@@ -5,11 +5,11 @@ mod common;
 use common::{describe, events_until_idle, formula, in_a_process, raw, take_turn, ALLOWANCE};
 use ground_station::downlink::{self, Closed, Message};
 use ground_station::{watch, Event};
-use std::pin::pin;
 use std::time::{Duration, SystemTime, UNIX_EPOCH};
+use std::{collections::BTreeMap, pin::pin};
 use std::{process::Stdio, sync::Mutex, thread};
 use stet_staleness::stet::Micros;
-use stet_staleness::{Change, Formula, Mark, Monitor, RawParameter, Sample};
+use stet_staleness::{Change, Formula, Mark, Monitor, RawParameter, Sample, Status};
 
 const HOUR: Duration = Duration::from_secs(3600);
 const NAMES: [&str; 4] = ["volts", "amps", "power", "temp"];
@@ -95,11 +95,51 @@ fn call(monitor: &mut Monitor, message: &Message) -> Vec<String> {
     result.unwrap_or_else(|why| vec![why])
 }
 
-/// Checks what the loop passed on, once it has taken all of these messages.
-fn check(messages: &[Message], events: &[Event]) {
+/// Returns the positions of the samples that the loop may pass over.
+fn passable(messages: &[Message]) -> Vec<usize> {
     let mut model = new_monitor();
-    let expected: Vec<_> = messages.iter().flat_map(|message| call(&mut model, message)).collect();
-    assert_eq!(describe(events), expected, "{messages:?}");
+    let mut last_good = BTreeMap::new();
+    let mut positions = Vec::new();
+    for (at, message) in messages.iter().enumerate() {
+        let Message::Sample(name, sample) = message else {
+            call(&mut model, message);
+            last_good.clear();
+            continue;
+        };
+        if model.feed(name, sample).is_err() || !sample.is_valid {
+            last_good.remove(name);
+        } else if let Some((before, stamp)) = last_good.insert(name, (at, sample.measured_at)) {
+            positions.extend((sample.measured_at > stamp).then_some(before));
+        }
+    }
+    positions
+}
+
+/// Returns each name's status and mark, and its sample's age in hours, which tells which it is.
+fn state(monitor: &Monitor) -> [(Option<Status>, Option<Mark>, Option<i64>); 4] {
+    NAMES.map(|name| {
+        let hours = monitor.age(name).ok().flatten().map(|age| age.0 / Micros::from(HOUR).0);
+        (monitor.status(name).ok(), monitor.mark_of(name).ok().flatten(), hours)
+    })
+}
+
+/// Checks a monitor and what its loop passed on, once that has taken all of these messages.
+fn check(messages: &[Message], monitor: &Monitor, events: &[Event]) {
+    let run_without = |left_out: &[usize]| {
+        let mut model = new_monitor();
+        let taken = messages.iter().enumerate().filter(|(at, _)| !left_out.contains(at));
+        let lines = Vec::from_iter(taken.flat_map(|(_, message)| call(&mut model, message)));
+        (state(&model), lines)
+    };
+    assert_eq!(state(monitor), run_without(&[]).0, "{messages:?}");
+
+    // The events have to be exactly those for some choice of samples to pass over.
+    let mut choices = vec![vec![]];
+    for at in passable(messages) {
+        choices.extend(choices.clone().into_iter().map(|choice| [choice, vec![at]].concat()));
+    }
+    let lines = describe(events);
+    assert!(choices.iter().any(|it| run_without(it).1 == lines), "{lines:?} from {messages:?}");
 }
 
 #[test]
@@ -111,7 +151,9 @@ fn the_loop_passes_on_every_answer_and_writes_no_log() {
                 let messages = draw_messages(&mut dice);
                 let (sender, mut receiver) = downlink::channel();
                 messages.iter().for_each(|message| send(&sender, message).unwrap());
-                check(&messages, &events_until_idle(&mut new_monitor(), &mut receiver));
+                let mut monitor = new_monitor();
+                let events = events_until_idle(&mut monitor, &mut receiver);
+                check(&messages, &monitor, &events);
             }
         });
     assert_eq!(log, "");
@@ -164,6 +206,6 @@ fn no_message_or_event_is_lost_or_repeated_wherever_the_loop_is_stopped() {
             }
         }
         events.extend(events_until_idle(&mut monitor, &mut receiver));
-        check(&messages, &events);
+        check(&messages, &monitor, &events);
     }
 }

@@ -2,7 +2,7 @@
 mod common;
 
 use common::{
-    describe, events_of, events_until_idle, formula, live, power_monitor, raw, take_turn,
+    describe, events_of, events_until_idle, formula, live, power_monitor, raw, take_turn, PERIOD,
 };
 use ground_station::{downlink, watch, Event};
 use std::collections::BTreeMap;
@@ -455,4 +455,48 @@ fn a_display_stays_true_while_two_operators_race_the_samples_and_the_timer() {
 
     // Each operator's last word was a lift.
     assert!(display.values().all(|status| *status == Stale), "{display:?}");
+}
+
+/// Describes what the loop makes of samples of `volts` that are all waiting when it starts. Each is
+/// stamped so many milliseconds from now, and is valid or not.
+fn take_waiting(monitor: &mut Monitor, samples: &[(i64, bool)]) -> Vec<String> {
+    let (sender, mut receiver) = downlink::channel();
+    let now = SystemTime::now();
+    for &(ms, is_valid) in samples {
+        let span = Duration::from_millis(ms.unsigned_abs());
+        let measured_at = if ms < 0 { now - span } else { now + span };
+        sender.send("volts", Sample { measured_at, is_valid }).unwrap();
+    }
+    describe(&events_until_idle(monitor, &mut receiver))
+}
+
+const GLITCH: [&str; 4] =
+    ["volts Fresh>Invalid", "power Fresh>Invalid", "volts Invalid>Fresh", "power Invalid>Fresh"];
+
+#[test]
+fn a_fault_among_waiting_samples_is_not_passed_over() {
+    let samples = [(-40, true), (-30, true), (-20, false), (-10, true)];
+    assert_eq!(take_waiting(&mut power_monitor(), &samples), GLITCH);
+}
+
+#[test]
+fn a_sample_is_not_passed_over_for_one_that_is_refused_or_older() {
+    let samples = [(-30, false), (-20, true), (60_000, true), (-10_000, true)];
+    let lines = take_waiting(&mut power_monitor(), &samples);
+    assert_eq!(lines[..4], GLITCH);
+    assert_eq!(
+        lines[4..],
+        ["sample of volts: a sample of volts is stamped with a time in the future"]
+    );
+}
+
+#[test]
+fn a_sample_is_passed_over_even_for_one_that_is_ahead_within_the_allowance() {
+    let mut monitor =
+        Monitor::load(&[raw("volts", Micros::from_secs(60))], &[], PERIOD, Micros::from_secs(60))
+            .unwrap();
+
+    // The first would have made it stale.
+    let samples = [(-120_000, true), (30_000, true)];
+    assert_eq!(take_waiting(&mut monitor, &samples), ["volts Invalid>Fresh"]);
 }
