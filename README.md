@@ -113,6 +113,7 @@ watch(&mut monitor, &mut receiver, &mut report).await?;
 To catch up, `watch` may pass over a waiting valid sample if the same sensor's next one is also waiting, is valid and newer, and isn't refused, with no mark, lift or lists between them. It passes over nothing else, so every fault and every refusal is still heard, and each sensor ends up with the same sample. A loop of your own can ask `can_pass_over` about two samples.
 
 - It works in rounds, and takes each sensor's last sample of a round even if a newer one has come since. So staying behind doesn't silence a sensor. A round ends early if such samples cost 10 ms in changes, so that a slow display can't keep the statuses from settling.
+- If that next sample is refused after all, as when the wall clock has been set back meanwhile, the loop takes those that it passed over just ahead of it.
 - A backlog of what can't be passed over, such as samples that aren't valid, is taken one by one, and a mark waits behind it.
 
 ## When the clocks disagree

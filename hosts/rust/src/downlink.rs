@@ -1,6 +1,7 @@
 //! A channel from the threads that receive telemetry to the async loop. Unlike an async
 //! runtime's own, it lets the loop see whether a sensor's next sample is waiting.
 use crate::backlog::{Backlog, Next};
+use std::collections::{BTreeMap, VecDeque};
 use std::future::poll_fn;
 use std::sync::{Arc, Mutex, MutexGuard};
 use std::task::{Poll, Waker};
@@ -32,6 +33,10 @@ pub struct Sender(Arc<Mutex<Shared>>);
 
 pub struct Receiver {
     shared: Arc<Mutex<Shared>>,
+    /// The samples of each sensor that were passed over for one that hasn't been fed in yet.
+    passed_over: BTreeMap<String, Vec<Sample>>,
+    /// One sensor's samples that have been put back, ahead of the backlog.
+    put_back: (String, VecDeque<Sample>),
 }
 
 #[derive(Default)]
@@ -44,7 +49,10 @@ struct Shared {
 
 pub fn channel() -> (Sender, Receiver) {
     let shared = Arc::<Mutex<Shared>>::default();
-    (Sender(shared.clone()), Receiver { shared })
+    (
+        Sender(shared.clone()),
+        Receiver { shared, passed_over: BTreeMap::new(), put_back: Default::default() },
+    )
 }
 
 impl Sender {
@@ -101,7 +109,7 @@ impl Receiver {
     pub(crate) async fn wait(&mut self) -> bool {
         poll_fn(|context| {
             let mut shared = self.shared.lock().unwrap();
-            if !shared.backlog.is_empty() {
+            if !shared.backlog.is_empty() || !self.put_back.1.is_empty() {
                 Poll::Ready(true)
             } else if shared.is_closed {
                 Poll::Ready(false)
@@ -114,7 +122,25 @@ impl Receiver {
     }
 
     pub(crate) fn take(&mut self) -> Option<(Message, Option<Next>)> {
-        self.shared.lock().unwrap().backlog.pop()
+        let (name, samples) = &mut self.put_back;
+        match samples.pop_front() {
+            Some(sample) => Some((Message::Sample(name.clone(), sample), None)),
+            None => self.shared.lock().unwrap().backlog.pop(),
+        }
+    }
+
+    pub(crate) fn pass_over(&mut self, name: String, sample: Sample) {
+        self.passed_over.entry(name).or_default().push(sample);
+    }
+
+    /// Returns the samples that were passed over for this sensor's next one, oldest first.
+    pub(crate) fn take_passed_over(&mut self, name: &str) -> Option<Vec<Sample>> {
+        self.passed_over.remove(name)
+    }
+
+    /// Makes these the next messages, which won't be passed over again.
+    pub(crate) fn put_back(&mut self, name: String, samples: Vec<Sample>) {
+        self.put_back = (name, samples.into());
     }
 
     pub(crate) fn count_delay(&mut self, time: Duration) {

@@ -86,12 +86,17 @@ fn handle(
         }
         _ => false,
     });
-    if stand_in.as_ref().is_some_and(|next| next.is_in_round) {
-        return Ok(());
-    }
-
     let start = Instant::now();
-    let events = apply(monitor, message)?;
+    let events = match message {
+        Message::Sample(name, sample) if stand_in.as_ref().is_some_and(|next| next.is_in_round) => {
+            downlink.pass_over(name, sample);
+            return Ok(());
+        }
+        Message::Sample(name, sample) => feed(monitor, downlink, name, sample)?,
+        Message::Lists(raw_parameters, formulas) => reload(monitor, &raw_parameters, &formulas)?,
+        Message::Mark(name, mark) => events_of_marking(monitor.mark(&name, mark))?,
+        Message::Lift(name) => events_of_marking(monitor.lift(&name))?,
+    };
     let has_events = !events.is_empty();
     events.into_iter().for_each(report);
     if stand_in.is_some() && has_events {
@@ -100,25 +105,27 @@ fn handle(
     Ok(())
 }
 
-fn apply(monitor: &mut Monitor, message: Message) -> Result<Vec<Event>, CallError> {
-    match message {
-        Message::Sample(name, sample) => feed(monitor, name, &sample),
-        Message::Lists(raw_parameters, formulas) => reload(monitor, &raw_parameters, &formulas),
-        Message::Mark(name, mark) => events_of_marking(monitor.mark(&name, mark)),
-        Message::Lift(name) => events_of_marking(monitor.lift(&name)),
-    }
-}
-
 fn events_of(changes: Vec<Change>) -> Vec<Event> {
     changes.into_iter().map(Event::Changed).collect()
 }
 
-fn feed(monitor: &mut Monitor, name: String, sample: &Sample) -> Result<Vec<Event>, CallError> {
-    match monitor.feed(&name, sample) {
-        Ok(changes) => Ok(events_of(changes)),
-        Err(Error::Call(error)) if has_begun(&error) => Err(error),
+fn feed(
+    monitor: &mut Monitor,
+    downlink: &mut downlink::Receiver,
+    name: String,
+    sample: Sample,
+) -> Result<Vec<Event>, CallError> {
+    match (monitor.feed(&name, &sample), downlink.take_passed_over(&name)) {
+        (Ok(changes), _) => Ok(events_of(changes)),
+        (Err(Error::Call(error)), _) if has_begun(&error) => Err(error),
         // A stamp that's out of Stet's range gets a `CallError` and no `Refusal`.
-        Err(error) => Ok(vec![Event::SampleRefused(name, error)]),
+        (Err(error), None) => Ok(vec![Event::SampleRefused(name, error)]),
+        // It can't stand in for those after all, as when the wall clock has since been set back.
+        (Err(_), Some(mut samples)) => {
+            samples.push(sample);
+            downlink.put_back(name, samples);
+            Ok(Vec::new())
+        }
     }
 }
 
