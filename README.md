@@ -105,7 +105,7 @@ watch(&mut monitor, &mut receiver, &mut report).await?;
 ```
 
 - What the loop hadn't taken stays waiting, in order, along with whatever is sent while it's stopped. No message or event is lost or repeated.
-- However much is waiting, other tasks on its thread get their turns, and can stop it. It gives way after each tick, and after the message that ends a millisecond's work. `report` runs within those turns, so it mustn't block.
+- However much is waiting, other tasks on its thread get a turn within 50 ms, unless one message or tick takes longer, and can stop it. It gives way after each tick, and after the message that ends a millisecond's work. `report` runs within those turns, so it mustn't block.
 - While it's stopped, nothing ages and nothing limits how much can wait.
 - To shut down for good, drop the receiver, which discards what's waiting. Every send then returns `Err(Closed)`.
 
@@ -147,6 +147,11 @@ All of this holds after a `reload` too, with the lists that are then in force.
 - So if the wall clock is set back, and leaves the latest sample's stamp more than the allowance ahead, that stamp can't shut out a younger sample.
 - A sample never improves another raw parameter, or does more to its sample than age it. A tick never improves any parameter, and only ages the samples.
 
+**Passing over a sample**
+- `can_pass_over` only says yes for a sensor's valid sample, and only if neither it nor the next is stamped further ahead than the allowance.
+- If it says yes, and the next sample is then taken, every sample, age and status is just as if both had been, whatever the clocks do in between. That's proved of the steps inside `feed`, with nothing but aging between the two samples (proofs/passing.stet).
+- That it says yes when it should, and which samples the loop asks about, is only tested.
+
 **Marks**
 - A marked parameter is never fresh, and nor is anything that's computed from it, however far downstream.
 - Once no mark is left, every status follows from the samples alone, as in the table.
@@ -178,5 +183,6 @@ No index or sum in the library's own code can go out of range.
 - Tested: that a name that's used twice is always rejected, that lists are only rejected for a cycle if they have one, which formulas that error names, and the errors' wording.
 - Tested: that a tick really sleeps for the time that it asks, and is only cut short if it's canceled, and that a stall between clock readings isn't counted twice, and doesn't let an older sample in.
 - Tested in Rust: the built crate, dropping a tick's future, feeding from several threads, that new lists with a negative maximum age change nothing, and the ground station's loop, with new lists, marks and lifts racing its samples.
+- The loop is in Rust, so nothing about it is proved. It's compared with a plain model on drawn messages and stops, for its events, the samples that it passes over, and those that it ends up with. It's also tested with a log that can't be written, with senders racing its shutdown, and in an optimized build for giving way and for settling after a hold-up.
 - The exported calls are also compared with a plain model (model.tests), on generated formulas, allowances, samples, ticks, new lists, marks, lifts and wall clock settings, with times down to a microsecond. That covers the statuses, ages, marks, refusals, tick times, the names added and removed, and the changes and their order.
 - Checked as it runs, and returned as an error: that neither a maximum age nor the allowance is negative, that the period is at least 1 ms, that the monotonic clock never goes back, that there are at most 2^30 parameters and 2^30 links, and two lookups while loading.
