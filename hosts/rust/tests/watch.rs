@@ -500,3 +500,32 @@ fn a_sample_is_passed_over_even_for_one_that_is_ahead_within_the_allowance() {
     let samples = [(-120_000, true), (30_000, true)];
     assert_eq!(take_waiting(&mut monitor, &samples), ["volts Invalid>Fresh"]);
 }
+
+#[test]
+fn a_sensor_is_heard_even_if_its_next_sample_is_always_waiting() {
+    let mut monitor = monitor_of(&["volts"], Micros::from_secs(3600));
+    let (sender, mut receiver) = downlink::channel();
+    let start = SystemTime::now() - Duration::from_secs(1);
+    let send_frame = |frame| {
+        let sample = Sample { measured_at: start + Duration::from_millis(frame), is_valid: true };
+        for name in ["temp", "volts"] {
+            sender.send(name, sample.clone()).unwrap();
+        }
+    };
+
+    // Each frame's refused sample sends the next frame, ahead of this one's turn for `volts`.
+    let (mut frames, mut heard_in) = (0, None);
+    send_frame(0);
+    {
+        let mut station = pin!(watch(&mut monitor, &mut receiver, |event| match event {
+            Event::Changed(_) => heard_in = Some(frames),
+            _ if frames < 100 => {
+                frames += 1;
+                send_frame(frames);
+            }
+            _ => {}
+        }));
+        while take_turn(station.as_mut()) {}
+    }
+    assert_eq!(heard_in, Some(1));
+}
