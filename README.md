@@ -106,7 +106,7 @@ watch(&mut monitor, &mut receiver, &mut report).await?;
 
 - What the loop hadn't taken stays waiting, in order, along with whatever is sent while it's stopped. No message or event is lost or repeated.
 - However much is waiting, other tasks on its thread get a turn within 50 ms, unless one message or tick takes longer, and can stop it. It gives way after each tick, and after the message that ends a millisecond's work. `report` runs within those turns, so it mustn't block.
-- While it's stopped, nothing ages and nothing limits how much can wait.
+- While it's stopped, no status changes, so a display can be out of date until it's started again. Nothing limits how much can wait.
 - To shut down for good, drop the receiver, which discards what's waiting. Every send then returns `Err(Closed)`.
 
 ## When the loop falls behind
