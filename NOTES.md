@@ -54,5 +54,5 @@ None.
 - What a stopped loop hadn't taken stays waiting, in order, along with whatever is sent while it's stopped. A loop that's started on the same monitor and downlink goes on from there.
 - Once the downlink's receiver has been dropped, sending a sample, lists, a mark or a lift returns an error.
 - However much is waiting, the loop gives way to its thread's other tasks within 50 ms, unless one message or tick, with the passing on of its events, takes longer. It then carries on without needing a new message.
-- At a rate that it otherwise keeps up with, the loop catches up after a hold-up, and the statuses settle. It may pass over a waiting valid sample if that sensor's next one is also waiting, is valid and newer, and isn't refused, with no mark, lift or lists between them. It passes over nothing else, and no refusal goes unreported.
+- The loop tries to catch up after a hold-up, but a heavy load or a slow display can keep the statuses from settling, as README.md says. It may pass over a waiting valid sample if that sensor's next one is also waiting, is valid and newer, and isn't refused, with no mark, lift or lists between them. It passes over nothing else, and no refusal goes unreported.
 - If a sample is refused after others were passed over for it, because the wall clock was set back or a stopped loop's monitor got new lists, those are taken after all, just ahead of it.

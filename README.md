@@ -112,7 +112,9 @@ watch(&mut monitor, &mut receiver, &mut report).await?;
 ## When the loop falls behind
 To catch up, `watch` may pass over a waiting valid sample if the same sensor's next one is also waiting, is valid and newer, and isn't refused, with no mark, lift or lists between them. It passes over nothing else, so every fault and every refusal is still heard, and each sensor ends up with the same sample. A loop of your own can ask `can_pass_over` about two samples.
 
-- It works in rounds, and takes each sensor's last sample of a round even if a newer one has come since. So staying behind doesn't silence a sensor. A round ends early if such samples cost 10 ms in changes, so that a slow display can't keep the statuses from settling.
+- It works in rounds, and takes each sensor's last sample of a round even if a newer one has come since. A round ends early if such samples cost 10 ms in changes.
+- A loop that stays behind can leave a healthy sensor unheard. With 5,000 sensors and 5,000 formulas at 10 frames a second, some weren't yet fresh after 30 s.
+- A slow display can keep the statuses from settling. In one trial, two of 500 sensors had a maximum age of 250 ms and 200 formulas each, at 100 frames a second, and the display took 1 ms an event. Nearly all 500 were still stale 7 s after a hold-up of 1 s, in four runs of six.
 - If that next sample is refused after all, as when the wall clock has been set back meanwhile, the loop takes those that it passed over just ahead of it.
 - A backlog of what can't be passed over, such as samples that aren't valid, is taken one by one, and a mark waits behind it.
 
