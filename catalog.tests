@@ -42,6 +42,18 @@ test "a cycle is reported without the formulas that only lead to it" {
   expect Catalog.load([raw("x")], formulas) fails :cycle(["a", "b", "c"])
 }
 
+test "a duplicate name is reported ahead of an unknown input, and that ahead of a cycle" {
+  formulas = [
+    formula("a", ["b"]),
+    formula("b", ["a"]),
+    formula("c", ["temp"]),
+    formula("volts", ["a"]),
+  ]
+  expect Catalog.load([raw("volts")], formulas) fails :duplicate_name("volts")
+  expect Catalog.load([raw("volts")], formulas[..3]) fails :unknown_input("c", "temp")
+  expect Catalog.load([raw("volts")], formulas[..2]) fails :cycle(["a", "b"])
+}
+
 test "each error says what to mend" {
   expect "{LoadError.duplicate_name("x")}" == "two parameters are named x"
   expect "{LoadError.no_inputs("y")}" == "formula y has no inputs"

@@ -219,6 +219,16 @@ test "a silent sensor goes stale on time, however busy the downlink" with Clock 
   expect describe(monitor.feed("busy", live())) == "silent stale, figure stale"
 }
 
+test "names differ by their case, and a maximum age of 0 lasts less than a microsecond"
+    with Clock = PreciseClock {} {
+  var monitor = Monitor.load([raw("volts", 0s), raw("Volts", 2s)], [], 100ms, 50ms)
+  expect steps_of(monitor.feed("volts", live())) == ["volts invalid>fresh"]
+  expect monitor.status("Volts") == :invalid
+  Clock.skip(1us)
+  expect steps_of(monitor.feed("Volts", live())) == ["volts fresh>stale", "Volts invalid>fresh"]
+  expect monitor.feed("VOLTS", live()) fails :unknown("VOLTS")
+}
+
 test "a sample isn't younger for a stall between clock readings" with Clock = PreciseClock {} {
   var monitor = power_monitor()
   sample = live()

@@ -1,14 +1,14 @@
 //! Runs the ground station's loop in a process whose standard error can't be written.
 mod common;
 
-use common::{describe, events_of, in_a_process, live, power_monitor};
+use common::{describe, events_of, in_a_process, live, warm_monitor};
 use ground_station::downlink;
 use std::time::{Duration, Instant};
 use std::{fs::File, process::Stdio};
 
 fn refuse_and_then_go_stale(count: usize) {
     let start = Instant::now();
-    let mut monitor = power_monitor();
+    let mut monitor = warm_monitor();
     let (sender, mut receiver) = downlink::channel();
     (0..count).for_each(|_| sender.send("temp", live()).unwrap());
     drop(sender);

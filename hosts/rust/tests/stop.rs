@@ -1,10 +1,13 @@
 //! Stops the ground station's loop, for a while or for good.
 mod common;
 
-use common::{describe, events_until_idle, formula, live, power_monitor, raw, take_turn};
+use common::{
+    cold_monitor, describe, events_of, events_until_idle, formula, live, raw, take_turn,
+    warm_monitor,
+};
 use ground_station::downlink::{self, Closed};
 use ground_station::{watch, Event};
-use std::time::{Duration, SystemTime};
+use std::time::{Duration, Instant, SystemTime};
 use std::{cell::Cell, collections::BTreeMap, pin::pin, thread};
 use stet_staleness::stet::Micros;
 use stet_staleness::{Mark, Monitor, Sample, Status};
@@ -12,7 +15,7 @@ use stet_staleness::{Mark, Monitor, Sample, Status};
 #[test]
 fn sending_returns_an_error_once_the_receiver_is_gone() {
     let (sender, mut receiver) = downlink::channel();
-    events_until_idle(&mut power_monitor(), &mut receiver);
+    events_until_idle(&mut warm_monitor(), &mut receiver);
     drop(receiver);
     let answers = [
         sender.send("volts", live()),
@@ -25,7 +28,7 @@ fn sending_returns_an_error_once_the_receiver_is_gone() {
 
 #[test]
 fn a_mark_that_a_stopped_loop_had_not_taken_waits_for_the_next() {
-    let mut monitor = power_monitor();
+    let mut monitor = warm_monitor();
     let (sender, mut receiver) = downlink::channel();
     {
         let mut station = pin!(watch(&mut monitor, &mut receiver, |it| panic!("{it:?}")));
@@ -83,7 +86,7 @@ fn a_display_stays_true_while_stops_race_the_samples_and_the_timer() {
 
 #[test]
 fn samples_that_were_passed_over_are_taken_after_all_if_their_next_is_refused() {
-    let mut monitor = power_monitor();
+    let mut monitor = warm_monitor();
     let (sender, mut receiver) = downlink::channel();
     let now = SystemTime::now();
     for (name, ms) in [("volts", 30), ("volts", 20), ("temp", 0), ("volts", 10), ("power", 0)] {
@@ -110,4 +113,37 @@ fn samples_that_were_passed_over_are_taken_after_all_if_their_next_is_refused() 
         ["volts", "volts", "volts", "power"]
             .map(|it| format!("sample of {it}: no parameter is named {it}"))
     );
+}
+
+#[test]
+fn a_loop_does_not_repeat_the_changes_of_a_call_that_was_made_while_it_was_stopped() {
+    let mut monitor = cold_monitor();
+    let (sender, mut receiver) = downlink::channel();
+    sender.send_mark("volts", Mark::Invalid).unwrap();
+    sender.send("volts", live()).unwrap();
+    sender.send("amps", live()).unwrap();
+    assert_eq!(describe(&events_until_idle(&mut monitor, &mut receiver)), ["amps Invalid>Fresh"]);
+
+    assert_eq!(monitor.mark_of("volts").unwrap(), Some(Mark::Invalid));
+    let lifted = Vec::from_iter(monitor.lift("volts").unwrap().into_iter().map(Event::Changed));
+    assert_eq!(describe(&lifted), ["volts Invalid>Fresh", "power Invalid>Fresh"]);
+
+    // The next loop has a tick to take, too.
+    thread::sleep(Duration::from_millis(100));
+    assert!(events_until_idle(&mut monitor, &mut receiver).is_empty());
+}
+
+#[test]
+fn a_loop_takes_what_a_closed_downlink_left_and_the_next_has_nothing_to_do() {
+    let start = Instant::now();
+    let mut monitor = warm_monitor();
+    let (sender, mut receiver) = downlink::channel();
+    sender.send_mark("amps", Mark::Invalid).unwrap();
+    drop(sender);
+    assert_eq!(
+        describe(&events_of(&mut monitor, &mut receiver)),
+        ["amps Fresh>Invalid", "power Fresh>Invalid", "volts Fresh>Stale"]
+    );
+    assert!(start.elapsed() >= Duration::from_millis(1900));
+    assert!(events_of(&mut monitor, &mut receiver).is_empty());
 }

@@ -2,7 +2,8 @@
 mod common;
 
 use common::{
-    describe, events_of, events_until_idle, formula, live, power_monitor, raw, take_turn, PERIOD,
+    cold_monitor, describe, events_of, events_until_idle, formula, live, measured_ms_ago, raw,
+    take_turn, warm_monitor, PERIOD,
 };
 use ground_station::{downlink, watch, Event};
 use std::collections::BTreeMap;
@@ -72,7 +73,7 @@ fn the_loop_survives_a_stamp_whose_milliseconds_were_taken_for_seconds() {
 
 #[test]
 fn the_loop_says_which_samples_it_refused_and_why() {
-    let mut monitor = power_monitor();
+    let mut monitor = warm_monitor();
     let (sender, mut receiver) = downlink::channel();
     let measured_at = SystemTime::now() + Duration::from_secs(60);
     sender.send("volts", Sample { measured_at, is_valid: false }).unwrap();
@@ -476,13 +477,13 @@ const GLITCH: [&str; 4] =
 #[test]
 fn a_fault_among_waiting_samples_is_not_passed_over() {
     let samples = [(-40, true), (-30, true), (-20, false), (-10, true)];
-    assert_eq!(take_waiting(&mut power_monitor(), &samples), GLITCH);
+    assert_eq!(take_waiting(&mut warm_monitor(), &samples), GLITCH);
 }
 
 #[test]
 fn a_sample_is_not_passed_over_for_one_that_is_refused_or_older() {
     let samples = [(-30, false), (-20, true), (60_000, true), (-10_000, true)];
-    let lines = take_waiting(&mut power_monitor(), &samples);
+    let lines = take_waiting(&mut warm_monitor(), &samples);
     assert_eq!(lines[..4], GLITCH);
     assert_eq!(
         lines[4..],
@@ -528,4 +529,54 @@ fn a_sensor_is_heard_even_if_its_next_sample_is_always_waiting() {
         while take_turn(station.as_mut()) {}
     }
     assert_eq!(heard_in, Some(1));
+}
+
+#[test]
+fn a_sample_is_not_passed_over_for_a_second_copy() {
+    let samples = [(-30, true), (-20, true), (-20, false), (-20, true)];
+    assert_eq!(take_waiting(&mut warm_monitor(), &samples), GLITCH[..2]);
+}
+
+#[test]
+fn a_sample_is_not_passed_over_across_a_lift_or_lists_even_if_they_are_refused() {
+    type Send = fn(&downlink::Sender) -> Result<(), downlink::Closed>;
+    let kinds: [(Send, &str); 2] = [
+        (|sender| sender.send_lift("temp"), "no parameter is named temp"),
+        (
+            |sender| sender.send_lists(vec![], vec![formula("a", &["a"])]),
+            "these formulas form a cycle: a -> a",
+        ),
+    ];
+    for (send, refusal) in kinds {
+        let (sender, mut receiver) = downlink::channel();
+        sender.send("volts", measured_ms_ago(3000)).unwrap();
+        send(&sender).unwrap();
+        sender.send("volts", measured_ms_ago(10)).unwrap();
+        assert_eq!(
+            describe(&events_until_idle(&mut cold_monitor(), &mut receiver)),
+            ["volts Invalid>Stale", refusal, "volts Stale>Fresh"]
+        );
+    }
+}
+
+#[test]
+fn a_spare_is_added_before_the_changes_and_the_old_sensor_is_removed_after_them() {
+    let mut monitor = warm_monitor();
+    let (sender, mut receiver) = downlink::channel();
+    let sensors = ["volts", "spare"].map(|name| raw(name, Micros::from_secs(2)));
+    sender.send_lists(sensors.into(), vec![formula("power", &["volts", "spare"])]).unwrap();
+    sender.send("amps", live()).unwrap();
+    sender.send("spare", live()).unwrap();
+    assert_eq!(
+        describe(&events_until_idle(&mut monitor, &mut receiver)),
+        [
+            "spare added",
+            "amps Fresh>Invalid",
+            "power Fresh>Invalid",
+            "amps removed",
+            "sample of amps: no parameter is named amps",
+            "spare Invalid>Fresh",
+            "power Invalid>Fresh"
+        ]
+    );
 }

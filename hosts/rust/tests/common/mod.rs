@@ -20,6 +20,10 @@ pub fn live() -> Sample {
     Sample { measured_at: SystemTime::now(), is_valid: true }
 }
 
+pub fn measured_ms_ago(ms: u64) -> Sample {
+    Sample { measured_at: SystemTime::now() - Duration::from_millis(ms), is_valid: true }
+}
+
 pub fn raw(name: &str, max_age: Micros) -> RawParameter {
     RawParameter { name: name.into(), max_age }
 }
@@ -47,14 +51,19 @@ pub fn describe(events: &[Event]) -> Vec<String> {
     events.iter().map(describe_one).collect()
 }
 
-/// Returns a monitor in which `volts`, `amps` and `power` are fresh for another 1.9 s.
-pub fn power_monitor() -> Monitor {
+/// Returns a monitor of `volts`, `amps` and their formula `power`, with no samples yet.
+pub fn cold_monitor() -> Monitor {
     let sensors = ["volts", "amps"].map(|name| raw(name, Micros::from_secs(2)));
     let formulas = [formula("power", &["volts", "amps"])];
-    let mut monitor = Monitor::load(&sensors, &formulas, PERIOD, ALLOWANCE).unwrap();
-    let measured_at = SystemTime::now() - Duration::from_millis(100);
-    for sensor in sensors {
-        monitor.feed(&sensor.name, &Sample { measured_at, is_valid: true }).unwrap();
+    Monitor::load(&sensors, &formulas, PERIOD, ALLOWANCE).unwrap()
+}
+
+/// Returns a monitor in which `volts`, `amps` and `power` are fresh for another 1.9 s.
+pub fn warm_monitor() -> Monitor {
+    let mut monitor = cold_monitor();
+    let sample = measured_ms_ago(100);
+    for name in ["volts", "amps"] {
+        monitor.feed(name, &sample).unwrap();
     }
     monitor
 }
