@@ -2,34 +2,22 @@
 //! and runs the aging timer in between.
 mod backlog;
 pub mod downlink;
+mod events;
+
+pub use events::Event;
 
 use backlog::Next;
 use downlink::Message;
+use events::carry_on;
 use std::future::{poll_fn, Future};
 use std::time::{Duration, Instant};
 use std::{mem, pin::pin, task::Poll};
-use stet_staleness::stet::{CallError, Error, ErrorKind};
-use stet_staleness::{
-    Change, Formula, LoadError, Monitor, RawParameter, Refusal, Reload, Sample, Status,
-};
+use stet_staleness::stet::CallError;
+use stet_staleness::{Monitor, Sample, Status};
 
 /// After taking messages for this long, the loop gives way. It's far below the 50 ms that's
 /// promised, since the message that's in hand has to be finished first.
 const TURN: Duration = Duration::from_millis(1);
-
-/// What the loop passes on. A name is added before its first change, and removed after its last.
-#[derive(Debug)]
-pub enum Event {
-    Changed(Change),
-    Added(String),
-    Removed(String),
-    /// New lists were rejected for this reason, and the old ones are still in force.
-    Rejected(Error<LoadError>),
-    /// A mark or a lift was refused for this reason, and nothing changed.
-    Refused(Error<Refusal>),
-    /// A sample with this name was refused for this reason, and nothing changed.
-    SampleRefused(String, Error<Refusal>),
-}
 
 /// Passes every event to `report`, until the downlink has closed and nothing is fresh.
 ///
@@ -44,7 +32,7 @@ pub async fn watch(
         // The timer goes first, so that a flood of messages that are refused can't hold it off.
         match select(monitor.tick(), downlink.wait()).await {
             Either::First(changes) => {
-                events_of(changes?).into_iter().for_each(&mut report);
+                events::of_changes(changes?).into_iter().for_each(&mut report);
                 give_way().await;
             }
             Either::Second(true) => {}
@@ -65,7 +53,7 @@ pub async fn watch(
 
     // Every sensor has now stopped reporting, and only the timer can tell the operators.
     while monitor.statuses()?.iter().any(|(_, status)| *status == Status::Fresh) {
-        events_of(monitor.tick().await?).into_iter().for_each(&mut report);
+        events::of_changes(monitor.tick().await?).into_iter().for_each(&mut report);
         give_way().await;
     }
     Ok(())
@@ -93,9 +81,11 @@ fn handle(
             return Ok(());
         }
         Message::Sample(name, sample) => feed(monitor, downlink, name, sample)?,
-        Message::Lists(raw_parameters, formulas) => reload(monitor, &raw_parameters, &formulas)?,
-        Message::Mark(name, mark) => events_of_marking(monitor.mark(&name, mark))?,
-        Message::Lift(name) => events_of_marking(monitor.lift(&name))?,
+        Message::Lists(raw_parameters, formulas) => {
+            events::of_lists(carry_on(monitor.reload(&raw_parameters, &formulas))?)
+        }
+        Message::Mark(name, mark) => events::of_marking(carry_on(monitor.mark(&name, mark))?),
+        Message::Lift(name) => events::of_marking(carry_on(monitor.lift(&name))?),
     };
     let has_events = !events.is_empty();
     events.into_iter().for_each(report);
@@ -105,60 +95,22 @@ fn handle(
     Ok(())
 }
 
-fn events_of(changes: Vec<Change>) -> Vec<Event> {
-    changes.into_iter().map(Event::Changed).collect()
-}
-
 fn feed(
     monitor: &mut Monitor,
     downlink: &mut downlink::Receiver,
     name: String,
     sample: Sample,
 ) -> Result<Vec<Event>, CallError> {
-    match (monitor.feed(&name, &sample), downlink.take_passed_over(&name)) {
-        (Ok(changes), _) => Ok(events_of(changes)),
-        (Err(Error::Call(error)), _) if has_begun(&error) => Err(error),
-        // A stamp that's out of Stet's range gets a `CallError` and no `Refusal`.
-        (Err(error), None) => Ok(vec![Event::SampleRefused(name, error)]),
+    let passed_over = downlink.take_passed_over(&name);
+    match (carry_on(monitor.feed(&name, &sample))?, passed_over) {
         // It can't stand in for those after all, as when the wall clock has since been set back.
         (Err(_), Some(mut samples)) => {
             samples.push(sample);
             downlink.put_back(name, samples);
             Ok(Vec::new())
         }
+        (answer, _) => Ok(events::of_sample(name, answer)),
     }
-}
-
-fn reload(
-    monitor: &mut Monitor,
-    raw_parameters: &[RawParameter],
-    formulas: &[Formula],
-) -> Result<Vec<Event>, CallError> {
-    match monitor.reload(raw_parameters, formulas) {
-        Ok(Reload { added, removed, changes }) => {
-            let added = added.into_iter().map(Event::Added);
-            let removed = removed.into_iter().map(Event::Removed);
-            Ok(added.chain(events_of(changes)).chain(removed).collect())
-        }
-        // The call had begun to change the monitor, so there are no old lists to carry on with.
-        Err(Error::Call(error)) if has_begun(&error) => Err(error),
-        // A negative maximum age, or lists that are too big, get a `CallError` and no `LoadError`.
-        Err(error) => Ok(vec![Event::Rejected(error)]),
-    }
-}
-
-fn events_of_marking(result: Result<Vec<Change>, Error<Refusal>>) -> Result<Vec<Event>, CallError> {
-    match result {
-        Ok(changes) => Ok(events_of(changes)),
-        // Changes may have been lost, so carrying on could leave a display wrong.
-        Err(Error::Call(error)) if has_begun(&error) => Err(error),
-        Err(error) => Ok(vec![Event::Refused(error)]),
-    }
-}
-
-/// Whether the call had begun to change the monitor when it went wrong.
-fn has_begun(error: &CallError) -> bool {
-    error.handles_closed || error.kind == ErrorKind::AnswerLost
 }
 
 enum Either<A, B> {
