@@ -2,9 +2,8 @@
 //! runtime's own, it lets the loop see whether a sensor's next sample is waiting.
 use crate::backlog::{Backlog, Next};
 use std::collections::{BTreeMap, VecDeque};
-use std::future::poll_fn;
 use std::sync::{Arc, Mutex, MutexGuard};
-use std::task::{Poll, Waker};
+use std::task::{Context, Poll, Waker};
 use std::{error::Error, fmt, mem, time::Duration};
 use stet_staleness::{Formula, Mark, RawParameter, Sample};
 
@@ -104,21 +103,24 @@ fn wake(mut shared: MutexGuard<Shared>) {
     }
 }
 
+/// Why the loop needn't wait for the downlink any longer.
+pub(crate) enum News {
+    MessageWaiting,
+    /// No message is waiting, and none can come.
+    SenderGone,
+}
+
 impl Receiver {
-    /// Returns true when a message is waiting, or false once none is and the sender has gone.
-    pub(crate) async fn wait(&mut self) -> bool {
-        poll_fn(|context| {
-            let mut shared = self.shared.lock().unwrap();
-            if !shared.backlog.is_empty() || !self.put_back.1.is_empty() {
-                Poll::Ready(true)
-            } else if shared.is_closed {
-                Poll::Ready(false)
-            } else {
-                shared.waker = Some(context.waker().clone());
-                Poll::Pending
-            }
-        })
-        .await
+    pub(crate) fn poll(&self, context: &mut Context) -> Poll<News> {
+        let mut shared = self.shared.lock().unwrap();
+        if !shared.backlog.is_empty() || !self.put_back.1.is_empty() {
+            Poll::Ready(News::MessageWaiting)
+        } else if shared.is_closed {
+            Poll::Ready(News::SenderGone)
+        } else {
+            shared.waker = Some(context.waker().clone());
+            Poll::Pending
+        }
     }
 
     pub(crate) fn take(&mut self) -> Option<(Message, Option<Next>)> {

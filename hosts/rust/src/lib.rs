@@ -7,13 +7,13 @@ mod events;
 pub use events::Event;
 
 use backlog::Next;
-use downlink::Message;
+use downlink::{Message, News};
 use events::carry_on;
 use std::future::{poll_fn, Future};
 use std::time::{Duration, Instant};
 use std::{mem, pin::pin, task::Poll};
 use stet_staleness::stet::CallError;
-use stet_staleness::{Monitor, Sample, Status};
+use stet_staleness::{Change, Monitor, Sample, Status};
 
 /// After taking messages for this long, the loop gives way. It's far below the 50 ms that's
 /// promised, since the message that's in hand has to be finished first.
@@ -29,14 +29,13 @@ pub async fn watch(
     mut report: impl FnMut(Event),
 ) -> Result<(), CallError> {
     loop {
-        // The timer goes first, so that a flood of messages that are refused can't hold it off.
-        match select(monitor.tick(), downlink.wait()).await {
-            Either::First(changes) => {
-                events::of_changes(changes?).into_iter().for_each(&mut report);
+        match next_wakeup(monitor, downlink).await? {
+            Wakeup::Tick(changes) => {
+                events::of_changes(changes).into_iter().for_each(&mut report);
                 give_way().await;
             }
-            Either::Second(true) => {}
-            Either::Second(false) => break,
+            Wakeup::Downlink(News::MessageWaiting) => {}
+            Wakeup::Downlink(News::SenderGone) => break,
         }
 
         // Messages get a turn after every tick, since the next may be due by the time that other
@@ -113,17 +112,22 @@ fn feed(
     }
 }
 
-enum Either<A, B> {
-    First(A),
-    Second(B),
+enum Wakeup {
+    Tick(Vec<Change>),
+    Downlink(News),
 }
 
-/// Waits for whichever future is ready first, and drops the other, as tokio's `select!` does.
-async fn select<A: Future, B: Future>(first: A, second: B) -> Either<A::Output, B::Output> {
-    let (mut first, mut second) = (pin!(first), pin!(second));
-    poll_fn(|context| match first.as_mut().poll(context) {
-        Poll::Ready(output) => Poll::Ready(Either::First(output)),
-        Poll::Pending => second.as_mut().poll(context).map(Either::Second),
+/// Waits for the timer or the downlink. A tick that's still asleep is dropped, which loses nothing.
+async fn next_wakeup(
+    monitor: &mut Monitor,
+    downlink: &downlink::Receiver,
+) -> Result<Wakeup, CallError> {
+    let mut tick = pin!(monitor.tick());
+
+    // The timer goes first, so that a flood of messages that are refused can't hold it off.
+    poll_fn(|context| match tick.as_mut().poll(context) {
+        Poll::Ready(changes) => Poll::Ready(changes.map(Wakeup::Tick)),
+        Poll::Pending => downlink.poll(context).map(|news| Ok(Wakeup::Downlink(news))),
     })
     .await
 }
