@@ -1,10 +1,10 @@
 //! A channel from the threads that receive telemetry to the async loop. Unlike an async
 //! runtime's own, it lets the loop see whether a sensor's next sample is waiting.
-use crate::backlog::{Backlog, Next};
-use std::collections::{BTreeMap, VecDeque};
+use crate::backlog::Backlog;
+use crate::queue::{Popped, Queue};
 use std::sync::{Arc, Mutex, MutexGuard};
 use std::task::{Context, Poll, Waker};
-use std::{error::Error, fmt, mem, time::Duration};
+use std::{error::Error, fmt, mem};
 use stet_staleness::{Formula, Mark, RawParameter, Sample};
 
 /// These all share one channel, so that the loop gets them in the order they were sent.
@@ -30,17 +30,15 @@ impl Error for Closed {}
 
 pub struct Sender(Arc<Mutex<Shared>>);
 
-pub struct Receiver {
-    shared: Arc<Mutex<Shared>>,
-    /// The samples of each sensor that were passed over for one that hasn't been fed in yet.
-    passed_over: BTreeMap<String, Vec<Sample>>,
-    /// One sensor's samples that have been put back, ahead of the backlog.
-    put_back: (String, VecDeque<Sample>),
-}
+/// The end that's lent to `watch`. It keeps what the loop has yet to take, from one run to the next.
+pub struct Receiver(pub(crate) Backlog);
+
+/// The backlog's end of the channel.
+pub(crate) struct Inbox(Arc<Mutex<Shared>>);
 
 #[derive(Default)]
 struct Shared {
-    backlog: Backlog,
+    queue: Queue,
     waker: Option<Waker>,
     /// The other end has been dropped.
     is_closed: bool,
@@ -48,10 +46,7 @@ struct Shared {
 
 pub fn channel() -> (Sender, Receiver) {
     let shared = Arc::<Mutex<Shared>>::default();
-    (
-        Sender(shared.clone()),
-        Receiver { shared, passed_over: BTreeMap::new(), put_back: Default::default() },
-    )
+    (Sender(shared.clone()), Receiver(Backlog::new(Inbox(shared))))
 }
 
 impl Sender {
@@ -80,7 +75,7 @@ impl Sender {
         if shared.is_closed {
             return Err(Closed);
         }
-        shared.backlog.push(message);
+        shared.queue.push(message);
         wake(shared);
         Ok(())
     }
@@ -110,10 +105,10 @@ pub(crate) enum News {
     SenderGone,
 }
 
-impl Receiver {
-    pub(crate) fn poll(&self, context: &mut Context) -> Poll<News> {
-        let mut shared = self.shared.lock().unwrap();
-        if !shared.backlog.is_empty() || !self.put_back.1.is_empty() {
+impl Inbox {
+    pub fn poll(&self, context: &mut Context) -> Poll<News> {
+        let mut shared = self.0.lock().unwrap();
+        if !shared.queue.is_empty() {
             Poll::Ready(News::MessageWaiting)
         } else if shared.is_closed {
             Poll::Ready(News::SenderGone)
@@ -123,37 +118,19 @@ impl Receiver {
         }
     }
 
-    pub(crate) fn take(&mut self) -> Option<(Message, Option<Next>)> {
-        let (name, samples) = &mut self.put_back;
-        match samples.pop_front() {
-            Some(sample) => Some((Message::Sample(name.clone(), sample), None)),
-            None => self.shared.lock().unwrap().backlog.pop(),
-        }
+    pub fn pop(&self) -> Option<Popped> {
+        self.0.lock().unwrap().queue.pop()
     }
 
-    pub(crate) fn pass_over(&mut self, name: String, sample: Sample) {
-        self.passed_over.entry(name).or_default().push(sample);
-    }
-
-    /// Returns the samples that were passed over for this sensor's next one, oldest first.
-    pub(crate) fn take_passed_over(&mut self, name: &str) -> Option<Vec<Sample>> {
-        self.passed_over.remove(name)
-    }
-
-    /// Makes these the next messages, which won't be passed over again.
-    pub(crate) fn put_back(&mut self, name: String, samples: Vec<Sample>) {
-        self.put_back = (name, samples.into());
-    }
-
-    pub(crate) fn count_delay(&mut self, time: Duration) {
-        self.shared.lock().unwrap().backlog.count_delay(time);
+    pub fn last_sent(&self) -> u64 {
+        self.0.lock().unwrap().queue.last_sent()
     }
 }
 
-impl Drop for Receiver {
+impl Drop for Inbox {
     fn drop(&mut self) {
         // What was waiting is freed after the lock is released, so that no sender waits for that.
         let closed = Shared { is_closed: true, ..Shared::default() };
-        let _discarded = mem::replace(&mut *self.shared.lock().unwrap(), closed);
+        let _discarded = mem::replace(&mut *self.0.lock().unwrap(), closed);
     }
 }
