@@ -1,4 +1,7 @@
 //! Calls the built library, on the real clock. No test needs the machine to be quick.
+mod common;
+
+use common::{faulty, formula, live, measured_ms_ago, raw, HOUR};
 use std::future::{poll_fn, Future};
 use std::{
     pin::pin,
@@ -13,31 +16,14 @@ use stet_staleness::{
     Change, Formula, LoadError, Mark, Monitor, RawParameter, Refusal, Sample, Status,
 };
 
-const HOUR: Micros = Micros::from_secs(3600);
-const PERIOD: Micros = Micros::from_millis(20);
-
-fn live() -> Sample {
-    Sample { measured_at: SystemTime::now(), is_valid: true }
-}
-
-fn bad() -> Sample {
-    Sample { is_valid: false, ..live() }
-}
-
-fn raw(name: &str, max_age: Micros) -> RawParameter {
-    RawParameter { name: name.into(), max_age }
-}
-
-fn formula(name: &str, inputs: &[&str]) -> Formula {
-    Formula { name: name.into(), inputs: inputs.iter().map(|&input| input.into()).collect() }
-}
+const SHORT_PERIOD: Micros = Micros::from_millis(20);
 
 fn change(parameter: &str, previous: Status, current: Status) -> Change {
     Change { parameter: parameter.into(), previous, current }
 }
 
 fn load(raw_parameters: &[RawParameter], formulas: &[Formula]) -> Monitor {
-    Monitor::load(raw_parameters, formulas, PERIOD, Micros(0)).unwrap()
+    Monitor::load(raw_parameters, formulas, SHORT_PERIOD, Micros(0)).unwrap()
 }
 
 #[test]
@@ -46,8 +32,7 @@ fn samples_and_changes_cross_over() {
     let mut monitor = load(&raw_parameters, &[formula("power", &["volts", "amps"])]);
     assert_eq!(monitor.feed("volts", &live()).unwrap(), [change("volts", Invalid, Fresh)]);
 
-    let played_back =
-        Sample { measured_at: SystemTime::now() - Duration::from_secs(7200), ..live() };
+    let played_back = measured_ms_ago(7_200_000);
     assert_eq!(
         monitor.feed("amps", &played_back).unwrap(),
         [change("amps", Invalid, Stale), change("power", Invalid, Stale)]
@@ -59,7 +44,7 @@ fn samples_and_changes_cross_over() {
 #[test]
 fn a_cycle_is_rejected_with_its_names() {
     let formulas = [formula("a", &["b"]), formula("b", &["a"])];
-    let error = Monitor::load(&[], &formulas, PERIOD, Micros(0)).unwrap_err();
+    let error = Monitor::load(&[], &formulas, SHORT_PERIOD, Micros(0)).unwrap_err();
     assert!(matches!(&error, Error::Failed(LoadError::Cycle(names)) if names == &["a", "b"]));
     assert_eq!(error.to_string(), "these formulas form a cycle: a -> b -> a");
 }
@@ -67,7 +52,10 @@ fn a_cycle_is_rejected_with_its_names() {
 #[test]
 fn a_bad_argument_is_refused_and_the_monitor_carries_on() {
     let negative_age = [raw("volts", Micros(-1))];
-    assert!(matches!(Monitor::load(&negative_age, &[], PERIOD, Micros(0)), Err(Error::Call(_))));
+    assert!(matches!(
+        Monitor::load(&negative_age, &[], SHORT_PERIOD, Micros(0)),
+        Err(Error::Call(_))
+    ));
     assert!(matches!(Monitor::load(&[], &[], Micros(999), Micros(0)), Err(Error::Call(_))));
 
     let mut monitor = load(&[raw("volts", HOUR)], &[]);
@@ -80,7 +68,7 @@ fn a_bad_argument_is_refused_and_the_monitor_carries_on() {
 #[test]
 fn a_negative_allowance_is_rejected_as_a_negative_maximum_age_is() {
     for (max_age, allowance) in [(Micros(-1), HOUR), (HOUR, Micros(-1))] {
-        let result = Monitor::load(&[raw("volts", max_age)], &[], PERIOD, allowance);
+        let result = Monitor::load(&[raw("volts", max_age)], &[], SHORT_PERIOD, allowance);
         assert!(matches!(result, Err(Error::Call(e)) if e.kind == ErrorKind::InvalidArgument));
     }
 }
@@ -105,7 +93,7 @@ fn new_lists_with_a_negative_maximum_age_change_nothing() {
 
 #[test]
 fn a_stamp_may_be_ahead_by_the_allowance() {
-    let mut monitor = Monitor::load(&[raw("volts", HOUR)], &[], PERIOD, HOUR).unwrap();
+    let mut monitor = Monitor::load(&[raw("volts", HOUR)], &[], SHORT_PERIOD, HOUR).unwrap();
     let ahead = |s| Sample { measured_at: SystemTime::now() + Duration::from_secs(s), ..live() };
     let refused = monitor.feed("volts", &ahead(7200));
     assert!(matches!(refused, Err(Error::Failed(Refusal::FromTheFuture(_)))));
@@ -172,43 +160,49 @@ fn threads_that_feed_at_once_are_told_one_unbroken_history() {
     }
 }
 
+/// Returns the formulas `p1` to `p100000`, each of the one before, with `p1` of this sensor. Each is
+/// listed ahead of its input.
+fn chain_from(sensor: &str) -> Vec<Formula> {
+    let link = |n: usize| formula(&format!("p{n}"), &[&format!("p{}", n - 1)]);
+    (2..=100_000).rev().map(link).chain([formula("p1", &[sensor])]).collect()
+}
+
+/// Returns the changes of a whole chain whose formulas all take the same step.
+fn whole_chain_goes(previous: Status, current: Status) -> impl Iterator<Item = Change> {
+    (1..=100_000).map(move |n| change(&format!("p{n}"), previous, current))
+}
+
 #[test]
 fn one_sensor_taints_a_chain_of_100_000_formulas() {
-    let link = |n: usize| formula(&format!("p{n}"), &[&format!("p{}", n - 1)]);
-    let chain: Vec<_> = (1..=100_000).rev().map(link).collect();
-    let mut monitor = load(&[raw("p0", HOUR)], &chain);
+    let mut monitor = load(&[raw("p0", HOUR)], &chain_from("p0"));
     assert_eq!(monitor.feed("p0", &live()).unwrap().len(), 100_001);
     assert_eq!(
-        monitor.feed("p0", &bad()).unwrap().last(),
+        monitor.feed("p0", &faulty()).unwrap().last(),
         Some(&change("p100000", Fresh, Invalid))
     );
 }
 
 #[test]
 fn one_mark_taints_a_chain_of_100_000_formulas() {
-    let link = |n: usize| formula(&format!("p{n}"), &[&format!("p{}", n - 1)]);
-    let chain: Vec<_> = (1..=100_000).rev().map(link).collect();
-    let mut monitor = load(&[raw("p0", HOUR)], &chain);
+    let mut monitor = load(&[raw("p0", HOUR)], &chain_from("p0"));
     monitor.feed("p0", &live()).unwrap();
 
-    let all_go = |from, to| (1..=100_000).map(move |n| change(&format!("p{n}"), from, to));
-    assert!(monitor.mark("p1", Mark::Stale).unwrap().into_iter().eq(all_go(Fresh, Stale)));
-    assert!(monitor.lift("p1").unwrap().into_iter().eq(all_go(Stale, Fresh)));
+    assert!(monitor
+        .mark("p1", Mark::Stale)
+        .unwrap()
+        .into_iter()
+        .eq(whole_chain_goes(Fresh, Stale)));
+    assert!(monitor.lift("p1").unwrap().into_iter().eq(whole_chain_goes(Stale, Fresh)));
 }
 
 #[test]
 fn a_chain_of_100_000_formulas_moves_to_a_spare_sensor() {
-    let link = |n: usize| formula(&format!("p{n}"), &[&format!("p{}", n - 1)]);
-    let mut chain: Vec<_> = (2..=100_000).rev().map(link).collect();
-    chain.push(formula("p1", &["gyro"]));
-    let mut monitor = load(&[raw("gyro", HOUR), raw("spare", HOUR)], &chain);
+    let mut monitor = load(&[raw("gyro", HOUR), raw("spare", HOUR)], &chain_from("gyro"));
     monitor.feed("spare", &live()).unwrap();
 
-    *chain.last_mut().unwrap() = formula("p1", &["spare"]);
-    let reload = monitor.reload(&[raw("spare", HOUR)], &chain).unwrap();
+    let reload = monitor.reload(&[raw("spare", HOUR)], &chain_from("spare")).unwrap();
     assert_eq!((reload.added, reload.removed), (vec![], vec!["gyro".into()]));
-    let expected = (1..=100_000).map(|n| change(&format!("p{n}"), Invalid, Fresh));
-    assert!(reload.changes.into_iter().eq(expected));
+    assert!(reload.changes.into_iter().eq(whole_chain_goes(Invalid, Fresh)));
 }
 
 #[test]

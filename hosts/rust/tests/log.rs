@@ -1,7 +1,7 @@
 //! Runs the ground station's loop in a process whose standard error can't be written.
 mod common;
 
-use common::{describe, events_of, in_a_process, live, warm_monitor};
+use common::{describe, events_until_end, in_a_process, live, warm_monitor};
 use ground_station::downlink;
 use std::time::{Duration, Instant};
 use std::{fs::File, process::Stdio};
@@ -15,7 +15,7 @@ fn refuse_and_then_go_stale(count: usize) {
 
     let mut expected = vec!["sample of temp: no parameter is named temp"; count];
     expected.extend(["volts Fresh>Stale", "amps Fresh>Stale", "power Fresh>Stale"]);
-    assert_eq!(describe(&events_of(&mut monitor, &mut receiver)), expected);
+    assert_eq!(describe(&events_until_end(&mut monitor, &mut receiver)), expected);
     assert!(start.elapsed() >= Duration::from_millis(1900));
 }
 

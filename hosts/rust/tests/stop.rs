@@ -2,7 +2,7 @@
 mod common;
 
 use common::{
-    cold_monitor, describe, events_of, events_until_idle, formula, live, raw, take_turn,
+    cold_monitor, describe, events_until_end, events_until_idle, formula, live, raw, take_turn,
     warm_monitor,
 };
 use ground_station::downlink::{self, Closed};
@@ -141,9 +141,9 @@ fn a_loop_takes_what_a_closed_downlink_left_and_the_next_has_nothing_to_do() {
     sender.send_mark("amps", Mark::Invalid).unwrap();
     drop(sender);
     assert_eq!(
-        describe(&events_of(&mut monitor, &mut receiver)),
+        describe(&events_until_end(&mut monitor, &mut receiver)),
         ["amps Fresh>Invalid", "power Fresh>Invalid", "volts Fresh>Stale"]
     );
     assert!(start.elapsed() >= Duration::from_millis(1900));
-    assert!(events_of(&mut monitor, &mut receiver).is_empty());
+    assert!(events_until_end(&mut monitor, &mut receiver).is_empty());
 }

@@ -2,8 +2,8 @@
 mod common;
 
 use common::{
-    cold_monitor, describe, events_of, events_until_idle, formula, live, measured_ms_ago, raw,
-    take_turn, warm_monitor, PERIOD,
+    cold_monitor, describe, events_until_end, events_until_idle, faulty, formula, live,
+    measured_ms_ago, raw, take_turn, warm_monitor, HOUR, PERIOD,
 };
 use ground_station::{downlink, watch, Event};
 use std::collections::BTreeMap;
@@ -63,7 +63,7 @@ fn the_loop_survives_a_stamp_whose_milliseconds_were_taken_for_seconds() {
     sender.send("volts", Sample { measured_at, is_valid: true }).unwrap();
     sender.send("volts", live()).unwrap();
     drop(sender);
-    let events = events_of(&mut monitor, &mut receiver);
+    let events = events_until_end(&mut monitor, &mut receiver);
     assert!(
         matches!(&events[0], Event::SampleRefused(name, Error::Call(e)) if name == "volts" && e.kind == ErrorKind::InvalidArgument)
     );
@@ -207,7 +207,7 @@ fn no_change_is_lost_while_samples_race_the_timer() {
 fn samples_get_in_even_if_a_tick_takes_longer_than_the_period() {
     let names: Vec<_> = (0..1_000_000).map(|n| format!("p{n}")).collect();
     let sensors: Vec<_> = names.iter().map(String::as_str).collect();
-    let mut monitor = monitor_of(&sensors, Micros::from_secs(3600));
+    let mut monitor = monitor_of(&sensors, HOUR);
     let (sender, mut receiver) = downlink::channel();
     let (report, reports) = mpsc::channel();
     sender.send("p7", live()).unwrap();
@@ -227,7 +227,7 @@ fn sorted(mut lines: Vec<String>) -> Vec<String> {
 
 #[test]
 fn samples_get_in_even_if_other_tasks_take_longer_than_the_period() {
-    let mut monitor = monitor_of(&["volts"], Micros::from_secs(3600));
+    let mut monitor = monitor_of(&["volts"], HOUR);
     let (sender, mut receiver) = downlink::channel();
     sender.send("volts", live()).unwrap();
     {
@@ -268,7 +268,7 @@ fn the_loop_takes_lists_in_order_with_the_samples_and_survives_bad_ones() {
     sender.send("temp", live()).unwrap();
     drop(sender);
 
-    let events = events_of(&mut monitor, &mut receiver);
+    let events = events_until_end(&mut monitor, &mut receiver);
     assert!(matches!(&events[0], Event::Rejected(Error::Failed(LoadError::Cycle(_)))));
     assert!(describe(&events)[1].contains("an age can't be negative"), "{:?}", events[1]);
     assert_eq!(describe(&events)[2], "sample of temp: no parameter is named temp");
@@ -294,7 +294,8 @@ fn the_loop_survives_lists_that_are_too_big_for_its_memory_limit() {
     sender.send_lists(sensors, vec![]).unwrap();
     sender.send("volts", live()).unwrap();
     drop(sender);
-    let events = Limits::new().memory(3 << 20).run(|| events_of(&mut monitor, &mut receiver));
+    let events =
+        Limits::new().memory(3 << 20).run(|| events_until_end(&mut monitor, &mut receiver));
     assert_eq!(describe(&events)[0], "two parameters are named p0");
     assert!(matches!(&events[1], Event::Rejected(Error::Call(e)) if e.kind == ErrorKind::TooLarge));
     assert_eq!(monitor.status("total").unwrap(), Stale);
@@ -327,7 +328,7 @@ fn a_display_stays_true_while_new_lists_race_the_samples_and_the_timer() {
             }
         })
     });
-    for event in events_of(&mut monitor, &mut receiver) {
+    for event in events_until_end(&mut monitor, &mut receiver) {
         match event {
             Event::Changed(Change { parameter, previous, current }) => {
                 assert_eq!(display.insert(parameter, current), Some(previous))
@@ -364,7 +365,7 @@ fn the_loop_takes_marks_in_order_with_the_samples_and_survives_an_unknown_name()
     sender.send_lift("volts").unwrap();
     drop(sender);
 
-    let events = events_of(&mut monitor, &mut receiver);
+    let events = events_until_end(&mut monitor, &mut receiver);
     let all_go = |step| ["volts", "power", "margin"].map(|name| format!("{name} {step}"));
     assert!(
         matches!(&events[0], Event::Refused(Error::Failed(Refusal::Unknown(it))) if it == "temp")
@@ -379,18 +380,17 @@ fn the_loop_takes_marks_in_order_with_the_samples_and_survives_an_unknown_name()
 
 #[test]
 fn no_mark_or_lift_overtakes_a_sample_or_new_lists() {
-    let hour = Micros::from_secs(3600);
     let mut monitor = Monitor::load(&[], &[], Micros::from_millis(1), Micros(0)).unwrap();
     let (sender, mut receiver) = downlink::channel();
     sender.send_lift("volts").unwrap();
-    sender.send_lists(vec![raw("volts", hour)], vec![]).unwrap();
+    sender.send_lists(vec![raw("volts", HOUR)], vec![]).unwrap();
     sender.send("volts", live()).unwrap();
     sender.send_mark("volts", Mark::Stale).unwrap();
-    sender.send("volts", Sample { is_valid: false, ..live() }).unwrap();
+    sender.send("volts", faulty()).unwrap();
     sender.send_lift("volts").unwrap();
     drop(sender);
     assert_eq!(
-        describe(&events_of(&mut monitor, &mut receiver)),
+        describe(&events_until_end(&mut monitor, &mut receiver)),
         [
             "no parameter is named volts",
             "volts added",
@@ -410,7 +410,8 @@ fn the_loop_survives_a_name_that_is_too_big_for_its_memory_limit() {
     sender.send(&"x".repeat(4 << 20), live()).unwrap();
     sender.send_mark("volts", Mark::Stale).unwrap();
     drop(sender);
-    let events = Limits::new().memory(3 << 20).run(|| events_of(&mut monitor, &mut receiver));
+    let events =
+        Limits::new().memory(3 << 20).run(|| events_until_end(&mut monitor, &mut receiver));
     assert!(matches!(&events[0], Event::Refused(Error::Call(e)) if e.kind == ErrorKind::TooLarge));
     assert!(
         matches!(&events[1], Event::SampleRefused(_, Error::Call(e)) if e.kind == ErrorKind::TooLarge)
@@ -504,7 +505,7 @@ fn a_sample_is_passed_over_even_for_one_that_is_ahead_within_the_allowance() {
 
 #[test]
 fn a_sensor_is_heard_even_if_its_next_sample_is_always_waiting() {
-    let mut monitor = monitor_of(&["volts"], Micros::from_secs(3600));
+    let mut monitor = monitor_of(&["volts"], HOUR);
     let (sender, mut receiver) = downlink::channel();
     let start = SystemTime::now() - Duration::from_secs(1);
     let send_frame = |frame| {

@@ -1,4 +1,4 @@
-//! What the tests of the ground station's loop share.
+//! What the tests share.
 #![allow(dead_code)] // No file of tests uses all of it.
 
 use ground_station::{downlink, watch, Event};
@@ -13,11 +13,16 @@ use std::{env, thread};
 use stet_staleness::stet::{block_on, Micros};
 use stet_staleness::{Formula, Monitor, RawParameter, Sample};
 
+pub const HOUR: Micros = Micros::from_secs(3600);
 pub const PERIOD: Micros = Micros::from_millis(100);
 pub const ALLOWANCE: Micros = Micros::from_millis(50);
 
 pub fn live() -> Sample {
     Sample { measured_at: SystemTime::now(), is_valid: true }
+}
+
+pub fn faulty() -> Sample {
+    Sample { is_valid: false, ..live() }
 }
 
 pub fn measured_ms_ago(ms: u64) -> Sample {
@@ -33,7 +38,7 @@ pub fn formula(name: &str, inputs: &[&str]) -> Formula {
 }
 
 /// Runs the loop to its end, and returns all that it passed on.
-pub fn events_of(monitor: &mut Monitor, downlink: &mut downlink::Receiver) -> Vec<Event> {
+pub fn events_until_end(monitor: &mut Monitor, downlink: &mut downlink::Receiver) -> Vec<Event> {
     let mut events = Vec::new();
     block_on(watch(monitor, downlink, |event| events.push(event))).unwrap();
     events
