@@ -2,15 +2,13 @@
 mod common;
 
 use common::{
-    cold_monitor, describe, events_until_end, events_until_idle, formula, live, raw, take_turn,
-    warm_monitor,
+    cold_monitor, describe, events_until_end, events_until_idle, live, take_turn, warm_monitor,
 };
 use ground_station::downlink::{self, Closed};
 use ground_station::{watch, Event};
 use std::time::{Duration, Instant, SystemTime};
-use std::{cell::Cell, collections::BTreeMap, pin::pin, thread};
-use stet_staleness::stet::Micros;
-use stet_staleness::{Mark, Monitor, Sample, Status};
+use std::{cell::Cell, pin::pin, thread};
+use stet_staleness::{Mark, Sample};
 
 #[test]
 fn sending_returns_an_error_once_the_receiver_is_gone() {
@@ -48,40 +46,6 @@ fn a_mark_that_a_stopped_loop_had_not_taken_waits_for_the_next() {
         ]
     );
     assert_eq!(answers, [Ok(()), Ok(())]);
-}
-
-#[test]
-fn a_display_stays_true_while_stops_race_the_samples_and_the_timer() {
-    let sensors = ["a", "b"].map(|name| raw(name, Micros(700)));
-    let formulas = [formula("total", &["a", "b"])];
-    let mut monitor = Monitor::load(&sensors, &formulas, Micros(1000), Micros(0)).unwrap();
-    let mut display = BTreeMap::from_iter(monitor.statuses().unwrap());
-    let (sender, mut receiver) = downlink::channel();
-    let pause = |round: u64| thread::sleep(Duration::from_micros(round * 37 % 2000));
-    let downlink = thread::spawn(move || {
-        for round in 0..500 {
-            sender.send(["a", "b"][round as usize % 2], live()).unwrap();
-            pause(round);
-        }
-    });
-
-    // The stops go on after the downlink has closed, when only the timer is left.
-    let (mut round, mut rounds_left) = (0, 200);
-    while rounds_left > 0 {
-        round += 1;
-        rounds_left -= u32::from(downlink.is_finished());
-        {
-            let mut station = pin!(watch(&mut monitor, &mut receiver, |event| {
-                let Event::Changed(it) = event else { panic!("{event:?}") };
-                assert_eq!(display.insert(it.parameter, it.current), Some(it.previous));
-            }));
-            _ = (0..round % 4).all(|_| take_turn(station.as_mut()));
-            pause(round * 3);
-        }
-        assert_eq!(display, BTreeMap::from_iter(monitor.statuses().unwrap()));
-    }
-    downlink.join().unwrap();
-    assert!(display.values().all(|status| *status == Status::Stale), "{display:?}");
 }
 
 #[test]

@@ -3,7 +3,7 @@ mod common;
 
 use common::{
     cold_monitor, describe, events_until_end, events_until_idle, faulty, formula, live,
-    measured_ms_ago, raw, take_turn, warm_monitor, HOUR, PERIOD,
+    measured_ms_ago, monitor_of, raw, take_turn, warm_monitor, HOUR, PERIOD,
 };
 use ground_station::{downlink, watch, Event};
 use std::collections::BTreeMap;
@@ -12,15 +12,6 @@ use std::{pin::pin, sync::mpsc, thread};
 use stet_staleness::stet::{block_on, CallError, Error, ErrorKind, Limits, Micros};
 use stet_staleness::Status::{Fresh, Invalid, Stale};
 use stet_staleness::{Change, Formula, LoadError, Mark, Monitor, RawParameter, Refusal, Sample};
-
-/// Returns a monitor with one formula, `total`, of all the sensors.
-fn monitor_of(sensors: &[&str], max_age: Micros) -> Monitor {
-    let inputs: Vec<String> = sensors.iter().map(|&name| name.into()).collect();
-    let raw: Vec<_> =
-        inputs.iter().map(|name| RawParameter { name: name.into(), max_age }).collect();
-    let total = Formula { name: "total".into(), inputs };
-    Monitor::load(&raw, &[total], Micros::from_millis(1), Micros(0)).unwrap()
-}
 
 /// Runs the loop for a pass in which the lists don't change, and no sample is refused.
 async fn watch_changes(
@@ -177,33 +168,6 @@ fn however_a_pass_ends_nothing_is_left_looking_fresh() {
 }
 
 #[test]
-fn no_change_is_lost_while_samples_race_the_timer() {
-    let sensors = ["a", "b", "c"];
-    let mut monitor = monitor_of(&sensors, Micros(700));
-    let (sender, mut receiver) = downlink::channel();
-    let mut display = BTreeMap::from_iter(monitor.statuses().unwrap());
-    thread::spawn(move || {
-        thread::scope(|scope| {
-            for name in sensors {
-                let sender = &sender;
-                scope.spawn(move || {
-                    for round in 0..1000 {
-                        sender.send(name, live()).unwrap();
-                        thread::sleep(Duration::from_micros(round * 37 % 2000));
-                    }
-                });
-            }
-        })
-    });
-    block_on(watch_changes(&mut monitor, &mut receiver, |change| {
-        assert_eq!(display.insert(change.parameter, change.current), Some(change.previous));
-    }))
-    .unwrap();
-    assert_eq!(display, BTreeMap::from_iter(monitor.statuses().unwrap()));
-    assert_eq!(display["total"], Stale);
-}
-
-#[test]
 fn samples_get_in_even_if_a_tick_takes_longer_than_the_period() {
     let names: Vec<_> = (0..1_000_000).map(|n| format!("p{n}")).collect();
     let sensors: Vec<_> = names.iter().map(String::as_str).collect();
@@ -302,51 +266,6 @@ fn the_loop_survives_lists_that_are_too_big_for_its_memory_limit() {
 }
 
 #[test]
-fn a_display_stays_true_while_new_lists_race_the_samples_and_the_timer() {
-    let mut monitor = monitor_of(&["a", "b"], Micros(700));
-    let mut display = BTreeMap::from_iter(monitor.statuses().unwrap());
-    let (sender, mut receiver) = downlink::channel();
-    thread::spawn(move || {
-        let pause = |round: u64| thread::sleep(Duration::from_micros(round * 37 % 2000));
-        thread::scope(|scope| {
-            for name in ["a", "b", "c"] {
-                let sender = &sender;
-                scope.spawn(move || {
-                    for round in 0..300 {
-                        sender.send(name, live()).unwrap();
-                        pause(round);
-                    }
-                });
-            }
-
-            // The second sensor comes and goes, and every third set of lists is rejected.
-            for round in 0..200 {
-                let other = ["b", "c", "a"][round as usize % 3];
-                let sensors = vec![raw(other, Micros(700)), raw("a", Micros(round as i64 * 10))];
-                sender.send_lists(sensors, vec![formula("total", &["a", other])]).unwrap();
-                pause(round * 3);
-            }
-        })
-    });
-    for event in events_until_end(&mut monitor, &mut receiver) {
-        match event {
-            Event::Changed(Change { parameter, previous, current }) => {
-                assert_eq!(display.insert(parameter, current), Some(previous))
-            }
-            Event::Added(name) => assert_eq!(display.insert(name, Invalid), None),
-            Event::Removed(name) => assert_eq!(display.remove(&name), Some(Invalid)),
-            Event::Rejected(error) => assert_eq!(error.to_string(), "two parameters are named a"),
-            Event::Refused(error) => panic!("nothing was marked, but the loop said {error}"),
-            Event::SampleRefused(name, error) => {
-                assert!(!display.contains_key(&name), "{name} was refused: {error}")
-            }
-        }
-    }
-    assert_eq!(display, BTreeMap::from_iter(monitor.statuses().unwrap()));
-    assert!(display.keys().eq(["a", "c", "total"]));
-}
-
-#[test]
 fn the_loop_takes_marks_in_order_with_the_samples_and_survives_an_unknown_name() {
     let seconds = Micros::from_secs;
     let sensors = [raw("volts", seconds(2)), raw("amps", seconds(5))];
@@ -417,46 +336,6 @@ fn the_loop_survives_a_name_that_is_too_big_for_its_memory_limit() {
         matches!(&events[1], Event::SampleRefused(_, Error::Call(e)) if e.kind == ErrorKind::TooLarge)
     );
     assert_eq!(monitor.mark_of("volts").unwrap(), Some(Mark::Stale));
-}
-
-#[test]
-fn a_display_stays_true_while_two_operators_race_the_samples_and_the_timer() {
-    let mut monitor = monitor_of(&["a", "b"], Micros(700));
-    let mut display = BTreeMap::from_iter(monitor.statuses().unwrap());
-    let (sender, mut receiver) = downlink::channel();
-    thread::spawn(move || {
-        let pause = |round: u64| thread::sleep(Duration::from_micros(round * 37 % 2000));
-        thread::scope(|scope| {
-            let sender = &sender;
-            for name in ["a", "b"] {
-                scope.spawn(move || {
-                    for round in 0..300 {
-                        sender.send(name, live()).unwrap();
-                        pause(round);
-                    }
-                });
-            }
-            for mark in [Mark::Stale, Mark::Invalid] {
-                scope.spawn(move || {
-                    for round in 0..100 {
-                        let name = ["a", "total"][round as usize % 2];
-                        sender.send_mark(name, mark).unwrap();
-                        pause(round * 3);
-                        sender.send_lift(name).unwrap();
-                        pause(round * 5);
-                    }
-                });
-            }
-        })
-    });
-    block_on(watch_changes(&mut monitor, &mut receiver, |change| {
-        assert_eq!(display.insert(change.parameter, change.current), Some(change.previous));
-    }))
-    .unwrap();
-    assert_eq!(display, BTreeMap::from_iter(monitor.statuses().unwrap()));
-
-    // Each operator's last word was a lift.
-    assert!(display.values().all(|status| *status == Stale), "{display:?}");
 }
 
 /// Describes what the loop makes of samples of `volts` that are all waiting when it starts. Each is

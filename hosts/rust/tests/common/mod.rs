@@ -73,6 +73,13 @@ pub fn warm_monitor() -> Monitor {
     monitor
 }
 
+/// Returns a monitor with one formula, `total`, of all the sensors. It ticks every millisecond.
+pub fn monitor_of(sensors: &[&str], max_age: Micros) -> Monitor {
+    let raw_parameters = Vec::from_iter(sensors.iter().map(|name| raw(name, max_age)));
+    let formulas = [formula("total", sensors)];
+    Monitor::load(&raw_parameters, &formulas, Micros::from_millis(1), Micros(0)).unwrap()
+}
+
 /// Runs `body` in a new process with this standard error, and returns whatever was left in its
 /// pipe, which isn't read until the end. `test` is the name of the test that calls this.
 pub fn in_a_process(test: &str, stderr: Stdio, body: impl FnOnce()) -> String {
