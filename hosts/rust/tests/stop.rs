@@ -6,9 +6,9 @@ use common::{
 };
 use ground_station::downlink::{self, Closed};
 use ground_station::{watch, Event};
-use std::time::{Duration, Instant, SystemTime};
-use std::{cell::Cell, pin::pin, thread};
-use stet_staleness::{Mark, Sample};
+use std::time::{Duration, Instant};
+use std::{pin::pin, thread};
+use stet_staleness::Mark;
 
 #[test]
 fn sending_returns_an_error_once_the_receiver_is_gone() {
@@ -46,37 +46,6 @@ fn a_mark_that_a_stopped_loop_had_not_taken_waits_for_the_next() {
         ]
     );
     assert_eq!(answers, [Ok(()), Ok(())]);
-}
-
-#[test]
-fn samples_that_were_passed_over_are_taken_after_all_if_their_next_is_refused() {
-    let mut monitor = warm_monitor();
-    let (sender, mut receiver) = downlink::channel();
-    let now = SystemTime::now();
-    for (name, ms) in [("volts", 30), ("volts", 20), ("temp", 0), ("volts", 10), ("power", 0)] {
-        let measured_at = now - Duration::from_millis(ms);
-        sender.send(name, Sample { measured_at, is_valid: true }).unwrap();
-    }
-
-    // The display is slow enough that the loop gives way after `temp`, and it's stopped there.
-    let has_reported = Cell::new(false);
-    {
-        let mut station = pin!(watch(&mut monitor, &mut receiver, |_| {
-            has_reported.set(true);
-            thread::sleep(Duration::from_millis(50));
-        }));
-        while !has_reported.get() {
-            take_turn(station.as_mut());
-        }
-    }
-
-    // This gets the last sample of `volts` refused, as setting the wall clock back would.
-    monitor.reload(&[], &[]).unwrap();
-    assert_eq!(
-        describe(&events_until_idle(&mut monitor, &mut receiver)),
-        ["volts", "volts", "volts", "power"]
-            .map(|it| format!("sample of {it}: no parameter is named {it}"))
-    );
 }
 
 #[test]

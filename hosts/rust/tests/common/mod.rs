@@ -56,6 +56,11 @@ pub fn describe(events: &[Event]) -> Vec<String> {
     events.iter().map(describe_one).collect()
 }
 
+pub fn sorted(mut lines: Vec<String>) -> Vec<String> {
+    lines.sort();
+    lines
+}
+
 /// Returns a monitor of `volts`, `amps` and their formula `power`, with no samples yet.
 pub fn cold_monitor() -> Monitor {
     let sensors = ["volts", "amps"].map(|name| raw(name, Micros::from_secs(2)));
