@@ -2,73 +2,18 @@
 //! for each. Stamps are whole hours apart, so it doesn't matter how long a test takes.
 mod common;
 
-use common::{describe, events_until_idle, formula, in_a_process, raw, take_turn, ALLOWANCE};
-use ground_station::downlink::{self, Closed, Message};
+use common::drawn::{draw_messages, lists, send, Dice, NAMES};
+use common::{describe, events_until_idle, in_a_process, take_turn, ALLOWANCE, HOUR};
+use ground_station::downlink::{self, Message};
 use ground_station::{watch, Event};
-use std::time::{Duration, SystemTime, UNIX_EPOCH};
 use std::{collections::BTreeMap, pin::pin};
-use std::{process::Stdio, sync::Mutex, thread};
+use std::{process::Stdio, thread, time::Duration};
 use stet_staleness::stet::Micros;
-use stet_staleness::{Change, Formula, Mark, Monitor, RawParameter, Sample, Status};
-
-const HOUR: Duration = Duration::from_secs(3600);
-const NAMES: [&str; 4] = ["volts", "amps", "power", "temp"];
-
-struct Dice(u64);
-
-impl Dice {
-    fn below(&mut self, limit: usize) -> usize {
-        self.0 = self.0.wrapping_mul(6364136223846793005).wrapping_add(1442695040888963407);
-        (self.0 >> 33) as usize % limit
-    }
-}
-
-/// Returns two sensors and a formula of both. The lists are bad if a name is used twice.
-fn lists(sensors: [&str; 2], total: &str) -> (Vec<RawParameter>, Vec<Formula>) {
-    let max_age = Micros::from(HOUR * 7 / 2);
-    (sensors.map(|name| raw(name, max_age)).into(), vec![formula(total, &sensors)])
-}
+use stet_staleness::{Change, Mark, Monitor, Status};
 
 fn new_monitor() -> Monitor {
     let (sensors, formulas) = lists(["volts", "amps"], "power");
     Monitor::load(&sensors, &formulas, Micros::from_millis(1), ALLOWANCE).unwrap()
-}
-
-fn draw_message(dice: &mut Dice, now: SystemTime) -> Message {
-    // Most of the names are `volts`, so that its samples often follow each other.
-    let name = NAMES[dice.below(2) * dice.below(4)].to_string();
-    match dice.below(20) {
-        0 => Message::Mark(name, [Mark::Stale, Mark::Invalid][dice.below(2)]),
-        1 => Message::Lift(name),
-        2 => {
-            let (sensors, formulas) = lists([&name, NAMES[dice.below(4)]], NAMES[dice.below(4)]);
-            Message::Lists(sensors, formulas)
-        }
-        _ => {
-            let out_of_range = Duration::from_secs(1 << 50);
-            let measured_at = match dice.below(16) {
-                0 => now + HOUR,
-                1 => UNIX_EPOCH + out_of_range,
-                2 => UNIX_EPOCH - out_of_range,
-                _ => now - HOUR * dice.below(8) as u32,
-            };
-            Message::Sample(name, Sample { measured_at, is_valid: dice.below(4) > 0 })
-        }
-    }
-}
-
-fn draw_messages(dice: &mut Dice) -> Vec<Message> {
-    let now = SystemTime::now();
-    (0..dice.below(25)).map(|_| draw_message(dice, now)).collect()
-}
-
-fn send(sender: &downlink::Sender, message: &Message) -> Result<(), Closed> {
-    match message.clone() {
-        Message::Sample(name, sample) => sender.send(&name, sample),
-        Message::Lists(sensors, formulas) => sender.send_lists(sensors, formulas),
-        Message::Mark(name, mark) => sender.send_mark(&name, mark),
-        Message::Lift(name) => sender.send_lift(&name),
-    }
 }
 
 /// Makes the call that a message asks for, and describes what a display should hear.
@@ -118,7 +63,7 @@ fn passable(messages: &[Message]) -> Vec<usize> {
 /// Returns each name's status and mark, and its sample's age in hours, which tells which it is.
 fn state(monitor: &Monitor) -> [(Option<Status>, Option<Mark>, Option<i64>); 4] {
     NAMES.map(|name| {
-        let hours = monitor.age(name).ok().flatten().map(|age| age.0 / Micros::from(HOUR).0);
+        let hours = monitor.age(name).ok().flatten().map(|age| age.0 / HOUR.0);
         (monitor.status(name).ok(), monitor.mark_of(name).ok().flatten(), hours)
     })
 }
@@ -157,31 +102,6 @@ fn the_loop_passes_on_every_answer_and_writes_no_log() {
             }
         });
     assert_eq!(log, "");
-}
-
-#[test]
-fn a_send_succeeds_just_if_the_receiver_is_there_however_threads_race_its_end() {
-    for seed in 0..200 {
-        let (sender, receiver) = downlink::channel();
-        let receiver = Mutex::new(Some(receiver));
-        let is_there = || receiver.lock().unwrap().is_some();
-        thread::scope(|scope| {
-            for thread in 0..3 {
-                let (sender, mut dice) = (&sender, Dice(seed * 3 + thread));
-                scope.spawn(move || loop {
-                    let message = draw_message(&mut dice, SystemTime::now());
-                    let was_there = is_there();
-                    let answer = send(sender, &message);
-                    if !was_there {
-                        break assert_eq!(answer, Err(Closed));
-                    }
-                    assert!(answer.is_ok() || !is_there());
-                });
-            }
-            thread::sleep(Duration::from_micros(seed * 5));
-            *receiver.lock().unwrap() = None;
-        });
-    }
 }
 
 #[test]

@@ -1,6 +1,8 @@
 //! What the tests share.
 #![allow(dead_code)] // No file of tests uses all of it.
 
+pub mod drawn;
+
 use ground_station::{downlink, watch, Event};
 use std::future::Future;
 use std::pin::{pin, Pin};
