@@ -2,13 +2,13 @@
 mod common;
 
 use common::{
-    describe, events_until_end, events_until_idle, formula, live, monitor_of, raw, sorted,
-    warm_monitor,
+    describe, events_until_end, events_until_idle, formula, live, margin_lists, margin_monitor,
+    monitor_of, raw, sorted, warm_monitor,
 };
 use ground_station::{downlink, Event};
 use stet_staleness::stet::{Error, ErrorKind, Limits, Micros};
+use stet_staleness::LoadError;
 use stet_staleness::Status::Stale;
-use stet_staleness::{LoadError, Monitor};
 
 #[test]
 fn a_spare_is_added_before_the_changes_and_the_old_sensor_is_removed_after_them() {
@@ -35,12 +35,8 @@ fn a_spare_is_added_before_the_changes_and_the_old_sensor_is_removed_after_them(
 #[test]
 fn the_loop_takes_lists_in_order_with_the_samples_and_survives_bad_ones() {
     let seconds = Micros::from_secs;
-    let sensors = vec![raw("volts", seconds(2)), raw("amps", seconds(5))];
-    let formulas = vec![formula("power", &["volts", "amps"]), formula("margin", &["power"])];
-    let mut monitor =
-        Monitor::load(&sensors, &formulas, seconds(1), Micros::from_millis(50)).unwrap();
-    monitor.feed("volts", &live()).unwrap();
-    monitor.feed("amps", &live()).unwrap();
+    let (sensors, formulas) = margin_lists();
+    let mut monitor = margin_monitor(&live());
 
     let (sender, mut receiver) = downlink::channel();
     let cycle = vec![formula("power", &["volts", "amps", "margin"]), formula("margin", &["power"])];

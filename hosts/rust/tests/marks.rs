@@ -1,7 +1,7 @@
 //! Sends the loop marks and lifts among its samples.
 mod common;
 
-use common::{describe, events_until_end, faulty, formula, live, raw, sorted, HOUR};
+use common::{describe, events_until_end, faulty, live, margin_monitor, raw, sorted, HOUR};
 use ground_station::{downlink, Event};
 use std::time::Duration;
 use stet_staleness::stet::{Error, Micros};
@@ -9,14 +9,8 @@ use stet_staleness::{Mark, Monitor, Refusal, Sample};
 
 #[test]
 fn the_loop_takes_marks_in_order_with_the_samples_and_survives_an_unknown_name() {
-    let seconds = Micros::from_secs;
-    let sensors = [raw("volts", seconds(2)), raw("amps", seconds(5))];
-    let formulas = [formula("power", &["volts", "amps"]), formula("margin", &["power"])];
-    let mut monitor =
-        Monitor::load(&sensors, &formulas, seconds(1), Micros::from_millis(50)).unwrap();
     let first = live();
-    monitor.feed("volts", &first).unwrap();
-    monitor.feed("amps", &first).unwrap();
+    let mut monitor = margin_monitor(&first);
 
     let (sender, mut receiver) = downlink::channel();
     sender.send_mark("temp", Mark::Invalid).unwrap();

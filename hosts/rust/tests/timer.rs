@@ -1,14 +1,14 @@
 //! Checks that the loop's timer and its messages can't shut each other out, and how a pass ends.
 mod common;
 
-use common::{describe, live, monitor_of, take_turn, HOUR};
+use common::{describe, formula, live, monitor_of, raw, take_turn, HOUR};
 use ground_station::{downlink, watch, Event};
 use std::collections::BTreeMap;
 use std::time::{Duration, SystemTime};
 use std::{pin::pin, sync::mpsc, thread};
 use stet_staleness::stet::{block_on, CallError, Micros};
 use stet_staleness::Status::{Fresh, Invalid, Stale};
-use stet_staleness::{Change, Formula, Monitor, RawParameter, Sample};
+use stet_staleness::{Change, Monitor, Sample};
 
 /// Runs the loop for a pass in which the lists don't change, and no sample is refused.
 async fn watch_changes(
@@ -98,8 +98,8 @@ fn figures_go_stale_after_the_downlink_closes() {
 fn however_a_pass_ends_nothing_is_left_looking_fresh() {
     // No formula has "lone" as an input, and it's the last to expire.
     let sensors = [("quick", 5), ("slow", 20), ("lone", 40)]
-        .map(|(name, ms)| RawParameter { name: name.into(), max_age: Micros::from_millis(ms) });
-    let formulas = [Formula { name: "total".into(), inputs: vec!["quick".into(), "slow".into()] }];
+        .map(|(name, ms)| raw(name, Micros::from_millis(ms)));
+    let formulas = [formula("total", &["quick", "slow"])];
 
     // Each digit of `ending`, in base 3, makes a sensor's last sample missing, valid or not valid.
     for ending in 0..27 {

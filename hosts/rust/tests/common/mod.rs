@@ -80,6 +80,22 @@ pub fn warm_monitor() -> Monitor {
     monitor
 }
 
+/// Returns lists in which `power` is of `volts` and `amps`, and `margin` is of `power`.
+pub fn margin_lists() -> (Vec<RawParameter>, Vec<Formula>) {
+    let sensors = vec![raw("volts", Micros::from_secs(2)), raw("amps", Micros::from_secs(5))];
+    (sensors, vec![formula("power", &["volts", "amps"]), formula("margin", &["power"])])
+}
+
+/// Returns a monitor of those lists, in which both sensors have this sample.
+pub fn margin_monitor(sample: &Sample) -> Monitor {
+    let (sensors, formulas) = margin_lists();
+    let mut monitor = Monitor::load(&sensors, &formulas, Micros::from_secs(1), ALLOWANCE).unwrap();
+    for sensor in sensors {
+        monitor.feed(&sensor.name, sample).unwrap();
+    }
+    monitor
+}
+
 /// Returns a monitor with one formula, `total`, of all the sensors. It ticks every millisecond.
 pub fn monitor_of(sensors: &[&str], max_age: Micros) -> Monitor {
     let raw_parameters = Vec::from_iter(sensors.iter().map(|name| raw(name, max_age)));
