@@ -1,6 +1,4 @@
-fn raw(name: Str) -> RawParameter { RawParameter { name, max_age: 1s } }
-
-fn formula(name: Str, inputs: [Text]) -> Formula { Formula { name, inputs } }
+import ./helpers { formula, raw }
 
 test "a formula may be listed before its inputs" {
   formulas = [formula("margin", ["power", "load"]), formula("power", ["volts", "amps"])]

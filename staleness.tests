@@ -2,13 +2,8 @@ import clock { FakeClock }
 import sim
 import tasks
 import time as dates
+import ./helpers { PreciseClock, formula, live, measured, raw }
 import ./model { Model, Pick, Wiring }
-
-fn measured(ago: Duration, is_valid: Bool = true) -> Sample {
-  Sample { measured_at: Clock.now() - ago, is_valid }
-}
-
-fn live() -> Sample { measured(0s) }
 
 fn power_monitor() -> Monitor {
   raw_parameters = [
@@ -171,44 +166,10 @@ test "however late the timer wakes or is cut short, each change is reported once
 }
 
 // ## Times that are finer than a millisecond
-// A test's sleeps are rounded up to whole milliseconds, so this adds to the simulated clocks.
-shared type PreciseClock {
-  // Time that has passed on both clocks, besides what was slept.
-  skipped: Duration = 0s,
-  // How far the wall clock has been set, forward or back.
-  offset: Duration = 0s,
-  // How long the thread is held up after each of its next readings of either clock.
-  stalls: List<Duration> = [],
-}
-
-PreciseClock is Clock {
-  fn now(edit self) -> Moment { Clock.now() + @read_skipped() + @offset }
-  fn monotonic(edit self) -> MonotonicTime { Clock.monotonic() + @read_skipped() }
-  fn monotonic_micros(edit self) -> Int { Clock.monotonic_micros() + @read_skipped().micros() }
-}
-
-fn PreciseClock.read_skipped(edit self) -> Duration {
-  reading = @skipped
-  if not @stalls.is_empty() { @skipped += @stalls.remove(0) }
-  reading
-}
-
-fn PreciseClock.stall_after(edit self, readings: Int, time: Duration) {
-  @stalls = List.filled(readings - 1, 0s) + [time]
-}
-
-fn PreciseClock.skip(edit self, time: Duration) { @skipped += time }
-
-fn PreciseClock.set_by(edit self, time: Duration) { @offset += time }
-
 test "a silent sensor goes stale on time, however busy the downlink" with Clock = PreciseClock {} {
   gap = each(1us, 7us, 999us, 1001us)
-  raw_parameters = [
-    RawParameter { name: "silent", max_age: 3ms },
-    RawParameter { name: "busy", max_age: 3ms },
-  ]
-  var monitor =
-    Monitor.load(raw_parameters, [Formula { name: "figure", inputs: ["silent"] }], 1s, 0s)
+  raw_parameters = [raw("silent", 3ms), raw("busy", 3ms)]
+  var monitor = Monitor.load(raw_parameters, [formula("figure", ["silent"])], 1s, 0s)
   for name in ["silent", "busy"] { _ = monitor.feed(name, live()) }
   for count in 1..=3ms / gap {
     Clock.skip(gap)
@@ -428,10 +389,6 @@ test "after the wall clock is set back, nothing is passed over until the latest 
 }
 
 // ## Changing the lists
-fn raw(name: Str, max_age: Age) -> RawParameter { RawParameter { name, max_age } }
-
-fn formula(name: Str, inputs: [Text]) -> Formula { Formula { name, inputs } }
-
 fn first_sensors() -> List<RawParameter> { [raw("volts", 2s), raw("amps", 5s)] }
 
 fn first_formulas() -> List<Formula> {

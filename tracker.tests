@@ -1,17 +1,10 @@
-import ./catalog { Formula, RawParameter }
+import ./helpers { formula, raw }
 import ./model { Model, Pick, Wiring }
 
 // Power is computed from volts and amps, and margin from power and load.
 fn power_system() -> Tracker {
-  raw_parameters = [
-    RawParameter { name: "volts", max_age: 2s },
-    RawParameter { name: "amps", max_age: 5s },
-    RawParameter { name: "load", max_age: 9s },
-  ]
-  formulas = [
-    Formula { name: "margin", inputs: ["power", "load"] },
-    Formula { name: "power", inputs: ["volts", "amps"] },
-  ]
+  raw_parameters = [raw("volts", 2s), raw("amps", 5s), raw("load", 9s)]
+  formulas = [formula("margin", ["power", "load"]), formula("power", ["volts", "amps"])]
   Tracker(Catalog.load(raw_parameters, formulas))
 }
 
