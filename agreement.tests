@@ -118,6 +118,18 @@ fn Pair.show(edit self, changes: [Change]) {
   }
 }
 
+// Ages the model and then acts on it. A call's changes have to be those of the one, and then those
+// of the other.
+fn Pair.expect_aging_and_then(edit self, changes: [Change], act: fn(edit Model)) {
+  by_aging = @age_model()
+  aged = @model.statuses()
+  act(edit @model)
+  expect changes.size >= by_aging.size
+  @model.expect_changes(changes[..by_aging.size], by_aging)
+  @model.expect_changes(changes[by_aging.size..], @model.changes_since(aged))
+  @show(changes)
+}
+
 fn Pair.sensor(self, pick: Pick) -> Text { @model.raw_parameters[pick % 3].name }
 
 fn Pair.tick(edit self, is_canceled: Bool) {
@@ -146,13 +158,7 @@ fn Pair.feed(edit self, name: Str, ago: Duration, is_valid: Bool) {
     expect @monitor.feed(name, sample) fails :from_the_future(name)
   } else {
     changes = @monitor.feed(name, sample)
-    by_aging = @age_model()
-    aged = @model.statuses()
-    @model.record(name, sample, Clock.now())
-    expect changes.size >= by_aging.size
-    @model.expect_changes(changes[..by_aging.size], by_aging)
-    @model.expect_changes(changes[by_aging.size..], @model.changes_since(aged))
-    @show(changes)
+    @expect_aging_and_then(changes, (edit model) => model.record(name, sample, Clock.now()))
   }
 }
 
@@ -164,13 +170,9 @@ fn Pair.set_mark(edit self, name: Str, mark: Mark?) {
   }
 
   changes = @monitor.mark_or_lift(name, mark)
-  by_aging = @age_model()
-  aged = @model.statuses()
-  if mark is some(it) { @model.marks[name] = it } else { _ = @model.marks.swap_remove(name) }
-  expect changes.size >= by_aging.size
-  @model.expect_changes(changes[..by_aging.size], by_aging)
-  @model.expect_changes(changes[by_aging.size..], @model.changes_since(aged))
-  @show(changes)
+  @expect_aging_and_then(changes, (edit model) => {
+    if mark is some(it) { model.marks[name] = it } else { _ = model.marks.swap_remove(name) }
+  })
 }
 
 fn Monitor.mark_or_lift(edit self, name: Str, mark: Mark?) -> List<Change> {
