@@ -6,18 +6,36 @@ import tasks
 import time as dates
 import ./helpers { PreciseClock, formula, live, measured, raw }
 
-fn power_monitor() -> Monitor {
-  raw_parameters = [
-    RawParameter { name: "volts", max_age: 2s },
-    RawParameter { name: "amps", max_age: 5s },
-  ]
-  Monitor.load(raw_parameters, [Formula { name: "power", inputs: ["volts", "amps"] }], 1s, 0s)
+// ## The monitors that the tests start with
+// Each formula is listed after its inputs.
+data Lists { sensors: List<RawParameter>, formulas: List<Formula> }
+
+const two_sensors = Lists {
+  sensors: [raw("volts", 2s), raw("amps", 5s)],
+  formulas: [formula("power", ["volts", "amps"]), formula("margin", ["power"])],
 }
 
-fn fresh_power_monitor() -> Monitor {
-  var monitor = power_monitor()
-  for name in ["volts", "amps"] { _ = monitor.feed(name, live()) }
+// This suits the tests of stamps, where a second sensor would only expire along the way.
+const one_sensor = Lists { sensors: [raw("volts", 2s)], formulas: [formula("margin", ["volts"])] }
+
+// No sensor has a sample yet. The timer's period is 1 s.
+fn cold_monitor(lists: Lists = two_sensors, allowance: Allowance = 50ms) -> Monitor {
+  Monitor.load(lists.sensors, lists.formulas, 1s, allowance)
+}
+
+// Each sensor has a valid sample that's stamped with the wall clock's time, so everything is fresh.
+fn warm_monitor(lists: Lists = two_sensors, allowance: Allowance = 50ms) -> Monitor {
+  var monitor = cold_monitor(lists, allowance)
+  changes = lists.sensors.flat_map(sensor => monitor.feed(sensor.name, live()))
+  expect changes.map(change => (change.parameter, change.current)) == monitor.statuses()
+  expect monitor.is_all(:fresh, lists)
   monitor
+}
+
+// Whether it has just the parameters of these lists, all with this status.
+fn Monitor.is_all(self, status: Status, lists: Lists = two_sensors) -> Bool {
+  names = lists.sensors.map(sensor => sensor.name) + lists.formulas.map(formula => formula.name)
+  @statuses() == names.map(name => (name, status))
 }
 
 fn describe(changes: [Change]) -> Text {
@@ -26,30 +44,33 @@ fn describe(changes: [Change]) -> Text {
 
 fn pass(time: Duration) { expect tasks.sleep(time) is :woke }
 
+// ## Samples
 test "statuses and ages are read by name" {
-  var monitor = power_monitor()
+  var monitor = cold_monitor()
   expect describe(monitor.feed("volts", measured(1s))) == "volts fresh"
   expect monitor.status("volts") == :fresh and monitor.status("power") == :invalid
   expect monitor.age("volts") == 1s and monitor.age("amps") is none
-  expect monitor.statuses() == [("volts", :fresh), ("amps", :invalid), ("power", :invalid)]
+  expect monitor.statuses()
+    == [("volts", :fresh), ("amps", :invalid), ("power", :invalid), ("margin", :invalid)]
 }
 
 test "a formula doesn't turn fresh on an input that expired unnoticed" {
-  var monitor = power_monitor()
+  var monitor = cold_monitor()
   _ = monitor.feed("volts", live())
   pass(3s)
-  expect describe(monitor.feed("amps", live())) == "volts stale, amps fresh, power stale"
+  expect describe(monitor.feed("amps", live()))
+    == "volts stale, amps fresh, power stale, margin stale"
 }
 
 test "a gap is reported even if the sample that ends it is the first to notice" {
-  var monitor = fresh_power_monitor()
+  var monitor = warm_monitor()
   pass(3s)
   expect describe(monitor.feed("volts", live()))
-    == "volts stale, power stale, volts fresh, power fresh"
+    == "volts stale, power stale, margin stale, volts fresh, power fresh, margin fresh"
 }
 
 test "a delayed sample counts only if it was measured after the latest" {
-  var monitor = fresh_power_monitor()
+  var monitor = warm_monitor()
   pass(4s)
   _ = monitor.feed("amps", measured(5s, is_valid: false))
   expect monitor.status("amps") == :fresh
@@ -58,14 +79,14 @@ test "a delayed sample counts only if it was measured after the latest" {
 }
 
 test "a bad name or time is refused, and no change is lost with it" {
-  var monitor = fresh_power_monitor()
+  var monitor = warm_monitor(allowance: 0s)
   pass(3s)
   expect monitor.feed("watts", live()) fails :unknown("watts")
   expect monitor.feed("power", live()) fails :not_raw("power")
   expect monitor.feed("volts", measured(each(-1us, -24h * 365))) fails :from_the_future("volts")
   expect monitor.status("watts") fails :unknown("watts")
   expect monitor.age("power") fails :not_raw("power")
-  expect describe(monitor.feed("amps", live())) == "volts stale, power stale"
+  expect describe(monitor.feed("amps", live())) == "volts stale, power stale, margin stale"
 }
 
 test "each error names the parameter" {
@@ -75,71 +96,72 @@ test "each error names the parameter" {
 }
 
 test "setting the wall clock back doesn't affect an age" with Clock = FakeClock.new() {
-  var monitor = fresh_power_monitor()
+  var monitor = warm_monitor(allowance: 0s)
   Clock.jump_after(1s, -1h)
   pass(3s)
-  expect describe(monitor.feed("amps", live())) == "volts stale, power stale"
+  expect describe(monitor.feed("amps", live())) == "volts stale, power stale, margin stale"
 }
 
 test "setting the wall clock forward ages every sample, until a new one replaces it"
     with Clock = FakeClock.new() {
-  var monitor = fresh_power_monitor()
+  var monitor = warm_monitor(allowance: 0s)
   Clock.jump_after(1s, 1h)
   pass(3s)
   expect describe(monitor.feed("amps", live()))
-    == "volts stale, amps stale, power stale, amps fresh"
-  expect describe(monitor.feed("volts", live())) == "volts fresh, power fresh"
+    == "volts stale, amps stale, power stale, margin stale, amps fresh"
+  expect describe(monitor.feed("volts", live())) == "volts fresh, power fresh, margin fresh"
 }
 
 test "after the wall clock is set back, a live sample counts at once" with Clock = FakeClock.new() {
-  var monitor = fresh_power_monitor()
+  var monitor = warm_monitor(allowance: 0s)
   Clock.jump_after(1s, -1h)
   pass(3s)
   expect monitor.feed("volts", measured(-1h)) fails :from_the_future("volts")
   expect describe(monitor.feed("volts", live()))
-    == "volts stale, power stale, volts fresh, power fresh"
+    == "volts stale, power stale, margin stale, volts fresh, power fresh, margin fresh"
   pass(1h)
   _ = monitor.feed("volts", live())
   expect monitor.status("volts") == :fresh
 }
 
 test "a sample that expired while the machine was suspended is stale" with Clock = FakeClock.new() {
-  var monitor = fresh_power_monitor()
+  var monitor = warm_monitor()
 
   // Only the wall clock counts the time that a machine spends suspended.
   Clock.jump_after(500ms, 8h)
-  expect describe(monitor.tick()) == "volts stale, amps stale, power stale"
+  expect describe(monitor.tick()) == "volts stale, amps stale, power stale, margin stale"
   expect monitor.age("volts") == 8h + 1s
 }
 
 test "a sensor that repeats one sample goes stale" {
-  var monitor = fresh_power_monitor()
+  var monitor = warm_monitor()
   stuck = live()
   pass(2s)
   expect monitor.feed("volts", stuck).is_empty()
   pass(1s)
-  expect describe(monitor.feed("volts", stuck)) == "volts stale, power stale"
+  expect describe(monitor.feed("volts", stuck)) == "volts stale, power stale, margin stale"
 }
 
+// ## The timer
 test "the timer notices a silent sensor, at the first tick past its maximum age" {
-  var monitor = fresh_power_monitor()
+  var monitor = warm_monitor()
   start = Clock.monotonic()
   reports = List.filled_by(6, _ => describe(monitor.tick()))
-  expect reports == ["", "", "volts stale, power stale", "", "", "amps stale"]
+  expect reports == ["", "", "volts stale, power stale, margin stale", "", "", "amps stale"]
   expect Clock.monotonic() - start == 6s and monitor.age("volts") == 6s
 }
 
 test "a tick that's overdue doesn't sleep, and the ticks that were missed aren't made up" {
-  var monitor = fresh_power_monitor()
+  var monitor = warm_monitor()
   pass(1m)
   start = Clock.monotonic()
-  expect describe(monitor.tick()) == "volts stale, amps stale, power stale"
+  expect describe(monitor.tick()) == "volts stale, amps stale, power stale, margin stale"
   expect Clock.monotonic() == start
   expect monitor.tick().is_empty() and Clock.monotonic() == start + 1s
 }
 
 test "a tick that's cut short changes nothing, and isn't put off" {
-  var monitor = fresh_power_monitor()
+  var monitor = warm_monitor()
   _ = [monitor.tick(), monitor.tick()]
   start = Clock.monotonic()
   for _ in 0..3 {
@@ -147,12 +169,12 @@ test "a tick that's cut short changes nothing, and isn't put off" {
   }
 
   expect monitor.status("volts") == :fresh
-  expect describe(monitor.tick()) == "volts stale, power stale"
+  expect describe(monitor.tick()) == "volts stale, power stale, margin stale"
   expect Clock.monotonic() == start + 1s
 }
 
 test "however late the timer wakes or is cut short, each change is reported once" {
-  var monitor = fresh_power_monitor()
+  var monitor = warm_monitor()
   var changes = List<Change>()
   simulate(() => {
     for _ in 0..4 {
@@ -162,7 +184,7 @@ test "however late the timer wakes or is cut short, each change is reported once
 
   pass(6s)
   changes += monitor.tick()
-  expect changes.map(change => change.parameter).sorted() == ["amps", "power", "volts"]
+  expect changes.map(change => change.parameter).sorted() == ["amps", "margin", "power", "volts"]
   expect changes.all(change => change.previous == :fresh and change.current == :stale)
 }
 
@@ -192,7 +214,7 @@ test "names differ by their case, and a maximum age of 0 lasts less than a micro
 }
 
 test "a sample isn't younger for a stall between clock readings" with Clock = PreciseClock {} {
-  var monitor = power_monitor()
+  var monitor = cold_monitor()
   sample = live()
   Clock.stall_after(each(1..=3), 3s)
   _ = monitor.feed("volts", sample)
@@ -206,7 +228,7 @@ test "a sample isn't younger for a stall between clock readings" with Clock = Pr
 
 test "a stall isn't counted twice in the samples that are already held"
     with Clock = PreciseClock {} {
-  var monitor = fresh_power_monitor()
+  var monitor = warm_monitor()
   start = Clock.monotonic()
   sample = live()
   Clock.stall_after(each(1..=4), 3s)
@@ -225,23 +247,14 @@ fn stamped(time: Str, is_valid: Bool = true) -> Sample {
 // Returns how far the wall clock has to be set to show this time.
 fn until(time: Str) -> Duration { today_at(time) - Clock.now() }
 
-fn margin_monitor(allowance: Allowance = 50ms) -> Monitor {
-  raw_parameters = [RawParameter { name: "volts", max_age: 2s }]
-  Monitor.load(raw_parameters, [Formula { name: "margin", inputs: ["volts"] }], 1s, allowance)
-}
-
-fn Monitor.are_both(self, status: Status) -> Bool {
-  @statuses() == [("volts", status), ("margin", status)]
-}
-
 test "a sample may be ahead by the allowance, and no more" with Clock = PreciseClock {} {
   Clock.set_by(until("12:00:00"))
-  var monitor = margin_monitor()
+  var monitor = cold_monitor(one_sensor)
   expect monitor.feed(
     "volts",
     stamped("12:00:00.050001", each(true, false)),
   ) fails :from_the_future("volts")
-  expect monitor.are_both(:invalid) and monitor.age("volts") is none
+  expect monitor.is_all(:invalid, one_sensor) and monitor.age("volts") is none
   expect describe(monitor.feed("volts", stamped("12:00:00.050"))) == "volts fresh, margin fresh"
   expect monitor.age("volts") == 0s
 }
@@ -251,7 +264,7 @@ test "a sample that's ahead ages from its arrival, through a suspend too"
   (silence, report) = each((2s, ""), (2s + 1us, "volts stale, margin stale"))
   suspended = each(0s, 1s)
   Clock.set_by(until("12:00:00"))
-  var monitor = margin_monitor()
+  var monitor = cold_monitor(one_sensor)
   _ = monitor.feed("volts", stamped("12:00:00.050"))
   Clock.skip(silence - suspended)
   Clock.set_by(suspended)
@@ -263,13 +276,13 @@ test "a fault report that's 1 ms ahead is heard, unless the allowance is 0"
     with Clock = PreciseClock {} {
   allowance = each(50ms, 0s)
   Clock.set_by(until("12:00:00"))
-  var monitor = margin_monitor(allowance)
+  var monitor = cold_monitor(one_sensor, allowance)
   _ = monitor.feed("volts", stamped("12:00:00"))
   Clock.skip(100ms)
   fault = stamped("12:00:00.101", is_valid: false)
   if allowance == 0s {
     expect monitor.feed("volts", fault) fails :from_the_future("volts")
-    expect monitor.are_both(:fresh)
+    expect monitor.is_all(:fresh, one_sensor)
   } else {
     expect describe(monitor.feed("volts", fault)) == "volts invalid, margin invalid"
   }
@@ -277,17 +290,17 @@ test "a fault report that's 1 ms ahead is heard, unless the allowance is 0"
 
 test "a sample that's ahead keeps its own stamp" with Clock = PreciseClock {} {
   Clock.set_by(until("12:00:00"))
-  var monitor = margin_monitor()
+  var monitor = cold_monitor(one_sensor)
   _ = monitor.feed("volts", stamped("12:00:00.040"))
   Clock.skip(10ms)
   expect monitor.feed("volts", stamped("12:00:00.010", is_valid: false)).is_empty()
   Clock.skip(10ms)
   expect monitor.feed("volts", stamped("12:00:00.040")).is_empty()
-  expect monitor.are_both(:fresh) and monitor.age("volts") == 20ms
+  expect monitor.is_all(:fresh, one_sensor) and monitor.age("volts") == 20ms
 }
 
 test "a source whose clock is 2 ms ahead is heard for a whole pass" with Clock = PreciseClock {} {
-  var monitor = margin_monitor()
+  var monitor = cold_monitor(one_sensor)
   expect describe(monitor.feed("volts", measured(-2ms))) == "volts fresh, margin fresh"
   for _ in 1..24_000 {
     Clock.skip(2500us)
@@ -295,28 +308,21 @@ test "a source whose clock is 2 ms ahead is heard for a whole pass" with Clock =
   }
 }
 
-// Its sample is stamped with the wall clock's time.
-fn fresh_margin_monitor() -> Monitor {
-  var monitor = margin_monitor()
-  expect describe(monitor.feed("volts", live())) == "volts fresh, margin fresh"
-  monitor
-}
-
 test "a sensor is heard again once the wall clock is put right" with Clock = PreciseClock {} {
   Clock.set_by(until("13:00:00"))
-  var monitor = fresh_margin_monitor()
+  var monitor = warm_monitor(one_sensor)
   Clock.skip(3s)
   Clock.set_by(until("12:00:03"))
   expect describe(monitor.feed("volts", stamped("12:00:03")))
     == "volts stale, margin stale, volts fresh, margin fresh"
   expect monitor.age("volts") == 0s
   expect monitor.feed("volts", stamped("12:00:02", is_valid: false)).is_empty()
-  expect monitor.are_both(:fresh) and monitor.age("volts") == 0s
+  expect monitor.is_all(:fresh, one_sensor) and monitor.age("volts") == 0s
 }
 
 test "a fault is heard just after the wall clock is set back" with Clock = PreciseClock {} {
   Clock.set_by(until("13:00:00"))
-  var monitor = fresh_margin_monitor()
+  var monitor = warm_monitor(one_sensor)
   Clock.skip(1s)
   Clock.set_by(until("12:00:01"))
   changes = monitor.feed("volts", stamped("12:00:01", is_valid: false))
@@ -327,21 +333,21 @@ test "a fault is heard just after the wall clock is set back" with Clock = Preci
 test "after the wall clock is set back, only a younger sample replaces the latest"
     with Clock = PreciseClock {} {
   Clock.set_by(until("13:00:00"))
-  var monitor = fresh_margin_monitor()
+  var monitor = warm_monitor(one_sensor)
   Clock.skip(3s)
   Clock.set_by(until("12:00:03"))
   expect describe(monitor.tick()) == "volts stale, margin stale"
   expect monitor.feed("volts", stamped("12:00:00", is_valid: false)).is_empty()
   expect monitor.age("volts") == 3s
   expect monitor.feed("volts", stamped("12:00:00.000001")).is_empty()
-  expect monitor.are_both(:stale) and monitor.age("volts") == 3s - 1us
+  expect monitor.is_all(:stale, one_sensor) and monitor.age("volts") == 3s - 1us
 }
 
 test "the latest stamp is believed while it's ahead by no more than the allowance"
     with Clock = PreciseClock {} {
   (time, report) = each(("11:59:59.950", ""), ("11:59:59.949999", "volts invalid, margin invalid"))
   Clock.set_by(until("12:00:00"))
-  var monitor = fresh_margin_monitor()
+  var monitor = warm_monitor(one_sensor)
   Clock.skip(1s)
   Clock.set_by(until(time))
   expect describe(monitor.feed("volts", stamped(time, is_valid: false))) == report
@@ -349,14 +355,14 @@ test "the latest stamp is believed while it's ahead by no more than the allowanc
 
 test "after the wall clock is set back, a stall doesn't let an older sample in"
     with Clock = PreciseClock {} {
-  var monitor = fresh_margin_monitor()
+  var monitor = warm_monitor(one_sensor)
   Clock.skip(1s)
   Clock.set_by(-1h)
   played_back = measured(1s + each(0s, 1us), is_valid: false)
   Clock.stall_after(each(1..=3), 3s)
   _ = monitor.feed("volts", played_back)
   _ = monitor.tick()
-  expect monitor.are_both(:stale)
+  expect monitor.is_all(:stale, one_sensor)
   expect describe(monitor.feed("volts", live())) == "volts fresh, margin fresh"
 }
 
@@ -364,7 +370,7 @@ test "after the wall clock is set back, a stall doesn't let an older sample in"
 test "only a valid sample can be passed over, for a valid one that's newer and isn't refused"
     with Clock = PreciseClock {} {
   Clock.set_by(until("12:00:00"))
-  monitor = margin_monitor()
+  monitor = cold_monitor(one_sensor)
   first = stamped("11:59:59")
   expect monitor.can_pass_over("volts", first, stamped(each("11:59:59.000001", "12:00:00.050")))
   for time in ["11:59:58", "11:59:59", "12:00:00.050001"] {
@@ -379,7 +385,7 @@ test "only a valid sample can be passed over, for a valid one that's newer and i
 
 test "after the wall clock is set back, nothing is passed over until the latest is replaced"
     with Clock = PreciseClock {} {
-  var monitor = fresh_margin_monitor()
+  var monitor = warm_monitor(one_sensor)
   Clock.skip(1s)
   Clock.set_by(-1s - 50ms)
   expect monitor.can_pass_over("volts", measured(20ms), measured(10ms))
@@ -390,24 +396,6 @@ test "after the wall clock is set back, nothing is passed over until the latest 
 }
 
 // ## Changing the lists
-fn first_sensors() -> List<RawParameter> { [raw("volts", 2s), raw("amps", 5s)] }
-
-fn first_formulas() -> List<Formula> {
-  [formula("power", ["volts", "amps"]), formula("margin", ["power"])]
-}
-
-// Both of its sensors have a sample that's stamped with the wall clock's time.
-fn first_monitor() -> Monitor {
-  var monitor = Monitor.load(first_sensors(), first_formulas(), 1s, 50ms)
-  for name in ["volts", "amps"] { _ = monitor.feed(name, live()) }
-  expect monitor.is_all_fresh()
-  monitor
-}
-
-fn Monitor.is_all_fresh(self) -> Bool {
-  @statuses() == [("volts", :fresh), ("amps", :fresh), ("power", :fresh), ("margin", :fresh)]
-}
-
 fn steps_of(changes: [Change]) -> List<Text> {
   changes.map(change => "{change.parameter} {change.previous.name}>{change.current.name}")
 }
@@ -416,9 +404,9 @@ fn Reload.has_same_names(self) -> Bool { @added.is_empty() and @removed.is_empty
 
 test "the same lists in another order keep the samples, their stamps and the timer" {
   start = Clock.monotonic()
-  var monitor = first_monitor()
+  var monitor = warm_monitor()
   pass(500ms)
-  reload = monitor.reload(first_sensors().reversed(), first_formulas().reversed())
+  reload = monitor.reload(two_sensors.sensors.reversed(), two_sensors.formulas.reversed())
   expect reload.has_same_names() and reload.changes.is_empty()
   expect monitor.age("volts") == 500ms and monitor.age("amps") == 500ms
   expect monitor.feed("volts", measured(1500ms, is_valid: false)).is_empty()
@@ -427,9 +415,9 @@ test "the same lists in another order keep the samples, their stamps and the tim
 
 test "a longer maximum age makes a sample fresh again, once it has aged under the old one"
     with Clock = PreciseClock {} {
-  var monitor = first_monitor()
+  var monitor = warm_monitor()
   Clock.skip(3s)
-  reload = monitor.reload([raw("volts", 3s), raw("amps", 5s)], first_formulas())
+  reload = monitor.reload([raw("volts", 3s), raw("amps", 5s)], two_sensors.formulas)
   expect reload.has_same_names()
   expect describe(reload.changes)
     == "volts stale, power stale, margin stale, volts fresh, power fresh, margin fresh"
@@ -439,57 +427,57 @@ test "a longer maximum age makes a sample fresh again, once it has aged under th
 }
 
 test "a longer maximum age that's a microsecond too short leaves a sample stale" {
-  var monitor = first_monitor()
+  var monitor = warm_monitor()
   pass(3s)
-  reload = monitor.reload([raw("volts", 3s - 1us), raw("amps", 5s)], first_formulas())
+  reload = monitor.reload([raw("volts", 3s - 1us), raw("amps", 5s)], two_sensors.formulas)
   expect reload.has_same_names()
   expect describe(reload.changes) == "volts stale, power stale, margin stale"
 }
 
 test "a shorter maximum age applies at once, even if the wall clock was set back"
     with Clock = PreciseClock {} {
-  var monitor = first_monitor()
+  var monitor = warm_monitor()
   Clock.skip(1s)
   Clock.set_by(-1h)
-  reload = monitor.reload([raw("volts", 2s), raw("amps", 500ms)], first_formulas())
+  reload = monitor.reload([raw("volts", 2s), raw("amps", 500ms)], two_sensors.formulas)
   expect reload.has_same_names()
   expect steps_of(reload.changes) == ["amps fresh>stale", "power fresh>stale", "margin fresh>stale"]
   expect monitor.age("amps") == 1s
 }
 
 test "an added sensor is invalid until it reports, and an added formula follows its inputs" {
-  var monitor = first_monitor()
+  var monitor = warm_monitor()
   pass(1s)
   formulas = [
     formula("power", ["volts", "amps"]),
     formula("margin", ["power", "temp"]),
     formula("draw", ["amps"]),
   ]
-  reload = monitor.reload(first_sensors() + [raw("temp", 2s)], formulas)
+  reload = monitor.reload(two_sensors.sensors + [raw("temp", 2s)], formulas)
   expect reload.added.sorted() == ["draw", "temp"] and reload.removed.is_empty()
   expect steps_of(reload.changes).sorted() == ["draw invalid>fresh", "margin fresh>invalid"]
   expect describe(monitor.feed("temp", live())) == "temp fresh, margin fresh"
 }
 
 test "a name that's left out goes invalid, and is forgotten" {
-  var monitor = first_monitor()
+  var monitor = warm_monitor()
   pass(1s)
   fewer = monitor.reload([raw("amps", 5s)], [formula("margin", ["amps"])])
   expect fewer.added.is_empty() and fewer.removed.sorted() == ["power", "volts"]
   expect steps_of(fewer.changes) == ["volts fresh>invalid", "power fresh>invalid"]
   expect monitor.feed("volts", live()) fails :unknown("volts")
 
-  again = monitor.reload(first_sensors(), first_formulas())
+  again = monitor.reload(two_sensors.sensors, two_sensors.formulas)
   expect again.added.sorted() == ["power", "volts"] and again.removed.is_empty()
   expect steps_of(again.changes) == ["margin fresh>invalid"]
   expect monitor.age("volts") is none and monitor.age("amps") == 1s
 }
 
 test "a stall while the lists change isn't lost or counted twice" with Clock = PreciseClock {} {
-  var monitor = first_monitor()
+  var monitor = warm_monitor()
   start = Clock.monotonic()
   Clock.stall_after(each(1..=2), 3s)
-  _ = monitor.reload(first_sensors(), first_formulas())
+  _ = monitor.reload(two_sensors.sensors, two_sensors.formulas)
 
   // The wall clock mustn't be what makes up for the stall.
   Clock.set_by(-1h)
@@ -499,24 +487,24 @@ test "a stall while the lists change isn't lost or counted twice" with Clock = P
 
 // A negative maximum age can only be given from Rust, so hosts/rust tests that.
 test "lists that are rejected change nothing, not even an age" {
-  var monitor = first_monitor()
+  var monitor = warm_monitor()
   pass(3s)
   if each(true, false) {
-    expect monitor.reload([raw("amps", 5s)], first_formulas()) fails :unknown_input(
+    expect monitor.reload([raw("amps", 5s)], two_sensors.formulas) fails :unknown_input(
       "power",
       "volts",
     )
   } else {
     formulas = [formula("power", ["volts", "amps", "margin"]), formula("margin", ["power"])]
-    expect monitor.reload(first_sensors(), formulas) fails :cycle(["power", "margin"])
+    expect monitor.reload(two_sensors.sensors, formulas) fails :cycle(["power", "margin"])
   }
 
-  expect monitor.is_all_fresh() and monitor.age("volts") == 0s and monitor.age("amps") == 0s
+  expect monitor.is_all(:fresh) and monitor.age("volts") == 0s and monitor.age("amps") == 0s
   expect describe(monitor.tick()) == "volts stale, power stale, margin stale"
 }
 
 test "a name that goes from sensor to formula and back stays, but loses its sample" {
-  var monitor = first_monitor()
+  var monitor = warm_monitor()
   pass(1s)
   formulas = [formula("volts", ["amps"]), formula("margin", ["power"])]
   swapped = monitor.reload([raw("power", 2s), raw("amps", 5s)], formulas)
@@ -524,13 +512,13 @@ test "a name that goes from sensor to formula and back stays, but loses its samp
   expect steps_of(swapped.changes) == ["power fresh>invalid", "margin fresh>invalid"]
   expect monitor.feed("volts", live()) fails :not_raw("volts")
 
-  again = monitor.reload(first_sensors(), first_formulas())
+  again = monitor.reload(two_sensors.sensors, two_sensors.formulas)
   expect again.has_same_names() and steps_of(again.changes) == ["volts fresh>invalid"]
   expect monitor.age("volts") is none
 }
 
 test "empty lists remove everything, after what has expired is reported" {
-  var monitor = first_monitor()
+  var monitor = warm_monitor()
   pass(3s)
   reload = monitor.reload([], [])
   expect reload.removed.sorted() == ["amps", "margin", "power", "volts"]
@@ -549,7 +537,7 @@ const from_power: List<Text> = ["power", "margin"]
 
 test "a mark outlasts a new sample, which still counts, and doesn't put the timer off" {
   start = Clock.monotonic()
-  var monitor = first_monitor()
+  var monitor = warm_monitor()
   pass(500ms)
   expect steps_of(monitor.mark("volts", :invalid)) == all_go(from_volts, "fresh>invalid")
   expect monitor.next_tick == start + 1s
@@ -561,7 +549,7 @@ test "a mark outlasts a new sample, which still counts, and doesn't put the time
 }
 
 test "a formula has one mark at most, which its inputs and what's downstream don't get" {
-  var monitor = first_monitor()
+  var monitor = warm_monitor()
   pass(1s)
   expect steps_of(monitor.mark("power", :stale)) == all_go(from_power, "fresh>stale")
   expect monitor.status("volts") == :fresh and monitor.status("amps") == :fresh
@@ -572,7 +560,7 @@ test "a formula has one mark at most, which its inputs and what's downstream don
 }
 
 test "a sample that expired under a mark is stale once that's lifted" {
-  var monitor = first_monitor()
+  var monitor = warm_monitor()
   pass(1s)
   _ = monitor.mark("volts", :invalid)
   pass(2s)
@@ -582,24 +570,24 @@ test "a sample that expired under a mark is stale once that's lifted" {
 }
 
 test "marking reports what has expired, and then its own changes" {
-  var monitor = first_monitor()
+  var monitor = warm_monitor()
   pass(3s)
   expect steps_of(monitor.mark("margin", :invalid))
     == all_go(from_volts, "fresh>stale") + ["margin stale>invalid"]
 }
 
 test "an unknown name ages nothing, but lifting a mark that isn't there does" {
-  var monitor = first_monitor()
+  var monitor = warm_monitor()
   pass(3s)
   expect monitor.mark("temp", each(Mark.all)) fails :unknown("temp")
   expect monitor.lift("temp") fails :unknown("temp")
   expect monitor.mark_of("temp") fails :unknown("temp")
-  expect monitor.is_all_fresh() and monitor.age("volts") == 0s and monitor.age("amps") == 0s
+  expect monitor.is_all(:fresh) and monitor.age("volts") == 0s and monitor.age("amps") == 0s
   expect steps_of(monitor.lift("amps")) == all_go(from_volts, "fresh>stale")
 }
 
 test "lifting one of two marks leaves a formula as bad as the other" {
-  var monitor = first_monitor()
+  var monitor = warm_monitor()
   pass(1s)
   expect steps_of(monitor.mark("volts", :stale)) == all_go(from_volts, "fresh>stale")
   expect steps_of(monitor.mark("amps", :invalid))
@@ -609,35 +597,35 @@ test "lifting one of two marks leaves a formula as bad as the other" {
 }
 
 test "new lists keep a mark wherever its name stands, and forget it with its name" {
-  var monitor = first_monitor()
+  var monitor = warm_monitor()
   pass(1s)
   _ = monitor.mark("power", :invalid)
-  same = monitor.reload(first_sensors().reversed(), first_formulas().reversed())
+  same = monitor.reload(two_sensors.sensors.reversed(), two_sensors.formulas.reversed())
   expect same.has_same_names() and same.changes.is_empty()
   expect monitor.mark_of("power") == :invalid
 
-  fewer = monitor.reload(first_sensors(), [])
+  fewer = monitor.reload(two_sensors.sensors, [])
   expect fewer.removed.sorted() == ["margin", "power"] and fewer.changes.is_empty()
 
-  again = monitor.reload(first_sensors(), first_formulas())
+  again = monitor.reload(two_sensors.sensors, two_sensors.formulas)
   expect again.added.sorted() == ["margin", "power"]
   expect steps_of(again.changes) == all_go(from_power, "invalid>fresh")
   expect monitor.mark_of("power") is none and monitor.mark_of("margin") is none
 }
 
 test "a name that goes from sensor to formula and back keeps its mark" {
-  var monitor = first_monitor()
+  var monitor = warm_monitor()
   _ = monitor.mark("volts", :stale)
-  swapped = monitor.reload([raw("amps", 5s)], first_formulas() + [formula("volts", ["amps"])])
+  swapped = monitor.reload([raw("amps", 5s)], two_sensors.formulas + [formula("volts", ["amps"])])
   expect swapped.changes.is_empty() and monitor.mark_of("volts") == :stale
 
-  again = monitor.reload(first_sensors(), first_formulas())
+  again = monitor.reload(two_sensors.sensors, two_sensors.formulas)
   expect steps_of(again.changes) == all_go(from_volts, "stale>invalid")
   expect steps_of(monitor.feed("volts", live())) == all_go(from_volts, "invalid>stale")
 }
 
 test "a stall while marking or lifting isn't lost or counted twice" with Clock = PreciseClock {} {
-  var monitor = first_monitor()
+  var monitor = warm_monitor()
   start = Clock.monotonic()
   Clock.stall_after(each(1..=2), 3s)
   _ = if each(true, false) { monitor.mark("amps", :stale) } else { monitor.lift("amps") }
