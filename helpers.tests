@@ -1,7 +1,7 @@
 // What the tests share. The model uses none of it.
 
 import ./catalog { Age, Formula, RawParameter }
-import ./tracker { Sample }
+import ./tracker { Change, Sample }
 
 pub fn raw(name: Str, max_age: Age = 1s) -> RawParameter { RawParameter { name, max_age } }
 
@@ -12,6 +12,11 @@ pub fn measured(ago: Duration, is_valid: Bool = true) -> Sample {
 }
 
 pub fn live() -> Sample { measured(0s) }
+
+// Returns a line for each change, such as "volts fresh>stale".
+pub fn describe(changes: [Change]) -> List<Text> {
+  changes.map(change => "{change.parameter} {change.previous.name}>{change.current.name}")
+}
 
 // A test's sleeps are rounded up to whole milliseconds, so this adds to the simulated clocks.
 pub shared type PreciseClock {

@@ -4,7 +4,7 @@ import clock { FakeClock }
 import sim
 import tasks
 import time as dates
-import ./helpers { PreciseClock, formula, live, measured, raw }
+import ./helpers { PreciseClock, describe, formula, live, measured, raw }
 
 // ## The monitors that the tests start with
 // Each formula is listed after its inputs.
@@ -38,16 +38,22 @@ fn Monitor.is_all(self, status: Status, lists: Lists = two_sensors) -> Bool {
   @statuses() == names.map(name => (name, status))
 }
 
-fn describe(changes: [Change]) -> Text {
-  changes.map(change => "{change.parameter} {change.current.name}").join(", ")
-}
+// Describes the changes of these parameters, in this order, which all take the same step.
+fn all_go(names: [Text], step: Str) -> List<Text> { names.map(name => "{name} {step}") }
+
+// In `two_sensors`, a parameter and what's downstream of it.
+const from_volts: List<Text> = ["volts", "power", "margin"]
+const from_power: List<Text> = ["power", "margin"]
+
+// All of `one_sensor`.
+const both: List<Text> = ["volts", "margin"]
 
 fn pass(time: Duration) { expect tasks.sleep(time) is :woke }
 
 // ## Samples
 test "statuses and ages are read by name" {
   var monitor = cold_monitor()
-  expect describe(monitor.feed("volts", measured(1s))) == "volts fresh"
+  expect describe(monitor.feed("volts", measured(1s))) == ["volts invalid>fresh"]
   expect monitor.status("volts") == :fresh and monitor.status("power") == :invalid
   expect monitor.age("volts") == 1s and monitor.age("amps") is none
   expect monitor.statuses()
@@ -59,14 +65,14 @@ test "a formula doesn't turn fresh on an input that expired unnoticed" {
   _ = monitor.feed("volts", live())
   pass(3s)
   expect describe(monitor.feed("amps", live()))
-    == "volts stale, amps fresh, power stale, margin stale"
+    == ["volts fresh>stale", "amps invalid>fresh"] + all_go(from_power, "invalid>stale")
 }
 
 test "a gap is reported even if the sample that ends it is the first to notice" {
   var monitor = warm_monitor()
   pass(3s)
   expect describe(monitor.feed("volts", live()))
-    == "volts stale, power stale, margin stale, volts fresh, power fresh, margin fresh"
+    == all_go(from_volts, "fresh>stale") + all_go(from_volts, "stale>fresh")
 }
 
 test "a delayed sample counts only if it was measured after the latest" {
@@ -86,7 +92,7 @@ test "a bad name or time is refused, and no change is lost with it" {
   expect monitor.feed("volts", measured(each(-1us, -24h * 365))) fails :from_the_future("volts")
   expect monitor.status("watts") fails :unknown("watts")
   expect monitor.age("power") fails :not_raw("power")
-  expect describe(monitor.feed("amps", live())) == "volts stale, power stale, margin stale"
+  expect describe(monitor.feed("amps", live())) == all_go(from_volts, "fresh>stale")
 }
 
 test "each error names the parameter" {
@@ -99,7 +105,7 @@ test "setting the wall clock back doesn't affect an age" with Clock = FakeClock.
   var monitor = warm_monitor(allowance: 0s)
   Clock.jump_after(1s, -1h)
   pass(3s)
-  expect describe(monitor.feed("amps", live())) == "volts stale, power stale, margin stale"
+  expect describe(monitor.feed("amps", live())) == all_go(from_volts, "fresh>stale")
 }
 
 test "setting the wall clock forward ages every sample, until a new one replaces it"
@@ -108,8 +114,8 @@ test "setting the wall clock forward ages every sample, until a new one replaces
   Clock.jump_after(1s, 1h)
   pass(3s)
   expect describe(monitor.feed("amps", live()))
-    == "volts stale, amps stale, power stale, margin stale, amps fresh"
-  expect describe(monitor.feed("volts", live())) == "volts fresh, power fresh, margin fresh"
+    == all_go(["volts", "amps", "power", "margin"], "fresh>stale") + ["amps stale>fresh"]
+  expect describe(monitor.feed("volts", live())) == all_go(from_volts, "stale>fresh")
 }
 
 test "after the wall clock is set back, a live sample counts at once" with Clock = FakeClock.new() {
@@ -118,7 +124,7 @@ test "after the wall clock is set back, a live sample counts at once" with Clock
   pass(3s)
   expect monitor.feed("volts", measured(-1h)) fails :from_the_future("volts")
   expect describe(monitor.feed("volts", live()))
-    == "volts stale, power stale, margin stale, volts fresh, power fresh, margin fresh"
+    == all_go(from_volts, "fresh>stale") + all_go(from_volts, "stale>fresh")
   pass(1h)
   _ = monitor.feed("volts", live())
   expect monitor.status("volts") == :fresh
@@ -129,7 +135,7 @@ test "a sample that expired while the machine was suspended is stale" with Clock
 
   // Only the wall clock counts the time that a machine spends suspended.
   Clock.jump_after(500ms, 8h)
-  expect describe(monitor.tick()) == "volts stale, amps stale, power stale, margin stale"
+  expect describe(monitor.tick()) == all_go(["volts", "amps", "power", "margin"], "fresh>stale")
   expect monitor.age("volts") == 8h + 1s
 }
 
@@ -139,7 +145,7 @@ test "a sensor that repeats one sample goes stale" {
   pass(2s)
   expect monitor.feed("volts", stuck).is_empty()
   pass(1s)
-  expect describe(monitor.feed("volts", stuck)) == "volts stale, power stale, margin stale"
+  expect describe(monitor.feed("volts", stuck)) == all_go(from_volts, "fresh>stale")
 }
 
 // ## The timer
@@ -147,7 +153,7 @@ test "the timer notices a silent sensor, at the first tick past its maximum age"
   var monitor = warm_monitor()
   start = Clock.monotonic()
   reports = List.filled_by(6, _ => describe(monitor.tick()))
-  expect reports == ["", "", "volts stale, power stale, margin stale", "", "", "amps stale"]
+  expect reports == [[], [], all_go(from_volts, "fresh>stale"), [], [], ["amps fresh>stale"]]
   expect Clock.monotonic() - start == 6s and monitor.age("volts") == 6s
 }
 
@@ -155,7 +161,7 @@ test "a tick that's overdue doesn't sleep, and the ticks that were missed aren't
   var monitor = warm_monitor()
   pass(1m)
   start = Clock.monotonic()
-  expect describe(monitor.tick()) == "volts stale, amps stale, power stale, margin stale"
+  expect describe(monitor.tick()) == all_go(["volts", "amps", "power", "margin"], "fresh>stale")
   expect Clock.monotonic() == start
   expect monitor.tick().is_empty() and Clock.monotonic() == start + 1s
 }
@@ -169,7 +175,7 @@ test "a tick that's cut short changes nothing, and isn't put off" {
   }
 
   expect monitor.status("volts") == :fresh
-  expect describe(monitor.tick()) == "volts stale, power stale, margin stale"
+  expect describe(monitor.tick()) == all_go(from_volts, "fresh>stale")
   expect Clock.monotonic() == start + 1s
 }
 
@@ -200,16 +206,16 @@ test "a silent sensor goes stale on time, however busy the downlink" with Clock 
   }
 
   Clock.skip(gap)
-  expect describe(monitor.feed("busy", live())) == "silent stale, figure stale"
+  expect describe(monitor.feed("busy", live())) == ["silent fresh>stale", "figure fresh>stale"]
 }
 
 test "names differ by their case, and a maximum age of 0 lasts less than a microsecond"
     with Clock = PreciseClock {} {
   var monitor = Monitor.load([raw("volts", 0s), raw("Volts", 2s)], [], 100ms, 50ms)
-  expect steps_of(monitor.feed("volts", live())) == ["volts invalid>fresh"]
+  expect describe(monitor.feed("volts", live())) == ["volts invalid>fresh"]
   expect monitor.status("Volts") == :invalid
   Clock.skip(1us)
-  expect steps_of(monitor.feed("Volts", live())) == ["volts fresh>stale", "Volts invalid>fresh"]
+  expect describe(monitor.feed("Volts", live())) == ["volts fresh>stale", "Volts invalid>fresh"]
   expect monitor.feed("VOLTS", live()) fails :unknown("VOLTS")
 }
 
@@ -255,13 +261,13 @@ test "a sample may be ahead by the allowance, and no more" with Clock = PreciseC
     stamped("12:00:00.050001", each(true, false)),
   ) fails :from_the_future("volts")
   expect monitor.is_all(:invalid, one_sensor) and monitor.age("volts") is none
-  expect describe(monitor.feed("volts", stamped("12:00:00.050"))) == "volts fresh, margin fresh"
+  expect describe(monitor.feed("volts", stamped("12:00:00.050"))) == all_go(both, "invalid>fresh")
   expect monitor.age("volts") == 0s
 }
 
 test "a sample that's ahead ages from its arrival, through a suspend too"
     with Clock = PreciseClock {} {
-  (silence, report) = each((2s, ""), (2s + 1us, "volts stale, margin stale"))
+  (silence, report) = each((2s, List<Text>()), (2s + 1us, all_go(both, "fresh>stale")))
   suspended = each(0s, 1s)
   Clock.set_by(until("12:00:00"))
   var monitor = cold_monitor(one_sensor)
@@ -284,7 +290,7 @@ test "a fault report that's 1 ms ahead is heard, unless the allowance is 0"
     expect monitor.feed("volts", fault) fails :from_the_future("volts")
     expect monitor.is_all(:fresh, one_sensor)
   } else {
-    expect describe(monitor.feed("volts", fault)) == "volts invalid, margin invalid"
+    expect describe(monitor.feed("volts", fault)) == all_go(both, "fresh>invalid")
   }
 }
 
@@ -301,7 +307,7 @@ test "a sample that's ahead keeps its own stamp" with Clock = PreciseClock {} {
 
 test "a source whose clock is 2 ms ahead is heard for a whole pass" with Clock = PreciseClock {} {
   var monitor = cold_monitor(one_sensor)
-  expect describe(monitor.feed("volts", measured(-2ms))) == "volts fresh, margin fresh"
+  expect describe(monitor.feed("volts", measured(-2ms))) == all_go(both, "invalid>fresh")
   for _ in 1..24_000 {
     Clock.skip(2500us)
     expect monitor.feed("volts", measured(-2ms)).is_empty() and monitor.age("volts") == 0s
@@ -314,7 +320,7 @@ test "a sensor is heard again once the wall clock is put right" with Clock = Pre
   Clock.skip(3s)
   Clock.set_by(until("12:00:03"))
   expect describe(monitor.feed("volts", stamped("12:00:03")))
-    == "volts stale, margin stale, volts fresh, margin fresh"
+    == all_go(both, "fresh>stale") + all_go(both, "stale>fresh")
   expect monitor.age("volts") == 0s
   expect monitor.feed("volts", stamped("12:00:02", is_valid: false)).is_empty()
   expect monitor.is_all(:fresh, one_sensor) and monitor.age("volts") == 0s
@@ -326,8 +332,7 @@ test "a fault is heard just after the wall clock is set back" with Clock = Preci
   Clock.skip(1s)
   Clock.set_by(until("12:00:01"))
   changes = monitor.feed("volts", stamped("12:00:01", is_valid: false))
-  expect describe(changes) == "volts invalid, margin invalid"
-  expect changes.all(change => change.previous == :fresh)
+  expect describe(changes) == all_go(both, "fresh>invalid")
 }
 
 test "after the wall clock is set back, only a younger sample replaces the latest"
@@ -336,7 +341,7 @@ test "after the wall clock is set back, only a younger sample replaces the lates
   var monitor = warm_monitor(one_sensor)
   Clock.skip(3s)
   Clock.set_by(until("12:00:03"))
-  expect describe(monitor.tick()) == "volts stale, margin stale"
+  expect describe(monitor.tick()) == all_go(both, "fresh>stale")
   expect monitor.feed("volts", stamped("12:00:00", is_valid: false)).is_empty()
   expect monitor.age("volts") == 3s
   expect monitor.feed("volts", stamped("12:00:00.000001")).is_empty()
@@ -345,7 +350,8 @@ test "after the wall clock is set back, only a younger sample replaces the lates
 
 test "the latest stamp is believed while it's ahead by no more than the allowance"
     with Clock = PreciseClock {} {
-  (time, report) = each(("11:59:59.950", ""), ("11:59:59.949999", "volts invalid, margin invalid"))
+  (time, report) =
+    each(("11:59:59.950", List<Text>()), ("11:59:59.949999", all_go(both, "fresh>invalid")))
   Clock.set_by(until("12:00:00"))
   var monitor = warm_monitor(one_sensor)
   Clock.skip(1s)
@@ -363,7 +369,7 @@ test "after the wall clock is set back, a stall doesn't let an older sample in"
   _ = monitor.feed("volts", played_back)
   _ = monitor.tick()
   expect monitor.is_all(:stale, one_sensor)
-  expect describe(monitor.feed("volts", live())) == "volts fresh, margin fresh"
+  expect describe(monitor.feed("volts", live())) == all_go(both, "stale>fresh")
 }
 
 // ## Passing over a sample
@@ -396,10 +402,6 @@ test "after the wall clock is set back, nothing is passed over until the latest 
 }
 
 // ## Changing the lists
-fn steps_of(changes: [Change]) -> List<Text> {
-  changes.map(change => "{change.parameter} {change.previous.name}>{change.current.name}")
-}
-
 fn Reload.has_same_names(self) -> Bool { @added.is_empty() and @removed.is_empty() }
 
 test "the same lists in another order keep the samples, their stamps and the timer" {
@@ -420,10 +422,10 @@ test "a longer maximum age makes a sample fresh again, once it has aged under th
   reload = monitor.reload([raw("volts", 3s), raw("amps", 5s)], two_sensors.formulas)
   expect reload.has_same_names()
   expect describe(reload.changes)
-    == "volts stale, power stale, margin stale, volts fresh, power fresh, margin fresh"
+    == all_go(from_volts, "fresh>stale") + all_go(from_volts, "stale>fresh")
   expect monitor.age("volts") == 3s
   Clock.skip(1us)
-  expect describe(monitor.tick()) == "volts stale, power stale, margin stale"
+  expect describe(monitor.tick()) == all_go(from_volts, "fresh>stale")
 }
 
 test "a longer maximum age that's a microsecond too short leaves a sample stale" {
@@ -431,7 +433,7 @@ test "a longer maximum age that's a microsecond too short leaves a sample stale"
   pass(3s)
   reload = monitor.reload([raw("volts", 3s - 1us), raw("amps", 5s)], two_sensors.formulas)
   expect reload.has_same_names()
-  expect describe(reload.changes) == "volts stale, power stale, margin stale"
+  expect describe(reload.changes) == all_go(from_volts, "fresh>stale")
 }
 
 test "a shorter maximum age applies at once, even if the wall clock was set back"
@@ -441,7 +443,7 @@ test "a shorter maximum age applies at once, even if the wall clock was set back
   Clock.set_by(-1h)
   reload = monitor.reload([raw("volts", 2s), raw("amps", 500ms)], two_sensors.formulas)
   expect reload.has_same_names()
-  expect steps_of(reload.changes) == ["amps fresh>stale", "power fresh>stale", "margin fresh>stale"]
+  expect describe(reload.changes) == ["amps fresh>stale", "power fresh>stale", "margin fresh>stale"]
   expect monitor.age("amps") == 1s
 }
 
@@ -455,8 +457,8 @@ test "an added sensor is invalid until it reports, and an added formula follows 
   ]
   reload = monitor.reload(two_sensors.sensors + [raw("temp", 2s)], formulas)
   expect reload.added.sorted() == ["draw", "temp"] and reload.removed.is_empty()
-  expect steps_of(reload.changes).sorted() == ["draw invalid>fresh", "margin fresh>invalid"]
-  expect describe(monitor.feed("temp", live())) == "temp fresh, margin fresh"
+  expect describe(reload.changes).sorted() == ["draw invalid>fresh", "margin fresh>invalid"]
+  expect describe(monitor.feed("temp", live())) == ["temp invalid>fresh", "margin invalid>fresh"]
 }
 
 test "a name that's left out goes invalid, and is forgotten" {
@@ -464,12 +466,12 @@ test "a name that's left out goes invalid, and is forgotten" {
   pass(1s)
   fewer = monitor.reload([raw("amps", 5s)], [formula("margin", ["amps"])])
   expect fewer.added.is_empty() and fewer.removed.sorted() == ["power", "volts"]
-  expect steps_of(fewer.changes) == ["volts fresh>invalid", "power fresh>invalid"]
+  expect describe(fewer.changes) == ["volts fresh>invalid", "power fresh>invalid"]
   expect monitor.feed("volts", live()) fails :unknown("volts")
 
   again = monitor.reload(two_sensors.sensors, two_sensors.formulas)
   expect again.added.sorted() == ["power", "volts"] and again.removed.is_empty()
-  expect steps_of(again.changes) == ["margin fresh>invalid"]
+  expect describe(again.changes) == ["margin fresh>invalid"]
   expect monitor.age("volts") is none and monitor.age("amps") == 1s
 }
 
@@ -500,7 +502,7 @@ test "lists that are rejected change nothing, not even an age" {
   }
 
   expect monitor.is_all(:fresh) and monitor.age("volts") == 0s and monitor.age("amps") == 0s
-  expect describe(monitor.tick()) == "volts stale, power stale, margin stale"
+  expect describe(monitor.tick()) == all_go(from_volts, "fresh>stale")
 }
 
 test "a name that goes from sensor to formula and back stays, but loses its sample" {
@@ -509,11 +511,11 @@ test "a name that goes from sensor to formula and back stays, but loses its samp
   formulas = [formula("volts", ["amps"]), formula("margin", ["power"])]
   swapped = monitor.reload([raw("power", 2s), raw("amps", 5s)], formulas)
   expect swapped.has_same_names()
-  expect steps_of(swapped.changes) == ["power fresh>invalid", "margin fresh>invalid"]
+  expect describe(swapped.changes) == ["power fresh>invalid", "margin fresh>invalid"]
   expect monitor.feed("volts", live()) fails :not_raw("volts")
 
   again = monitor.reload(two_sensors.sensors, two_sensors.formulas)
-  expect again.has_same_names() and steps_of(again.changes) == ["volts fresh>invalid"]
+  expect again.has_same_names() and describe(again.changes) == ["volts fresh>invalid"]
   expect monitor.age("volts") is none
 }
 
@@ -522,41 +524,35 @@ test "empty lists remove everything, after what has expired is reported" {
   pass(3s)
   reload = monitor.reload([], [])
   expect reload.removed.sorted() == ["amps", "margin", "power", "volts"]
-  expect describe(reload.changes[..3]) == "volts stale, power stale, margin stale"
-  expect steps_of(reload.changes[3..])
+  expect describe(reload.changes[..3]) == all_go(from_volts, "fresh>stale")
+  expect describe(reload.changes[3..])
     == ["volts stale>invalid", "amps fresh>invalid", "power stale>invalid", "margin stale>invalid"]
   expect monitor.statuses().is_empty()
 }
 
 // ## Marks
-// The changes of these parameters, in this order, which all take the same step.
-fn all_go(names: [Text], step: Str) -> List<Text> { names.map(name => "{name} {step}") }
-
-const from_volts: List<Text> = ["volts", "power", "margin"]
-const from_power: List<Text> = ["power", "margin"]
-
 test "a mark outlasts a new sample, which still counts, and doesn't put the timer off" {
   start = Clock.monotonic()
   var monitor = warm_monitor()
   pass(500ms)
-  expect steps_of(monitor.mark("volts", :invalid)) == all_go(from_volts, "fresh>invalid")
+  expect describe(monitor.mark("volts", :invalid)) == all_go(from_volts, "fresh>invalid")
   expect monitor.next_tick == start + 1s
   pass(500ms)
   expect monitor.feed("volts", live()).is_empty()
   pass(1s)
-  expect steps_of(monitor.lift("volts")) == all_go(from_volts, "invalid>fresh")
+  expect describe(monitor.lift("volts")) == all_go(from_volts, "invalid>fresh")
   expect monitor.age("volts") == 1s
 }
 
 test "a formula has one mark at most, which its inputs and what's downstream don't get" {
   var monitor = warm_monitor()
   pass(1s)
-  expect steps_of(monitor.mark("power", :stale)) == all_go(from_power, "fresh>stale")
+  expect describe(monitor.mark("power", :stale)) == all_go(from_power, "fresh>stale")
   expect monitor.status("volts") == :fresh and monitor.status("amps") == :fresh
   expect monitor.mark_of("power") == :stale and monitor.mark_of("margin") is none
   expect monitor.mark("power", :stale).is_empty()
-  expect steps_of(monitor.mark("power", :invalid)) == all_go(from_power, "stale>invalid")
-  expect steps_of(monitor.lift("power")) == all_go(from_power, "invalid>fresh")
+  expect describe(monitor.mark("power", :invalid)) == all_go(from_power, "stale>invalid")
+  expect describe(monitor.lift("power")) == all_go(from_power, "invalid>fresh")
 }
 
 test "a sample that expired under a mark is stale once that's lifted" {
@@ -565,14 +561,14 @@ test "a sample that expired under a mark is stale once that's lifted" {
   _ = monitor.mark("volts", :invalid)
   pass(2s)
   if each(true, false) { expect monitor.tick().is_empty() }
-  expect steps_of(monitor.lift("volts")) == all_go(from_volts, "invalid>stale")
+  expect describe(monitor.lift("volts")) == all_go(from_volts, "invalid>stale")
   expect monitor.age("volts") == 3s
 }
 
 test "marking reports what has expired, and then its own changes" {
   var monitor = warm_monitor()
   pass(3s)
-  expect steps_of(monitor.mark("margin", :invalid))
+  expect describe(monitor.mark("margin", :invalid))
     == all_go(from_volts, "fresh>stale") + ["margin stale>invalid"]
 }
 
@@ -583,16 +579,16 @@ test "an unknown name ages nothing, but lifting a mark that isn't there does" {
   expect monitor.lift("temp") fails :unknown("temp")
   expect monitor.mark_of("temp") fails :unknown("temp")
   expect monitor.is_all(:fresh) and monitor.age("volts") == 0s and monitor.age("amps") == 0s
-  expect steps_of(monitor.lift("amps")) == all_go(from_volts, "fresh>stale")
+  expect describe(monitor.lift("amps")) == all_go(from_volts, "fresh>stale")
 }
 
 test "lifting one of two marks leaves a formula as bad as the other" {
   var monitor = warm_monitor()
   pass(1s)
-  expect steps_of(monitor.mark("volts", :stale)) == all_go(from_volts, "fresh>stale")
-  expect steps_of(monitor.mark("amps", :invalid))
+  expect describe(monitor.mark("volts", :stale)) == all_go(from_volts, "fresh>stale")
+  expect describe(monitor.mark("amps", :invalid))
     == ["amps fresh>invalid"] + all_go(from_power, "stale>invalid")
-  expect steps_of(monitor.lift("amps"))
+  expect describe(monitor.lift("amps"))
     == ["amps invalid>fresh"] + all_go(from_power, "invalid>stale")
 }
 
@@ -609,7 +605,7 @@ test "new lists keep a mark wherever its name stands, and forget it with its nam
 
   again = monitor.reload(two_sensors.sensors, two_sensors.formulas)
   expect again.added.sorted() == ["margin", "power"]
-  expect steps_of(again.changes) == all_go(from_power, "invalid>fresh")
+  expect describe(again.changes) == all_go(from_power, "invalid>fresh")
   expect monitor.mark_of("power") is none and monitor.mark_of("margin") is none
 }
 
@@ -620,8 +616,8 @@ test "a name that goes from sensor to formula and back keeps its mark" {
   expect swapped.changes.is_empty() and monitor.mark_of("volts") == :stale
 
   again = monitor.reload(two_sensors.sensors, two_sensors.formulas)
-  expect steps_of(again.changes) == all_go(from_volts, "stale>invalid")
-  expect steps_of(monitor.feed("volts", live())) == all_go(from_volts, "invalid>stale")
+  expect describe(again.changes) == all_go(from_volts, "stale>invalid")
+  expect describe(monitor.feed("volts", live())) == all_go(from_volts, "invalid>stale")
 }
 
 test "a stall while marking or lifting isn't lost or counted twice" with Clock = PreciseClock {} {
