@@ -194,7 +194,7 @@ test "however late the timer wakes or is cut short, each change is reported once
   expect changes.all(change => change.previous == :fresh and change.current == :stale)
 }
 
-// ## Times that are finer than a millisecond
+// ## Times that are finer than a millisecond, and stalls between readings of the clocks
 test "a silent sensor goes stale on time, however busy the downlink" with Clock = PreciseClock {} {
   gap = each(1us, 7us, 999us, 1001us)
   raw_parameters = [raw("silent", 3ms), raw("busy", 3ms)]
@@ -232,13 +232,24 @@ test "a sample isn't younger for a stall between clock readings" with Clock = Pr
   expect monitor.age("volts") is some(age) and age >= 3s
 }
 
-test "a stall isn't counted twice in the samples that are already held"
+type AgingCall = tick | feed | reload | mark | lift
+
+test "a stall in any call isn't lost or counted twice in the samples that are already held"
     with Clock = PreciseClock {} {
   var monitor = warm_monitor()
   start = Clock.monotonic()
   sample = live()
   Clock.stall_after(each(1..=4), 3s)
-  _ = if each(true, false) { monitor.feed("volts", sample) } else { monitor.tick() }
+  _ = match each(AgingCall.all) {
+    :tick => monitor.tick()
+    :feed => monitor.feed("volts", sample)
+    :reload => monitor.reload(two_sensors.sensors, two_sensors.formulas).changes
+    :mark => monitor.mark("amps", :stale)
+    :lift => monitor.lift("amps")
+  }
+
+  // Once the wall clock is set back, it can't be what makes up for the stall.
+  Clock.set_by(each(0s, -1h))
   _ = monitor.tick()
   expect monitor.age("amps") == Clock.monotonic() - start
 }
@@ -475,18 +486,6 @@ test "a name that's left out goes invalid, and is forgotten" {
   expect monitor.age("volts") is none and monitor.age("amps") == 1s
 }
 
-test "a stall while the lists change isn't lost or counted twice" with Clock = PreciseClock {} {
-  var monitor = warm_monitor()
-  start = Clock.monotonic()
-  Clock.stall_after(each(1..=2), 3s)
-  _ = monitor.reload(two_sensors.sensors, two_sensors.formulas)
-
-  // The wall clock mustn't be what makes up for the stall.
-  Clock.set_by(-1h)
-  _ = monitor.tick()
-  expect monitor.age("amps") == Clock.monotonic() - start
-}
-
 // A negative maximum age can only be given from Rust, so hosts/rust tests that.
 test "lists that are rejected change nothing, not even an age" {
   var monitor = warm_monitor()
@@ -618,16 +617,4 @@ test "a name that goes from sensor to formula and back keeps its mark" {
   again = monitor.reload(two_sensors.sensors, two_sensors.formulas)
   expect describe(again.changes) == all_go(from_volts, "stale>invalid")
   expect describe(monitor.feed("volts", live())) == all_go(from_volts, "invalid>stale")
-}
-
-test "a stall while marking or lifting isn't lost or counted twice" with Clock = PreciseClock {} {
-  var monitor = warm_monitor()
-  start = Clock.monotonic()
-  Clock.stall_after(each(1..=2), 3s)
-  _ = if each(true, false) { monitor.mark("amps", :stale) } else { monitor.lift("amps") }
-
-  // The wall clock mustn't be what makes up for the stall.
-  Clock.set_by(-1h)
-  _ = monitor.tick()
-  expect monitor.age("amps") == Clock.monotonic() - start
 }
