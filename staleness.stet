@@ -9,7 +9,7 @@ import tasks
 import ./catalog { Age, Catalog, Formula, LoadError, ParameterId, RawParameter, is_fault_of }
 import ./tracker {
   Allowance, Change, Latest, Mark, Reload, Sample, Status, Tracker, age_after, is_aged, is_newer,
-  is_no_better, same_samples_same_statuses,
+  is_no_better, joined, same_samples_same_statuses,
 }
 
 // The time between the timer's ticks. A library can't sleep for less than a millisecond.
@@ -344,15 +344,7 @@ export fn Monitor.feed(edit self, name: Str, sample: Sample) -> List<Change> fai
   if sample.measured_at - arrived_at > @allowance { fail :from_the_future(name) }
   arrived = Latest { sample, arrived_at, age: max(arrived_at - sample.measured_at, 0s) }
   expired = @catch_up(now)
-  spec aged = @tracker
-  spec by_aging = expired
-  renewed = @tracker.record(id, arrived, @allowance)
-  spec by_sample = renewed
-  changes = expired + renewed
-  prove changes[..by_aging.size] == by_aging and changes[by_aging.size..] == by_sample
-  prove aged.has_reported(changes[..by_aging.size], old @tracker)
-    and @tracker.has_reported(changes[by_aging.size..], aged)
-  changes
+  joined(expired, @tracker.record(id, arrived, @allowance))
 }
 
 // Whether a caller that's behind can leave `sample` out, and feed in just `next`, which is the same
@@ -422,15 +414,8 @@ export fn Monitor.reload(edit self, raw_parameters: [RawParameter], formulas: [F
   // Long lists take a while to check, so the clocks are read afterward.
   catalog = Catalog.load(raw_parameters, formulas)
   expired = @catch_up(read_clocks())
-  spec aged = @tracker
-  spec by_aging = expired
-  Reload { added, removed, changes: moved } = @tracker.reload(catalog)
-  spec by_lists = moved
-  changes = expired + moved
-  prove changes[..by_aging.size] == by_aging and changes[by_aging.size..] == by_lists
-  prove aged.has_reported(changes[..by_aging.size], old @tracker)
-    and @tracker.has_reported_reload(changes[by_aging.size..], removed, aged)
-  Reload { added, removed, changes }
+  Reload { added, removed, changes } = @tracker.reload(catalog)
+  Reload { added, removed, changes: joined(expired, changes) }
 }
 
 // Marks a sensor or a formula, in place of any mark that it has. Until that's lifted, it looks no
@@ -527,15 +512,7 @@ fn Monitor.set_mark(edit self, name: Str, mark: Mark?) -> List<Change> fails Ref
 
   id = @find(name)
   expired = @catch_up(read_clocks())
-  spec aged = @tracker
-  spec by_aging = expired
-  marked = @tracker.set_mark(id, mark)
-  spec by_mark = marked
-  changes = expired + marked
-  prove changes[..by_aging.size] == by_aging and changes[by_aging.size..] == by_mark
-  prove aged.has_reported(changes[..by_aging.size], old @tracker)
-    and @tracker.has_reported(changes[by_aging.size..], aged)
-  changes
+  joined(expired, @tracker.set_mark(id, mark))
 }
 
 // Ages the samples by the time that has passed since they were last aged.

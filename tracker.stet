@@ -444,11 +444,7 @@ pub fn Tracker.reload(edit self, take catalog: Catalog) -> Reload {
   removed = @catalog.names_not_in(next.catalog)
   dropped = changes_among(removed, self, next)
   moved = changes_among(next.catalog.names(), self, next)
-  spec first = dropped
-  spec second = moved
-  changes = dropped + moved
-  prove changes[..first.size] == first and changes[first.size..] == second
-  prove lists_inputs_first(first, @catalog) and lists_inputs_first(second, next.catalog)
+  changes = joined(dropped, moved)
   self = next
   Reload { added, removed, changes }
 }
@@ -485,6 +481,15 @@ fn Tracker.carried_over(self, take catalog: Catalog) -> Tracker {
   var statuses = List.filled(catalog.size(), Status.invalid)
   _ = settle(catalog, samples, marks, edit statuses)
   Tracker { catalog, samples, marks, statuses }
+}
+
+// Returns one step's changes and then the next's. The claims about a call of two steps say that its
+// changes split somewhere into those of each, and this shows the prover where.
+pub fn joined(take first: List<Change>, take second: List<Change>) -> List<Change> {
+  claim result.size == first.size + second.size
+  claim result[..first.size] == first and result[first.size..] == second
+
+  first + second
 }
 
 // Returns a change for each of these names whose status differs, in the order of the names.
