@@ -46,15 +46,19 @@ pub type Monitor {
 }
   // No method, including any that's added later, can lose a sample or any of its age. Only `reload`
   // can change the catalog, and it says for itself what it keeps.
-  claim every method except [reload] { keeps_its_samples(old self, self) }
+  claim every method except [reload] { has_aged_or_replaced_all(old self, self) }
   // Only an operator's calls can change a mark. New lists say for themselves which they keep.
   claim every method except [mark, lift, set_mark, reload] { @tracker.has_same_marks(old @tracker) }
   // No method can change the timer's period or the allowance.
   claim every method { @period == old @period and @allowance == old @allowance }
 
+// ## Four ways to say that samples age
+// Two give the least that a sample can have aged, which is the time on the monotonic clock. The two
+// that are exact also need the wall clock's `date`, since that can make a sample older still.
+
 // Each sample has been replaced by a newer one, or else has aged by at least the time that has
-// passed.
-spec fn keeps_its_samples(before: Monitor, after: Monitor) -> Bool {
+// passed. It's the weakest of the four, and so it can hold of `feed` too.
+spec fn has_aged_or_replaced_all(before: Monitor, after: Monitor) -> Bool {
   identical(after.tracker.catalog, before.tracker.catalog)
     and after.aged_at >= before.aged_at
     and every id in after.tracker.catalog.order {
@@ -70,7 +74,7 @@ spec fn keeps_its_samples(before: Monitor, after: Monitor) -> Bool {
 }
 
 // No sample has come or gone, and each has aged by at least the time that has passed.
-spec fn has_same_samples(before: Monitor, after: Monitor) -> Bool {
+spec fn has_aged_all_at_least(before: Monitor, after: Monitor) -> Bool {
   identical(after.tracker.catalog, before.tracker.catalog)
     and every id in after.tracker.catalog.order {
       match before.tracker.latest(id) {
@@ -82,6 +86,35 @@ spec fn has_same_samples(before: Monitor, after: Monitor) -> Bool {
     }
 }
 
+// The parameter looks no better than it did. It has the same sample, if any, and that's older by
+// just the time that has passed, or else is just as old as the wall clock's `date` says.
+spec fn has_aged_one_exactly(
+  before: Monitor,
+  after: Monitor,
+  id: ParameterId,
+  date: Moment,
+) -> Bool {
+  is_no_better(after.tracker.status(id), before.tracker.status(id))
+    and is_aged(
+      after.tracker.latest(id),
+      before.tracker.latest(id),
+      after.aged_at - before.aged_at,
+      date,
+    )
+}
+
+// Each sensor has the sample, if any, that a sensor of its name had before, aged in just that way.
+// It's the only one of the four that holds across new lists, in which ids mean something else.
+spec fn has_aged_by_name_exactly(before: Monitor, after: Monitor, date: Moment) -> Bool {
+  every id in after.tracker.catalog.order {
+    if after.tracker.catalog.is_raw(id) {
+      held = before.tracker.latest_of(after.tracker.catalog.parameter(id).name)
+      is_aged(after.tracker.latest(id), held, after.aged_at - before.aged_at, date)
+    }
+  }
+}
+
+// ## Other terms of the claims
 // The sample arrived during the call, and was newer than `held`, once that had aged.
 spec fn arrived_newer(
   sample: Sample,
@@ -98,28 +131,6 @@ spec fn arrived_newer(
         allowance,
       )
     }
-}
-
-// The parameter looks no better than it did. It has the same sample, if any, and that's older by
-// just the time that has passed, or else is just as old as the wall clock's `date` says.
-spec fn has_only_aged(before: Monitor, after: Monitor, id: ParameterId, date: Moment) -> Bool {
-  is_no_better(after.tracker.status(id), before.tracker.status(id))
-    and is_aged(
-      after.tracker.latest(id),
-      before.tracker.latest(id),
-      after.aged_at - before.aged_at,
-      date,
-    )
-}
-
-// Each sensor has the sample, if any, that a sensor of its name had before, and that has only aged.
-spec fn has_carried_samples(before: Monitor, after: Monitor, date: Moment) -> Bool {
-  every id in after.tracker.catalog.order {
-    if after.tracker.catalog.is_raw(id) {
-      held = before.tracker.latest_of(after.tracker.catalog.parameter(id).name)
-      is_aged(after.tracker.latest(id), held, after.aged_at - before.aged_at, date)
-    }
-  }
 }
 
 // No sensor looks fresh on a sample that the wall clock showed, during the call, to have been
@@ -176,6 +187,7 @@ spec fn has_read_clock(time: MonotonicTime) -> Bool {
 
 spec fn was_cut_short() -> Bool { sleep_through returned false }
 
+// ## The calls
 // Checks and loads the parameters, which all start out invalid. Formulas may be in any order.
 // `allowance` is how far ahead of the wall clock a sample's stamp may be.
 export fn Monitor.load(
@@ -214,10 +226,10 @@ export fn Monitor.load(
 export fn Monitor.tick(edit self) waits -> List<Change> {
   claim was_cut_short() or trusts_no_old_sample(@tracker)
   claim @tracker.has_reported(result, old @tracker)
-  claim has_same_samples(old self, self)
+  claim has_aged_all_at_least(old self, self)
   claim was_cut_short()
     or any Clock.now returned date {
-      every id in @tracker.catalog.order { has_only_aged(old self, self, id, date) }
+      every id in @tracker.catalog.order { has_aged_one_exactly(old self, self, id, date) }
     }
 
   // Unless its sleep is cut short, it ages the samples up to a time that it read after any sleep.
@@ -319,7 +331,7 @@ export fn Monitor.feed(edit self, name: Str, sample: Sample) -> List<Change> fai
     or any Clock.now returned date {
       every id in @tracker.catalog.order {
         if @tracker.catalog.is_raw(id) and @tracker.catalog.find(name) != id {
-          has_only_aged(old self, self, id, date)
+          has_aged_one_exactly(old self, self, id, date)
         }
       }
     }
@@ -389,7 +401,7 @@ export fn Monitor.reload(edit self, raw_parameters: [RawParameter], formulas: [F
   claim if succeeds { trusts_no_old_sample(@tracker) }
 
   // No sensor that it keeps loses its sample or any of its age, and no other has a sample.
-  claim fails or any Clock.now returned date { has_carried_samples(old self, self, date) }
+  claim fails or any Clock.now returned date { has_aged_by_name_exactly(old self, self, date) }
 
   // No name that it keeps loses its mark, and no other has one.
   claim if succeeds { @tracker.has_kept_marks(old @tracker) }
@@ -426,7 +438,7 @@ export fn Monitor.mark(edit self, name: Str, mark: Mark) -> List<Change> fails R
   claim if @tracker.catalog.find(name) is none { fails :unknown(name) } else { succeeds }
   claim if fails { identical(self, old self) }
   claim if succeeds { has_set_mark(old self, self, name, mark, result) }
-  claim has_same_samples(old self, self)
+  claim has_aged_all_at_least(old self, self)
   claim if succeeds { trusts_no_old_sample(@tracker) }
   claim @next_tick == old @next_tick
 
@@ -441,7 +453,7 @@ export fn Monitor.lift(edit self, name: Str) -> List<Change> fails Refusal {
   claim if @tracker.catalog.find(name) is none { fails :unknown(name) } else { succeeds }
   claim if fails { identical(self, old self) }
   claim if succeeds { has_set_mark(old self, self, name, none, result) }
-  claim has_same_samples(old self, self)
+  claim has_aged_all_at_least(old self, self)
   claim if succeeds { trusts_no_old_sample(@tracker) }
   claim @next_tick == old @next_tick
 
@@ -508,7 +520,7 @@ fn Monitor.find_raw(self, name: Str) -> ParameterId fails Refusal {
 fn Monitor.set_mark(edit self, name: Str, mark: Mark?) -> List<Change> fails Refusal {
   claim if @tracker.catalog.find(name) is none { fails :unknown(name) } else { succeeds }
   claim if succeeds { has_set_mark(old self, self, name, mark, result) }
-  claim has_same_samples(old self, self)
+  claim has_aged_all_at_least(old self, self)
 
   id = @find(name)
   expired = @catch_up(read_clocks())

@@ -78,6 +78,6 @@ fn call_in_silence(edit monitor: Monitor, silent: Str, call: Call) {
 }
 
 proof fn aging_loses_no_time(before: Monitor, after: Monitor, silent: Str) {
-  require has_same_samples(before, after)
+  require has_aged_all_at_least(before, after)
   claim has_lost_no_time(before, after, silent)
 }
