@@ -114,6 +114,67 @@ spec fn has_aged_by_name_exactly(before: Monitor, after: Monitor, date: Moment) 
   }
 }
 
+// ## Exactly what a call does, if it ages the samples and then acts
+// Each says that its changes split in two: every change that aging made, and then every change that
+// the act made. `aged` is the tracker in between. It leaves no room for made-up changes, since its
+// samples and marks are fixed, and so are its statuses (`same_samples_same_statuses`).
+
+// The samples were aged up to the clock's time, which left `aged`, and made these changes.
+spec fn has_aged_first(before: Monitor, after: Monitor, aged: Tracker, changes: [Change]) -> Bool {
+  has_read_clock(after.aged_at)
+    and (any Clock.now returned date {
+      aged.has_aged(before.tracker, after.aged_at - before.aged_at, date)
+    })
+    and aged.has_reported(changes, before.tracker)
+}
+
+// Then the sample was recorded, as having arrived when the wall clock was last read.
+spec fn has_fed(
+  before: Monitor,
+  after: Monitor,
+  name: Str,
+  sample: Sample,
+  changes: [Change],
+) -> Bool {
+  after.tracker.catalog.find(name) is some(id)
+    and last Clock.now returned arrival
+    and any split in 0..=changes.size {
+      any aged: Tracker {
+        has_aged_first(before, after, aged, changes[..split])
+          and after.tracker.has_recorded(aged, id, on_arrival(sample, arrival), after.allowance)
+          and after.tracker.has_reported(changes[split..], aged)
+      }
+    }
+}
+
+// Then the samples were moved to the new lists.
+spec fn has_reloaded(before: Monitor, after: Monitor, removed: [Text], changes: [Change]) -> Bool {
+  any split in 0..=changes.size {
+    any aged: Tracker {
+      has_aged_first(before, after, aged, changes[..split])
+        and after.tracker.has_kept_samples(aged)
+        and after.tracker.has_reported_reload(changes[split..], removed, aged)
+    }
+  }
+}
+
+// Then the name got this mark, or none.
+spec fn has_set_mark(
+  before: Monitor,
+  after: Monitor,
+  name: Str,
+  mark: Mark?,
+  changes: [Change],
+) -> Bool {
+  after.tracker.catalog.find(name) is some(id) and any split in 0..=changes.size {
+    any aged: Tracker {
+      has_aged_first(before, after, aged, changes[..split])
+        and after.tracker.has_marked(aged, id, mark)
+        and after.tracker.has_reported(changes[split..], aged)
+    }
+  }
+}
+
 // ## Other terms of the claims
 // The sample arrived during the call, and was newer than `held`, once that had aged.
 spec fn arrived_newer(
@@ -145,29 +206,6 @@ spec fn trusts_no_old_sample(tracker: Tracker) -> Bool {
       }
     }
   }
-}
-
-// The samples were aged up to the clock's time, and then the name got this mark, or none. `changes`
-// has every change that aging made, and then every change that the mark made.
-spec fn has_set_mark(
-  before: Monitor,
-  after: Monitor,
-  name: Str,
-  mark: Mark?,
-  changes: [Change],
-) -> Bool {
-  has_read_clock(after.aged_at)
-    and after.tracker.catalog.find(name) is some(id)
-    and any split in 0..=changes.size {
-      any aged: Tracker {
-        (any Clock.now returned date {
-          aged.has_aged(before.tracker, after.aged_at - before.aged_at, date)
-        })
-          and aged.has_reported(changes[..split], before.tracker)
-          and after.tracker.has_marked(aged, id, mark)
-          and after.tracker.has_reported(changes[split..], aged)
-      }
-    }
 }
 
 // A sample starts out as old as the wall clock says, or at 0 if it's stamped ahead.
@@ -269,19 +307,7 @@ export fn Monitor.tick(edit self) waits -> List<Change> {
 // It first ages all the samples, so that a formula can't turn fresh on an input that has expired
 // unnoticed. It returns the changes that this makes, and then those that the new sample makes.
 export fn Monitor.feed(edit self, name: Str, sample: Sample) -> List<Change> fails Refusal {
-  claim if succeeds { trusts_no_old_sample(@tracker) }
-
-  // No stamp that's further ahead than the allowance can shut out a younger sample.
-  claim if succeeds {
-    @tracker.catalog.find(name) is some(id)
-      and @tracker.latest(id) is some(latest)
-      and last Clock.now returned arrival
-      and if latest.sample.measured_at - arrival > @allowance {
-        latest.age <= on_arrival(sample, arrival).age
-      }
-  }
-
-  // It's refused for just these reasons, and then nothing changes. It never puts the timer off.
+  // It's refused for just these reasons, and then nothing changes.
   claim match @tracker.catalog.find(name) {
     none => fails :unknown(name)
     some(id) if not @tracker.catalog.is_raw(id) => fails :not_raw(name)
@@ -294,30 +320,19 @@ export fn Monitor.feed(edit self, name: Str, sample: Sample) -> List<Change> fai
   }
 
   claim if fails { identical(self, old self) }
-  claim identical(@tracker.catalog, old @tracker.catalog)
-  claim @next_tick == old @next_tick
 
-  // The result has every change that aging made, and then every change that the sample made.
-  // `aged` leaves no room for made-up changes, since its samples and marks are fixed, and so are
-  // its statuses (`same_samples_same_statuses`).
-  claim if succeeds {
-    @tracker.catalog.find(name) is some(id)
-      and last Clock.now returned arrival
-      and any split in 0..=result.size {
-        any aged: Tracker {
-          (any Clock.now returned date {
-            aged.has_aged(old @tracker, @aged_at - old @aged_at, date)
-          })
-            and aged.has_reported(result[..split], old @tracker)
-            and @tracker.has_recorded(aged, id, on_arrival(sample, arrival), @allowance)
-            and @tracker.has_reported(result[split..], aged)
-        }
-      }
-  }
+  // Otherwise this says exactly what becomes of every sample, mark and status, and what's returned.
+  claim if succeeds { has_fed(old self, self, name, sample, result) }
 
+  // That leaves out the timer, which is never put off, and the order in which the clocks are read.
   // The sample's age is counted from no later than when the wall clock was last read.
+  claim @next_tick == old @next_tick
   claim after Clock.monotonic returned _ { Clock.now called }
   claim Clock.monotonic.calls.size <= 1
+
+  // The other five follow from those above. Each says for itself that some harm can't happen, in
+  // case `has_fed` has a rule wrong. First, no sensor is left fresh on an old sample.
+  claim if succeeds { trusts_no_old_sample(@tracker) }
 
   // A first sample is kept, and so is one with a later stamp.
   claim if succeeds {
@@ -325,8 +340,17 @@ export fn Monitor.feed(edit self, name: Str, sample: Sample) -> List<Change> fai
       and (is_as_new((old @tracker).latest(id), sample) or @tracker.latest(id)?.sample == sample)
   }
 
-  // It ages the samples up to the clock's time, and touches no other raw parameter but for that.
-  claim if succeeds { has_read_clock(@aged_at) }
+  // No stamp that's further ahead than the allowance can shut out a younger sample.
+  claim if succeeds {
+    @tracker.catalog.find(name) is some(id)
+      and @tracker.latest(id) is some(latest)
+      and last Clock.now returned arrival
+      and if latest.sample.measured_at - arrival > @allowance {
+        latest.age <= on_arrival(sample, arrival).age
+      }
+  }
+
+  // It touches no other raw parameter, but to age its sample.
   claim fails
     or any Clock.now returned date {
       every id in @tracker.catalog.order {
@@ -393,35 +417,28 @@ export fn Monitor.can_pass_over(self, name: Str, sample: Sample, next: Sample) -
 // parameters in the new lists. An added parameter counts as having been invalid.
 export fn Monitor.reload(edit self, raw_parameters: [RawParameter], formulas: [Formula]) -> Reload
     fails LoadError {
-  claim if succeeds { @tracker.catalog.matches(raw_parameters, formulas) }
+  // The lists really have the fault that they're rejected for, and then nothing changes.
   claim if fails error { is_fault_of(error, raw_parameters, formulas) }
   claim if fails { identical(self, old self) }
+
+  // Otherwise they're in force, and this says exactly what becomes of the samples, and what changes
+  // are returned.
+  claim if succeeds { @tracker.catalog.matches(raw_parameters, formulas) }
+  claim if succeeds { has_reloaded(old self, self, result.removed, result.changes) }
+
+  // That leaves out the timer, the marks and the names. No name that it keeps loses its mark, and
+  // no other has one.
   claim @next_tick == old @next_tick
-  claim if succeeds { has_read_clock(@aged_at) and @aged_at >= old @aged_at }
-  claim if succeeds { trusts_no_old_sample(@tracker) }
-
-  // No sensor that it keeps loses its sample or any of its age, and no other has a sample.
-  claim fails or any Clock.now returned date { has_aged_by_name_exactly(old self, self, date) }
-
-  // No name that it keeps loses its mark, and no other has one.
   claim if succeeds { @tracker.has_kept_marks(old @tracker) }
-
   claim if succeeds {
     @tracker.catalog.has_only_here(result.added, old @tracker.catalog)
       and (old @tracker.catalog).has_only_here(result.removed, @tracker.catalog)
   }
 
-  // The result has every change that aging made, and then every change that the new lists made.
-  claim if succeeds {
-    any split in 0..=result.changes.size {
-      any aged: Tracker {
-        (any Clock.now returned date { aged.has_aged(old @tracker, @aged_at - old @aged_at, date) })
-          and aged.has_reported(result.changes[..split], old @tracker)
-          and @tracker.has_kept_samples(aged)
-          and @tracker.has_reported_reload(result.changes[split..], result.removed, aged)
-      }
-    }
-  }
+  // These follow from those above, and are about the harm. No sensor is left fresh on an old
+  // sample, and none that it keeps loses its sample or any of its age.
+  claim if succeeds { trusts_no_old_sample(@tracker) }
+  claim fails or any Clock.now returned date { has_aged_by_name_exactly(old self, self, date) }
 
   // Long lists take a while to check, so the clocks are read afterward.
   catalog = Catalog.load(raw_parameters, formulas)
@@ -438,9 +455,9 @@ export fn Monitor.mark(edit self, name: Str, mark: Mark) -> List<Change> fails R
   claim if @tracker.catalog.find(name) is none { fails :unknown(name) } else { succeeds }
   claim if fails { identical(self, old self) }
   claim if succeeds { has_set_mark(old self, self, name, mark, result) }
-  claim has_aged_all_at_least(old self, self)
-  claim if succeeds { trusts_no_old_sample(@tracker) }
   claim @next_tick == old @next_tick
+  claim if succeeds { trusts_no_old_sample(@tracker) }
+  claim has_aged_all_at_least(old self, self)
 
   @set_mark(name, mark)
 }
@@ -453,9 +470,9 @@ export fn Monitor.lift(edit self, name: Str) -> List<Change> fails Refusal {
   claim if @tracker.catalog.find(name) is none { fails :unknown(name) } else { succeeds }
   claim if fails { identical(self, old self) }
   claim if succeeds { has_set_mark(old self, self, name, none, result) }
-  claim has_aged_all_at_least(old self, self)
-  claim if succeeds { trusts_no_old_sample(@tracker) }
   claim @next_tick == old @next_tick
+  claim if succeeds { trusts_no_old_sample(@tracker) }
+  claim has_aged_all_at_least(old self, self)
 
   @set_mark(name, none)
 }
