@@ -373,7 +373,7 @@ pub fn Tracker.record(
   }
 
   @samples[@catalog.position_of(id)] = newer_of(@latest(id), arrived, allowance)
-  settle(@catalog, @samples, @marks, edit @statuses)
+  settle_after_samples(@catalog, @samples, @marks, edit @statuses)
 }
 
 // Whether a sample that arrives at `date` needn't be recorded, so long as `next` is.
@@ -404,7 +404,7 @@ pub fn Tracker.set_mark(edit self, id: ParameterId, mark: Mark?) -> List<Change>
   claim @has_marked(old self, id, mark)
 
   @marks[@catalog.position_of(id)] = mark
-  settle(@catalog, @samples, @marks, edit @statuses, has_new_mark: true)
+  settle(@catalog, @samples, @marks, edit @statuses, start: 0)
 }
 
 // Makes every sample older by `elapsed`, and at least as old as the wall clock's `date` says.
@@ -425,7 +425,7 @@ pub fn Tracker.advance(edit self, elapsed: Age, date: Moment) -> List<Change> {
     }
   }
 
-  changes = settle(@catalog, @samples, @marks, edit @statuses)
+  changes = settle_after_samples(@catalog, @samples, @marks, edit @statuses)
   proof nothing_heals_alone(@catalog, @samples, @marks, @statuses, old self, @catalog.order.size)
   changes
 }
@@ -477,9 +477,9 @@ fn Tracker.carried_over(self, take catalog: Catalog) -> Tracker {
     }
   }
 
-  // The old statuses aren't carried over, since `settle` wouldn't notice a formula's new inputs.
+  // Every status is worked out anew, so it doesn't matter what they start as.
   var statuses = List.filled(catalog.size(), Status.invalid)
-  _ = settle(catalog, samples, marks, edit statuses)
+  _ = settle(catalog, samples, marks, edit statuses, start: 0)
   Tracker { catalog, samples, marks, statuses }
 }
 
@@ -531,19 +531,18 @@ fn newer_of(current: Latest?, arrived: Latest, allowance: Allowance) -> Latest {
   held
 }
 
-// Brings the statuses into line with the samples and marks, and returns what changed. A formula
-// comes after its inputs, so one pass is enough, and no status passes through a wrong value on the
-// way.
-fn settle(
+// Does what `settle` does, but only if nothing other than samples has changed. A sample only
+// reaches a formula through its sensor's status, so all that's ahead of the first sensor to change
+// can be skipped. Most calls change none, and so work out no formula at all.
+fn settle_after_samples(
   catalog: Catalog,
   samples: [Latest?],
   marks: [Mark?],
   edit statuses: [Status],
-  has_new_mark: Bool = false,
 ) -> List<Change> {
   proved require samples.size == catalog.size() and statuses.size == catalog.size()
   proved require marks.size == catalog.size()
-  proved require has_new_mark or every id in catalog.order {
+  proved require every id in catalog.order {
     catalog.is_raw(id) or is_settled(catalog, samples, marks, statuses, id)
   }
 
@@ -551,31 +550,67 @@ fn settle(
   claim are_the_changes(result, catalog, old statuses, statuses)
   claim lists_inputs_first(result, catalog)
 
-  var changes = List<Change>()
   for at, id in catalog.order {
+    invariant every done in 0..at {
+      is_settled(catalog, samples, marks, statuses, catalog.order[done])
+    }
+
+    position = catalog.position_of(id)
+    if catalog.parameter(id).source is :sensor(max_age)
+        and with_mark(status_of_sample(samples[position], max_age), marks[position])
+          != statuses[position] {
+      return settle(catalog, samples, marks, edit statuses, start: at)
+    }
+  }
+
+  []
+}
+
+// Brings the statuses into line with the samples and marks, and returns what changed. It works out
+// each one from `start` on in the catalog's order, and those ahead of that have to be right
+// already. A formula comes after its inputs, so one pass is enough, and no status passes through a
+// wrong value on the way.
+fn settle(
+  catalog: Catalog,
+  samples: [Latest?],
+  marks: [Mark?],
+  edit statuses: [Status],
+  start: Size,
+) -> List<Change> {
+  proved require samples.size == catalog.size() and statuses.size == catalog.size()
+  proved require marks.size == catalog.size() and start <= catalog.order.size
+  proved require every done in 0..start {
+    is_settled(catalog, samples, marks, statuses, catalog.order[done])
+  }
+
+  claim every id in catalog.order { is_settled(catalog, samples, marks, statuses, id) }
+  claim are_the_changes(result, catalog, old statuses, statuses)
+  claim lists_inputs_first(result, catalog)
+
+  var changes = List<Change>()
+  for at in start..catalog.order.size {
     invariant every done in 0..at {
       is_settled(catalog, samples, marks, statuses, catalog.order[done])
     }
 
     invariant are_the_changes(changes, catalog, old statuses, statuses)
     invariant lists_inputs_first(changes, catalog)
-    invariant if changes.is_empty() { statuses == old statuses }
     invariant every change in changes {
       any done in 0..at {
         change.parameter == catalog.parameter(catalog.order[done]).name
       }
     }
 
+    id = catalog.order[at]
     position = catalog.position_of(id)
     parameter = catalog.parameter(id)
     previous = statuses[position]
-    current = match parameter.source {
-      :sensor(max_age) => with_mark(status_of_sample(samples[position], max_age), marks[position])
-      // A formula can only change if a mark or something before it has, which most calls never see.
-      :formula if changes.is_empty() and not has_new_mark => previous
-      :formula => with_mark(worst_input(catalog, statuses, id), marks[position])
+    unmarked = match parameter.source {
+      :sensor(max_age) => status_of_sample(samples[position], max_age)
+      :formula => worst_input(catalog, statuses, id)
     }
 
+    current = with_mark(unmarked, marks[position])
     if current != previous {
       prove every done in 0..at { not catalog.links.has(catalog.order[done], id) }
       prove every change in changes { not catalog.has_input(change.parameter, parameter.name) }
