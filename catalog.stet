@@ -222,7 +222,7 @@ pub fn Catalog.names(self) -> List<Text> {
 pub fn Catalog.names_not_in(self, other: Catalog) -> List<Text> {
   claim @has_only_here(result, other)
 
-  @names().filter(name => other.find(name) is none)
+  @order.filter(id => other.find(@parameter(id).name) is none).map(id => @parameter(id).name)
 }
 
 pub fn Catalog.has(self, id: ParameterId) -> Bool { @parameters.has(id) }
