@@ -9,7 +9,7 @@ import tasks
 import ./catalog { Age, Catalog, Formula, LoadError, ParameterId, RawParameter, is_fault_of }
 import ./tracker {
   Allowance, Change, Latest, Mark, Reload, Sample, Status, Tracker, age_after, is_aged, is_newer,
-  is_no_better, joined, same_samples_same_statuses,
+  is_no_better, joined, same_samples_and_marks_same_statuses,
 }
 
 // The time between the timer's ticks. A library can't sleep for less than a millisecond.
@@ -117,7 +117,7 @@ spec fn has_aged_by_name_exactly(before: Monitor, after: Monitor, date: Moment) 
 // ## Exactly what a call does, if it ages the samples and then acts
 // Each says that its changes split in two: every change that aging made, and then every change that
 // the act made. `aged` is the tracker in between. It leaves no room for made-up changes, since its
-// samples and marks are fixed, and so are its statuses (`same_samples_same_statuses`).
+// samples and marks are fixed, and so are its statuses (`same_samples_and_marks_same_statuses`).
 
 // The samples were aged up to the clock's time, which left `aged`, and made these changes.
 spec fn has_aged_first(before: Monitor, after: Monitor, aged: Tracker, changes: [Change]) -> Bool {

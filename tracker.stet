@@ -689,7 +689,7 @@ pub proof fn taint_reaches_all_downstream(tracker: Tracker, chain: [ParameterId]
 }
 
 // The samples and marks leave no choice of statuses. So once no mark is left, the samples alone do.
-pub proof fn same_samples_same_statuses(a: Tracker, b: Tracker) {
+pub proof fn same_samples_and_marks_same_statuses(a: Tracker, b: Tracker) {
   require identical(a.catalog, b.catalog)
   require every id in a.catalog.order { a.mark(id) == b.mark(id) }
   require every id in a.catalog.order { a.latest(id) == b.latest(id) }

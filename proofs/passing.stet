@@ -30,6 +30,6 @@ pub fn take_and_pass_over(
   _ = passing.advance(elapsed, date)
   _ = passing.record(id, next, allowance)
 
-  proof same_samples_same_statuses(taking, passing)
+  proof same_samples_and_marks_same_statuses(taking, passing)
   (taking, passing)
 }
