@@ -111,27 +111,36 @@ pub spec fn is_no_better(status: Status, other: Status) -> Bool {
   status == other or status is :invalid or other is :fresh
 }
 
-// `changes` has each parameter whose status differs, once, with both statuses, and nothing else.
+// The statuses at some moment, even partway through a call, when they needn't make a valid Tracker.
+spec data Snapshot { catalog: Catalog, statuses: [Status] }
+
+spec fn Tracker.snapshot(self) -> Snapshot { Snapshot { catalog: @catalog, statuses: @statuses } }
+
+// A name that isn't in the catalog counts as invalid.
+spec fn Snapshot.status_of(self, name: Str) -> Status {
+  id = @catalog.find(name) else return :invalid
+  @statuses[@catalog.position_of(id)]
+}
+
+// `changes` has each of `names` whose status differs, once, with both statuses, and nothing else.
 spec fn are_the_changes(
   changes: [Change],
-  catalog: Catalog,
-  before: [Status],
-  after: [Status],
+  names: [Text],
+  before: Snapshot,
+  after: Snapshot,
 ) -> Bool {
   (every change in changes {
-    catalog.find(change.parameter) is some(id)
-      and change.previous == before[catalog.position_of(id)]
-      and change.current == after[catalog.position_of(id)]
+    names.has(change.parameter)
+      and change.previous == before.status_of(change.parameter)
+      and change.current == after.status_of(change.parameter)
       and change.previous != change.current
   })
-    and (every id: ParameterId {
-      if catalog.has(id) and before[catalog.position_of(id)] != after[catalog.position_of(id)] {
-        any change in changes { change.parameter == catalog.parameter(id).name }
+    and (every name in names {
+      if before.status_of(name) != after.status_of(name) {
+        any change in changes { change.parameter == name }
       }
     })
-    and (every j in 0..changes.size {
-      every i in 0..j { changes[i].parameter != changes[j].parameter }
-    })
+    and changes.all_distinct(change => change.parameter)
 }
 
 // No formula is listed ahead of one of its inputs.
@@ -143,10 +152,18 @@ spec fn lists_inputs_first(changes: [Change], catalog: Catalog) -> Bool {
   }
 }
 
+// These are the changes of all the catalog's parameters, with each formula after its inputs.
+spec fn is_report(changes: [Change], catalog: Catalog, before: [Status], after: [Status]) -> Bool {
+  are_the_changes(
+    changes,
+    catalog.names(),
+    Snapshot { catalog, statuses: before },
+    Snapshot { catalog, statuses: after },
+  ) and lists_inputs_first(changes, catalog)
+}
+
 pub spec fn Tracker.has_reported(self, changes: [Change], before: Tracker) -> Bool {
-  identical(@catalog, before.catalog)
-    and are_the_changes(changes, @catalog, before.statuses, @statuses)
-    and lists_inputs_first(changes, @catalog)
+  identical(@catalog, before.catalog) and is_report(changes, @catalog, before.statuses, @statuses)
 }
 
 pub spec fn Tracker.has_same_marks(self, before: Tracker) -> Bool {
@@ -254,29 +271,6 @@ pub spec fn Tracker.has_kept_marks(self, before: Tracker) -> Bool {
   }
 }
 
-// `changes` has each of `names` whose status differs, once, with both statuses, and nothing else.
-spec fn are_changes_among(
-  changes: [Change],
-  names: [Text],
-  before: Tracker,
-  after: Tracker,
-) -> Bool {
-  (every change in changes {
-    names.has(change.parameter)
-      and change.previous == before.status_of(change.parameter)
-      and change.current == after.status_of(change.parameter)
-      and change.previous != change.current
-  })
-    and (every name in names {
-      if before.status_of(name) != after.status_of(name) {
-        any change in changes { change.parameter == name }
-      }
-    })
-    and (every j in 0..changes.size {
-      every i in 0..j { changes[i].parameter != changes[j].parameter }
-    })
-}
-
 // The changes are in the order of the names.
 spec fn keeps_order(changes: [Change], names: [Text]) -> Bool {
   every j in 0..changes.size {
@@ -297,9 +291,9 @@ pub spec fn Tracker.has_reported_reload(
   before: Tracker,
 ) -> Bool {
   any split in 0..=changes.size {
-    are_changes_among(changes[..split], removed, before, self)
+    are_the_changes(changes[..split], removed, before.snapshot(), @snapshot())
       and lists_inputs_first(changes[..split], before.catalog)
-      and are_changes_among(changes[split..], @catalog.names(), before, self)
+      and are_the_changes(changes[split..], @catalog.names(), before.snapshot(), @snapshot())
       and lists_inputs_first(changes[split..], @catalog)
   }
 }
@@ -494,16 +488,13 @@ pub fn joined(take first: List<Change>, take second: List<Change>) -> List<Chang
 
 // Returns a change for each of these names whose status differs, in the order of the names.
 fn changes_among(names: [Text], before: Tracker, after: Tracker) -> List<Change> {
-  proved require every j in 0..names.size {
-    every i in 0..j { names[i] != names[j] }
-  }
-
-  claim are_changes_among(result, names, before, after)
+  proved require names.all_distinct(name => name)
+  claim are_the_changes(result, names, before.snapshot(), after.snapshot())
   claim keeps_order(result, names)
 
   var changes = List<Change>()
   for at, name in names {
-    invariant are_changes_among(changes, names[..at], before, after)
+    invariant are_the_changes(changes, names[..at], before.snapshot(), after.snapshot())
 
     previous = before.status_of(name)
     current = after.status_of(name)
@@ -547,8 +538,7 @@ fn settle_after_samples(
   }
 
   claim every id in catalog.order { is_settled(catalog, samples, marks, statuses, id) }
-  claim are_the_changes(result, catalog, old statuses, statuses)
-  claim lists_inputs_first(result, catalog)
+  claim is_report(result, catalog, old statuses, statuses)
 
   for at, id in catalog.order {
     invariant every done in 0..at {
@@ -584,8 +574,7 @@ fn settle(
   }
 
   claim every id in catalog.order { is_settled(catalog, samples, marks, statuses, id) }
-  claim are_the_changes(result, catalog, old statuses, statuses)
-  claim lists_inputs_first(result, catalog)
+  claim is_report(result, catalog, old statuses, statuses)
 
   var changes = List<Change>()
   for at in start..catalog.order.size {
@@ -593,8 +582,7 @@ fn settle(
       is_settled(catalog, samples, marks, statuses, catalog.order[done])
     }
 
-    invariant are_the_changes(changes, catalog, old statuses, statuses)
-    invariant lists_inputs_first(changes, catalog)
+    invariant is_report(changes, catalog, old statuses, statuses)
     invariant every change in changes {
       any done in 0..at {
         change.parameter == catalog.parameter(catalog.order[done]).name

@@ -155,10 +155,7 @@ proof fn new_lists_lead(
 }
 
 proof fn follows_one_change(start: Status, end: Status, name: Str, changes: [Change]) {
-  require every j in 0..changes.size {
-    every i in 0..j { changes[i].parameter != changes[j].parameter }
-  }
-
+  require changes.all_distinct(change => change.parameter)
   require every change in changes {
     if change.parameter == name { change.previous == start and change.current == end }
   }
