@@ -537,6 +537,7 @@ fn Monitor.find_raw(self, name: Str) -> ParameterId fails Refusal {
 fn Monitor.set_mark(edit self, name: Str, mark: Mark?) -> List<Change> fails Refusal {
   claim if @tracker.catalog.find(name) is none { fails :unknown(name) } else { succeeds }
   claim if succeeds { has_set_mark(old self, self, name, mark, result) }
+  claim if succeeds { trusts_no_old_sample(@tracker) }
   claim has_aged_all_at_least(old self, self)
 
   id = @find(name)

@@ -438,6 +438,10 @@ pub fn Tracker.reload(edit self, take catalog: Catalog) -> Reload {
   removed = @catalog.names_not_in(next.catalog)
   dropped = changes_among(removed, self, next)
   moved = changes_among(next.catalog.names(), self, next)
+
+  // Each part keeps the order of its names. Saying what follows from that saves a long search.
+  prove lists_inputs_first(dropped, @catalog) and lists_inputs_first(moved, next.catalog)
+
   changes = joined(dropped, moved)
   self = next
   Reload { added, removed, changes }
