@@ -526,9 +526,9 @@ fn newer_of(current: Latest?, arrived: Latest, allowance: Allowance) -> Latest {
   held
 }
 
-// Does what `settle` does, but only if nothing other than samples has changed. A sample only
-// reaches a formula through its sensor's status, so all that's ahead of the first sensor to change
-// can be skipped. Most calls change none, and so work out no formula at all.
+// A shortcut for `settle`, which is safe if only samples have changed since the statuses were last
+// settled, and no mark or formula has. A sample only reaches a formula through its sensor's status,
+// so it skips all that's ahead of the first sensor to change. Most calls work out no formula.
 fn settle_after_samples(
   catalog: Catalog,
   samples: [Latest?],
