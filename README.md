@@ -1,113 +1,115 @@
 # staleness
-Tells ground software, written in Rust, which telemetry parameters are fresh, stale or invalid, and reports every change. When a sensor stops reporting, every figure that's computed from it goes stale too.
+This library tells a ground station's software, written in Rust, which telemetry parameters can be trusted. You give it a list of sensors, each with a maximum age, and a list of formulas, each naming its inputs. Then you send it samples as they arrive, and it reports every change of status. When a sensor stops reporting, every figure that's computed from it goes stale too.
 
-| Status | A raw parameter | A formula |
+| Status | A sensor (a raw parameter) | A formula |
 |-|-|-|
 | fresh | Its latest sample is valid, and no older than its maximum age | All of its inputs are fresh |
 | stale | Its latest sample is valid, but older than that | An input is stale, and none is invalid |
 | invalid | It has no sample yet, or its latest isn't valid | An input is invalid |
 
-That's for a parameter with no mark. An operator's mark can make it worse, but never better.
+Everything starts out invalid. An operator's mark can make a status worse than the table says, but never better.
 
-## Using it
-Build the crate, and watch the demo's three-second pass:
+There are two crates. `stet_staleness` is built from the Stet code, and has the `Monitor`, which keeps the statuses. `ground_station` has `watch`, the loop that feeds a monitor and runs its timer. Most programs use both.
 
-    stet release staleness.stet --lib rust -o dist/rust
-    cargo run --manifest-path hosts/rust/Cargo.toml
+## Running it
+From this folder, build the library, and then watch the demo's three-second pass:
 
-In your own program, add dist/rust as a path dependency named `stet_staleness`:
+```sh
+stet release staleness.stet --lib rust -o dist/rust
+cargo run --manifest-path hosts/rust/Cargo.toml
+```
+
+To check a change, run `stet prove --thorough` and then `stet test --thorough --scripts`.
+
+## Using the loop in your program
+Build the library as above, and add both crates to your Cargo.toml. These paths assume that this folder is named `staleness`, and is beside your own.
+
+```toml
+[dependencies]
+ground_station = { path = "../staleness/hosts/rust" }
+stet_staleness = { path = "../staleness/dist/rust" }
+```
+
+This is a whole src/main.rs. It needs no async runtime, though `watch` runs on any.
 
 ```rust
-use std::time::SystemTime;
+use ground_station::{downlink, watch, Event};
+use std::{error::Error, thread, time::SystemTime};
 use stet_staleness::stet::{block_on, Micros};
-use stet_staleness::{Formula, Monitor, RawParameter, Sample, Status};
+use stet_staleness::{Formula, Mark, Monitor, RawParameter, Sample};
 
-fn main() -> Result<(), Box<dyn std::error::Error>> {
-    let volts = RawParameter { name: "volts".into(), max_age: Micros::from_millis(500) };
+fn main() -> Result<(), Box<dyn Error>> {
+    let volts = RawParameter { name: "volts".into(), max_age: Micros::from_secs(2) };
     let margin = Formula { name: "margin".into(), inputs: vec!["volts".into()] };
-    let period = Micros::from_millis(100);
+    let period = Micros::from_millis(100); // How often the timer ages the samples.
     let allowance = Micros::from_millis(50); // How far ahead of our clock a stamp may be.
     let mut monitor = Monitor::load(&[volts], &[margin], period, allowance)?;
 
-    // Both turn fresh.
-    let sample = Sample { measured_at: SystemTime::now(), is_valid: true };
-    for change in monitor.feed("volts", &sample)? {
-        println!("{change:?}");
-    }
+    // This thread stands in for the radio and the operators. The downlink closes when it ends.
+    let (sender, mut receiver) = downlink::channel();
+    thread::spawn(move || {
+        let live = || Sample { measured_at: SystemTime::now(), is_valid: true };
+        sender.send("volts", live())?;
+        sender.send("temp", live())?;
+        sender.send_mark("margin", Mark::Invalid)?;
+        sender.send_lift("margin")
+    });
 
-    // No more samples come, so both turn stale.
-    while monitor.status("margin")? == Status::Fresh {
-        for change in block_on(monitor.tick())? {
-            println!("{change:?}");
-        }
-    }
+    // The loop runs until the downlink has closed and nothing is fresh.
+    block_on(watch(&mut monitor, &mut receiver, |event| match event {
+        Event::Changed(it) => println!("{}: {:?} -> {:?}", it.parameter, it.previous, it.current),
+        Event::SampleRefused(name, why) => println!("refused a sample of {name}: {why}"),
+        other => println!("{other:?}"),
+    }))?;
     Ok(())
 }
 ```
 
-- `feed`, `tick`, `reload`, `mark` and `lift` each return the changes that they made. `status`, `statuses` and `age` give the state as of the last of those calls, so keep the timer running.
-- `tick` is async, and runs on any executor. It borrows the monitor while it sleeps, so don't run it under a lock that your feeders need. Race it against your next sample, as with `select!`. Dropping it loses no change, and doesn't put the tick off. `watch` in hosts/rust/src/lib.rs is such a loop. When its downlink closes, it keeps the timer running until nothing is fresh.
-- Carry on after a bad sample, as `watch` does. `feed` refuses most with a `Refusal`, but a stamp that's over about 18,000 years from 1970 gets a `CallError` of kind `InvalidArgument`. Neither changes the monitor. `watch` writes no log, and passes on each refused sample's name and why, as `Event::SampleRefused`.
-- Each `feed` or `tick` visits every parameter. With 500 sensors and 500 formulas, that took about 5 µs, or 16 µs if a status changed. A `mark` or `lift` visits them all too, and took about 20 µs, or up to 90 µs if 500 statuses changed. A `reload` of that size took about 1 ms.
+It prints these lines. The last two come after 2 s, when the only sample of `volts` expires.
 
-## Changing the lists
-`reload` gives a running monitor new lists, whole, in the form that `load` takes. The period, the allowance and the time of the next tick stay. In the example above, this would move `margin` to a spare sensor:
-
-```rust
-let spare = RawParameter { name: "spare_volts".into(), max_age: Micros::from_secs(10) };
-let margin = Formula { name: "margin".into(), inputs: vec!["spare_volts".into()] };
-let reload = monitor.reload(&[spare], &[margin])?;
-println!("added {:?}, removed {:?}", reload.added, reload.removed);
-for change in reload.changes {
-    println!("{change:?}");
-}
+```text
+volts: Invalid -> Fresh
+margin: Invalid -> Fresh
+refused a sample of temp: no parameter is named temp
+margin: Fresh -> Invalid
+margin: Invalid -> Fresh
+volts: Fresh -> Stale
+margin: Fresh -> Stale
 ```
 
-- The lists are checked as on loading, with the same errors. If they're rejected, nothing changes.
-- A sensor that's a sensor in both lists keeps its sample, and its new maximum age applies at once. Any other sensor is invalid until it reports. Any name that's in both keeps its mark, even if it changes from sensor to formula, or back. A name that's left out is forgotten, along with its mark.
-- The changes come in three parts: what expired under the old lists, the removed parameters going invalid, and what differs under the new lists. So one call can report a parameter going stale and then fresh again.
-- While `watch` has the monitor, call `send_lists` on the sender that takes your samples, as the demo does when its gyro fails. The loop takes both in order, and passes on each added name, change and removed name as an `Event`. If the lists are rejected, it passes on why, and carries on with the old ones.
+The loop takes messages in the order that they were sent, and passes each event to your closure, which mustn't block. If it refuses a message, it passes on why, and carries on. It writes no log.
 
-## Marking a parameter
-A stuck sensor keeps sending valid samples, and a formula can have a bad calibration. An operator who knows better can mark any sensor or formula: `Mark::Stale` if it's in doubt, or `Mark::Invalid` if it's known to be wrong. In the first example, this would taint `volts` and `margin`, and then let them recover:
+| To | Call the sender's | The loop passes on | Or, if it refuses |
+|-|-|-|-|
+| Feed in a sample | `send` | `Changed` | `SampleRefused` |
+| Replace the lists | `send_lists` | `Added`, then `Changed`, then `Removed` | `Rejected` |
+| Mark a parameter, or lift its mark | `send_mark`, `send_lift` | `Changed` | `Refused` |
 
-```rust
-use stet_staleness::Mark;
+### Samples
+A sample has the time when it was measured, and says whether it's valid. It carries no value. Its age is counted from that stamp, so played-back data can't look live. It replaces the sensor's latest sample only if it's newer, and is otherwise ignored, with no error.
 
-for change in monitor.mark("volts", Mark::Invalid)? {
-    println!("{change:?}");
-}
-assert_eq!(monitor.mark_of("volts")?, Some(Mark::Invalid));
-assert_eq!(monitor.mark_of("margin")?, None); // It's only downstream of one.
+A sample is refused if its name is unknown or is a formula's, or if it's stamped further ahead of this machine's wall clock than the allowance. One that's ahead by less, or by just that much, ages as if it had been stamped on arrival.
 
-for change in monitor.lift("volts")? {
-    println!("{change:?}");
-}
-```
+### New lists
+New lists are given whole, and are checked as on loading. If they're rejected, nothing changes. A sensor that's a sensor in both lists keeps its sample, and its new maximum age applies at once. Any other sensor is invalid until it reports. Any name that's in both keeps its mark, even if it changes from sensor to formula, or back. A name that's left out goes invalid, and is forgotten.
 
-- A marked parameter's status is the worse of its mark and what the table gives it, so one that's invalid stays invalid under a stale mark. The formulas downstream follow as usual.
-- A parameter has one mark at most, and another replaces it. It lasts until it's lifted, whatever samples arrive. Those are still taken in and aged, so a lift shows the sensor as it is by then.
-- `mark` and `lift` first age all the samples, and return the changes from that ahead of their own. Lifting a mark that isn't there is no error. An unknown name is refused, and nothing changes.
-- While `watch` has the monitor, call `send_mark` or `send_lift` on the sender that takes your samples. The loop takes them all in order, and passes on the changes. If it refuses one, it passes on why, as `Event::Refused`, and carries on.
+### Marks
+A stuck sensor keeps sending valid samples, and a formula can have a bad calibration. An operator who knows better can mark any sensor or formula: `Mark::Stale` if it's in doubt, or `Mark::Invalid` if it's known to be wrong. Its status is then the worse of the mark and what the table gives it, and the formulas downstream follow as usual.
 
-## Stopping the loop, and starting it again
-`watch` only borrows the monitor and the downlink's receiver. To stop it, drop its future, and to start it again, call it with the same two. With tokio, for example:
+A parameter has one mark at most, and another replaces it. A mark lasts until it's lifted. Samples are still taken in and aged meanwhile, so a lift shows the sensor as it is by then.
 
-```rust
-let (sender, mut receiver) = downlink::channel();
+### Stopping the loop
+To stop the loop, drop its future. To start it again, call `watch` with the same monitor and receiver. What it hadn't taken stays waiting, in order, along with whatever is sent while it's stopped. To shut down for good, drop the receiver, which discards what's waiting. Every send then returns `Err(Closed)`.
 
-tokio::select! {
-    end = watch(&mut monitor, &mut receiver, &mut report) => end?,
-    _ = stop_requested => {}
-}
-sender.send_mark("volts", Mark::Invalid)?; // This waits for the next loop.
-watch(&mut monitor, &mut receiver, &mut report).await?;
-```
+However much is waiting, the loop gives way to its thread's other tasks within 50 ms, unless one message or tick takes longer, counting the time in your closure.
 
-- What the loop hadn't taken stays waiting, in order, along with whatever is sent while it's stopped. No message or event is lost or repeated.
-- However much is waiting, other tasks on its thread get a turn within 50 ms, unless one message or tick takes longer, and can stop it. It gives way after each tick, and after the message that ends a millisecond's work. `report` runs within those turns, so it mustn't block.
-- While it's stopped, no status changes, so a display can be out of date until it's started again. Nothing limits how much can wait.
-- To shut down for good, drop the receiver, which discards what's waiting. Every send then returns `Err(Closed)`.
+## Using the monitor without the loop
+You can also call a `Monitor` yourself, as you might while its loop is stopped.
+
+- `feed`, `tick`, `reload`, `mark` and `lift` each age all the samples first, and return the changes that they made. `status`, `statuses`, `age` and `mark_of` give the state as of the last of those calls, so keep the timer running.
+- `tick` is async, and sleeps until the next tick is due. It borrows the monitor meanwhile, so don't run it under a lock that your feeders need. Race it against your next sample, as `watch` does. Dropping it loses no change, and doesn't put the tick off.
+- Carry on after a bad sample. `feed` refuses most with a `Refusal`, but a stamp that's over about 18,000 years from 1970 gets a `CallError` of kind `InvalidArgument`. Neither changes the monitor.
+- With 500 sensors and 500 formulas, a `feed` took about 6 µs, or 20 µs if a status changed. A `mark` or `lift` took about 20 µs, and a `reload` about 0.4 ms. The times grow with the lists.
 
 ## When the loop falls behind
 To catch up, `watch` may pass over a waiting valid sample if the same sensor's next one is also waiting, is valid and newer, and isn't refused, with no mark, lift or lists between them. It passes over nothing else, so every fault and every refusal is still heard, and each sensor ends up with the same sample. A loop of your own can ask `can_pass_over` about two samples.
