@@ -111,23 +111,29 @@ You can also call a `Monitor` yourself, as you might while its loop is stopped.
 - Carry on after a bad sample. `feed` refuses most with a `Refusal`, but a stamp that's over about 18,000 years from 1970 gets a `CallError` of kind `InvalidArgument`. Neither changes the monitor.
 - With 500 sensors and 500 formulas, a `feed` took about 6 µs, or 20 µs if a status changed. A `mark` or `lift` took about 20 µs, and a `reload` about 0.4 ms. The times grow with the lists.
 
-## When the loop falls behind
-To catch up, `watch` may pass over a waiting valid sample if the same sensor's next one is also waiting, is valid and newer, and isn't refused, with no mark, lift or lists between them. It passes over nothing else, so every fault and every refusal is still heard, and each sensor ends up with the same sample. A loop of your own can ask `can_pass_over` about two samples.
+## Limits
+### When the loop falls behind
+To catch up, `watch` passes over a waiting valid sample when the same sensor's next one can stand in for it. Every fault and every refusal is still heard, and each sensor ends up with the same sample. A loop of your own can ask `can_pass_over` about two samples.
 
-- It works in rounds, and takes each sensor's last sample of a round even if a newer one has come since. A round ends early if such samples cost 10 ms in changes.
+With 500 sensors and 500 formulas at 100 frames a second, that settles the statuses within 2 s of a hold-up. It isn't always enough:
+
 - A loop that stays behind can leave a healthy sensor unheard. With 5,000 sensors and 5,000 formulas at 10 frames a second, some weren't yet fresh after 30 s.
 - A slow display can keep the statuses from settling. In one trial, two of 500 sensors had a maximum age of 250 ms and 200 formulas each, at 100 frames a second, and the display took 1 ms an event. Nearly all 500 were still stale 7 s after a hold-up of 1 s, in four runs of six.
-- If that next sample is refused after all, as when the wall clock has been set back meanwhile, the loop takes those that it passed over just ahead of it.
-- A backlog of what can't be passed over, such as samples that aren't valid, is taken one by one, and a mark waits behind it.
+- The loop doesn't say that it's behind, and nothing limits how much can wait. A mark waits behind every earlier message, so its parameter can look fresh meanwhile.
 
-## When the clocks disagree
-The allowance is how far ahead of this machine's wall clock a stamp may be. A sample that's ahead by that much or less ages as if it had been stamped on arrival, and one that's further ahead is refused.
+### What a display isn't told
+- The loop doesn't confirm a mark or a lift, so one that changes no status gives no event. A refused mark and a refused lift give the same event, and you can't call `mark_of` while the loop has the monitor.
+- Lists that leave a name out by mistake lift its mark, and nothing says so. If the name comes back, it has no mark.
+- While the loop is stopped, nothing ages, so a display can be out of date until it's started again.
+- If you set a memory limit, a call that reaches it partway, such as a big `reload`, can close the monitor. Its samples and marks are then lost, and the loop ends with a `CallError` that has `handles_closed` set. The last that a display heard may be "fresh".
 
-Stamps say which of two samples is *newer*, with one exception. If the wall clock has been set back, so that the latest sample's stamp is more than the allowance ahead of it, then an arriving sample is newer just if it's younger. So a sensor is still heard after the clock is put right.
+### When the clocks disagree
+Stamps say which of two samples is newer, unless the wall clock has been set back so far that the latest stamp is more than the allowance ahead of it. Then the younger sample is the newer, so a sensor is still heard after the clock is put right. The library can't tell whether a clock that was set back is now right or wrong, and doesn't report that it moved.
 
-The library can't tell whether a clock that was set back is now right or wrong, and doesn't guess. The limits are:
-- While the wall clock is behind, an old sample can look live, and can replace one that's really newer.
-- A sample that's stamped ahead can shut out those behind it for as long as the allowance.
+- A fault that's reported only once can be lost. A valid sample that's stamped ahead shuts out those behind it for as long as the allowance. A fault among those is ignored, with no error, and the sensor stays fresh.
+- A fault that's stamped further ahead than the allowance is refused like any other sample, so the sensor stays fresh until its latest sample expires.
+- While the wall clock is behind, live samples can be refused as from the future. An old sample can look live, replace one that's really newer, and so clear a fault.
+- Only the wall clock shows that the machine was suspended, so setting it back before the next call hides that much of the suspend. A jump forward looks like a suspend, and can make sensors stale until their next samples.
 
 ## What's proved
 All of this holds after a `reload` too, with the lists that are then in force.
