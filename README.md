@@ -136,63 +136,37 @@ Stamps say which of two samples is newer, unless the wall clock has been set bac
 - Only the wall clock shows that the machine was suspended, so setting it back before the next call hides that much of the suspend. A jump forward looks like a suspend, and can make sensors stale until their next samples.
 
 ## What's proved
-All of this holds after a `reload` too, with the lists that are then in force.
+These are proved of the monitor, for any lists, calls and readings of the clocks. `stet prove --list-claims` lists the claims behind them.
 
-**Statuses**
-- A formula's status is exactly the worst of its inputs' and any mark of its own, so it's never better than anything upstream of it.
-- A raw parameter's status follows from its latest sample and that sample's age, as in the table, unless its mark is worse. Everything starts out invalid, with no mark.
-- `status`, `statuses`, `age` and `mark_of` return just what the monitor holds. `statuses` lists each parameter once, after its inputs.
+- **Statuses.** Each status is just what the table gives, or its mark if that's worse. So a figure never looks better than anything upstream of it, and nothing that's marked, or is computed from something marked, is fresh.
+- **Silence.** A sensor that has been silent for longer than its maximum age isn't fresh after the next call that ages the samples. That holds however close together the calls are, however often the lists change, and after a suspend that the wall clock shows.
+- **Samples.** A sample never gets younger, and only a newer one replaces it. It's refused for just the three reasons above, and then nothing changes. Otherwise it's kept if it's the first or is newer, and it improves no other sensor.
+- **Changes.** Each call returns every change that it made, once, and no others. So a display that follows only the changes always has every parameter's true status.
+- **Lists.** Lists that load have no cycle and no unknown input, and are loaded just as they were given. New lists keep just the samples and marks that this page says, and change nothing if they're rejected with a `LoadError`.
+- **Marks.** Only marking or lifting a name, or leaving it out of new lists, changes its mark.
+- **The timer.** The next tick is due a period after the last one ended, and nothing puts it off.
+- **Passing over.** `can_pass_over` never says yes to leaving out a fault. When it says yes, and nothing but aging comes before the next sample is taken, every sample and status ends up as if both had been. That's proved of the steps inside `feed`.
+- **Ranges.** No index or sum in the library's own code can go out of range.
 
-**Ages**
-- These calls age the samples: a `feed`, `reload`, `mark` or `lift` that succeeds, and a `tick` that finishes its sleep. A call that's refused or rejected ages nothing, and nor does a tick whose sleep is cut short.
-- Each of them adds exactly the time that has passed on the monotonic clock to every sample that it keeps. If the wall clock says that a sample is older still, it gets that age. A tick reads the clocks after its sleep.
-- So a sensor that has been silent for longer than its current maximum age isn't fresh after the next of those calls. That holds however close together the calls are, and however often the lists change (proofs/silence.stet).
-- After any of those calls, no sensor is fresh on a sample that the wall clock shows was stamped, or arrived, more than its maximum age ago. That holds whatever the allowance, and even if the machine was suspended.
-- A sample's age never decreases while it's kept, and only a newer sample replaces it. A second copy, with the same stamp, doesn't renew it, but makes it invalid if the copy isn't valid.
-- A tick asks to sleep for just the time until it's due, and the next is due a period after it ends. No other call puts it off, and nor does a tick whose sleep is cut short.
+The proofs are about the Stet calls that return, and not the Rust around them. They take the clocks' readings as true, and rely on the claims of Stet's standard library and its graph package.
 
-**Samples**
-- A sample is refused exactly if its name is unknown, it's for a formula, or it's stamped further ahead of the wall clock than the allowance. The error says which, and nothing changes.
-- Any other sample is kept if it's the first, or is newer than the latest. It starts out as old as the wall clock says, or at 0 if it's stamped ahead.
-- So if the wall clock is set back, and leaves the latest sample's stamp more than the allowance ahead, that stamp can't shut out a younger sample.
-- A sample never improves another raw parameter, or does more to its sample than age it. A tick never improves any parameter, and only ages the samples.
+## What's only tested
+- Nothing about the loop is proved, since it's in Rust. It's compared with a plain model on drawn messages and stops. It's also tested with threads that race it, with a log that can't be written, and under load.
+- It's only tested that good lists always load, that a name that's used twice is always rejected, and that a reported cycle is real.
+- It's only tested that a tick really sleeps for the time that it asks, that dropping its future loses nothing, and that a stall between readings of the clocks isn't counted twice and doesn't let an older sample in.
+- The errors' wording, and that `can_pass_over` says yes when it should, are only tested.
+- The monitor's calls are also compared with a plain model, on generated lists, samples, marks and clock settings, and are tested through the built crate.
 
-**Passing over a sample**
-- `can_pass_over` only says yes for a sensor's valid sample, and only if neither it nor the next is stamped further ahead than the allowance.
-- If it says yes, and the next sample is then taken, every sample, age and status is just as if both had been, whatever the clocks do in between. That's proved of the steps inside `feed`, with nothing but aging between the two samples (proofs/passing.stet).
-- That it says yes when it should, and which samples the loop asks about, is only tested.
+A few things are checked as it runs, and give an error if they fail. Neither a maximum age nor the allowance may be negative, and the period has to be at least 1 ms. The monotonic clock mustn't go back, there can be at most 2^30 parameters and 2^30 links, and two lookups while loading have to succeed.
 
-**Marks**
-- A marked parameter is never fresh, and nor is anything that's computed from it, however far downstream.
-- Once no mark is left, every status follows from the samples alone, as in the table.
-- `mark` leaves its parameter with just that mark, and `lift` leaves it with none. Neither touches another mark, or does more to a sample than age it. Each is refused exactly if the name is unknown, and then nothing changes.
-- No `feed` or `tick` changes a mark. What's proved about samples and ages holds for a marked sensor too.
-
-**Changes**
-- A call returns each change that it made, once, and no others. The changes from aging come first, and then those from its sample, mark, lift or new lists. In each part, a formula comes after its inputs.
-- With new lists, the removed parameters go invalid first, each after its old inputs. Then come the changes to the parameters of the new lists.
-- So over any run of calls, someone who starts with every name invalid, and follows only the changes, has every parameter's true status after each call, and has every removed name as invalid. Each change starts from the status that they had (proofs/display.stet).
-
-**Loading, and new lists**
-- Lists that load have no cycle and no unknown input, and what's loaded has just the parameters, maximum ages and inputs that they give.
-- If lists are rejected for a duplicate name, an unknown input or a formula with no inputs, they really have the fault that's named. That good lists always load is only tested, since nothing proves that a cycle that's reported is real.
-- A `reload` that's rejected with a `LoadError` changes nothing.
-- Otherwise each sensor that's a sensor in both lists keeps its sample, with its stamp and validity, and no other parameter has one. Each name that's in both keeps its mark, and no other has one.
-- `reload` returns just the names that it added and those that it removed, each once.
-
-No index or sum in the library's own code can go out of range.
-
-## Where the proofs stop
-- They're about the Stet calls that return, and not the Rust around them. If you set a memory limit, a call that reaches it partway, such as a big `reload`, can close the monitor. Its samples and marks are then lost, and its `CallError` has `handles_closed` set.
-- They take the clocks' readings as true. A wall clock that's wrong has the limits above. Only the wall clock shows a suspend, so setting it back before the next call hides that much of the suspend.
-- The two clocks can't be read at one instant. If `feed` is held up between them, its sample may look older by that long. Where ages decide which is newer, that can get the one sample ignored.
-- Nothing ages between calls, so it's up to the caller to keep the timer running, and to pass each change on.
-- They rely on the claims of Stet's standard library and its graph package.
-
-## What's only tested, or checked as it runs
-- Tested: that a name that's used twice is always rejected, that lists are only rejected for a cycle if they have one, which formulas that error names, and the errors' wording.
-- Tested: that a tick really sleeps for the time that it asks, and is only cut short if it's canceled, and that a stall between clock readings isn't counted twice, and doesn't let an older sample in.
-- Tested in Rust: the built crate, dropping a tick's future, feeding from several threads, that new lists with a negative maximum age change nothing, and the ground station's loop, with new lists, marks and lifts racing its samples.
-- The loop is in Rust, so nothing about it is proved. It's compared with a plain model on drawn messages and stops, for its events, the samples that it passes over, and those that it ends up with. It's also tested with a log that can't be written, with senders racing its shutdown, and in an optimized build for giving way and for settling after a hold-up.
-- The exported calls are also compared with a plain model (model.tests), on generated formulas, allowances, samples, ticks, new lists, marks, lifts and wall clock settings, with times down to a microsecond. That covers the statuses, ages, marks, refusals, tick times, the names added and removed, and the changes and their order.
-- Checked as it runs, and returned as an error: that neither a maximum age nor the allowance is negative, that the period is at least 1 ms, that the monotonic clock never goes back, that there are at most 2^30 parameters and 2^30 links, and two lookups while loading.
+## Where things are
+| File | What it has |
+|-|-|
+| staleness.stet | The monitor's calls, which read the clocks |
+| tracker.stet | How the statuses follow from the samples and marks |
+| catalog.stet | The checking and linking of the lists |
+| proofs/ | The proofs about runs of several calls |
+| model.tests, agreement.tests | The plain model, and the test that compares the monitor with it |
+| hosts/rust/src | The loop in lib.rs, how it catches up in backlog.rs, and the demo in main.rs |
+| hosts/rust/tests | The Rust tests, in a file for each subject |
+| NOTES.md | The rules that must always hold, and finer ones that this page leaves out |
