@@ -86,7 +86,7 @@ The loop takes messages in the order that they were sent, and passes each event 
 | Mark a parameter, or lift its mark | `send_mark`, `send_lift` | `Changed` | `Refused` |
 
 ### Samples
-A sample has the time when it was measured, and says whether it's valid. It carries no value. Its age is counted from that stamp, so played-back data can't look live. It replaces the sensor's latest sample only if it's newer, and is otherwise ignored, with no error.
+A sample has the time when it was measured, and says whether it's valid. It carries no value. Its age is counted from that stamp, so played-back data can't look live. To count from arrival, stamp it as it arrives. It replaces the sensor's latest sample only if it's newer, and is otherwise ignored, with no error.
 
 A sample is refused if its name is unknown or is a formula's, or if it's stamped further ahead of this machine's wall clock than the allowance. One that's ahead by less, or by just that much, ages as if it had been stamped on arrival.
 
@@ -115,7 +115,7 @@ You can also call a `Monitor` yourself, as you might while its loop is stopped.
 ### When the loop falls behind
 To catch up, `watch` passes over a waiting valid sample when the same sensor's next one can stand in for it. Every fault and every refusal is still heard, and each sensor ends up with the same sample. A loop of your own can ask `can_pass_over` about two samples.
 
-With 500 sensors and 500 formulas at 100 frames a second, that settles the statuses within 2 s of a hold-up. It isn't always enough:
+In the tests, with 500 sensors and 500 formulas at 100 frames a second, that settles the statuses within 2 s of a hold-up. It isn't always enough:
 
 - A loop that stays behind can leave a healthy sensor unheard. With 5,000 sensors and 5,000 formulas at 10 frames a second, some weren't yet fresh after 30 s.
 - A slow display can keep the statuses from settling. In one trial, two of 500 sensors had a maximum age of 250 ms and 200 formulas each, at 100 frames a second, and the display took 1 ms an event. Nearly all 500 were still stale 7 s after a hold-up of 1 s, in four runs of six.
